@@ -1,0 +1,26 @@
+// Sizes and rectangles, in pixels.
+
+// The longest side that VP9 or AV1 can carry. H.264 and VP8 stop short of it.
+pub const max_side = 65_536
+
+pub type Coordinate = Int where 0 <= it <= max_side
+pub type Side = Int where 1 <= it <= max_side
+pub type EvenSide = Int where 2 <= it <= max_side and it % 2 == 0
+
+pub data Rect { x: Coordinate, y: Coordinate, width: Coordinate, height: Coordinate }
+
+pub fn Rect.right(self) -> Int { @x + @width }
+pub fn Rect.bottom(self) -> Int { @y + @height }
+
+// A color sample covers 2 by 2 pixels, so an even rectangle shares none with its surroundings.
+pub fn Rect.is_even(self) -> Bool {
+  @x % 2 == 0 and @y % 2 == 0 and @width % 2 == 0 and @height % 2 == 0
+}
+
+pub fn Rect.contains(self, inner: Rect) -> Bool {
+  @x <= inner.x and inner.right() <= @right() and @y <= inner.y and inner.bottom() <= @bottom()
+}
+
+pub fn Rect.overlaps(self, other: Rect) -> Bool {
+  @x < other.right() and other.x < @right() and @y < other.bottom() and other.y < @bottom()
+}

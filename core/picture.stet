@@ -1,0 +1,117 @@
+// Pictures with full-resolution brightness and half-resolution color, a layout known as I420.
+
+import ./geometry { Side }
+
+// The step is how many pixels one sample covers, both across and down.
+pub table Channel | step: Int {
+  luma            | 1
+  blue            | 2
+  red             | 2
+}
+
+// Brightness and the two color differences, also called Y, Cb and Cr.
+pub data Color { luma: u8, blue: u8, red: u8 }
+
+pub fn Color.sample(self, channel: Channel) -> u8 {
+  match channel {
+    :luma => @luma
+    :blue => @blue
+    :red => @red
+  }
+}
+
+// Each row starts `stride` bytes after the one above it. The last row needs no padding.
+pub type Plane {
+  pub readonly width: Side,
+  pub readonly height: Side,
+  pub readonly stride: Size,
+  pub readonly samples: List<u8>,
+}
+
+pub fn Plane.row(self, y: Int) -> [u8] {
+  require 0 <= y < @height
+
+  @samples[y * @stride..][..@width]
+}
+
+pub type Picture { pub readonly luma: Plane, pub readonly blue: Plane, pub readonly red: Plane }
+
+// A plane whose bytes don't match the picture's size.
+pub data BadPlane { channel: Channel, width: Side, height: Side, stride: Int, size: Size }
+
+pub BadPlane is Shown {
+  fn text(self) -> Text {
+    wanted = "{@height} rows of {@width} samples, {@stride} bytes apart"
+    "the {@channel.name} plane has {@size} bytes, which isn't {wanted}"
+  }
+}
+
+// Takes over three planes without copying them. The color planes of a picture with an odd side are
+// rounded up. Give the strides if the rows are padded, as a decoder's often are.
+pub fn Picture.new(
+  width: Side,
+  height: Side,
+  take luma: List<u8>,
+  take blue: List<u8>,
+  take red: List<u8>,
+  luma_stride: Int? = none,
+  color_stride: Int? = none,
+) -> Picture fails BadPlane {
+  Picture {
+    luma: checked_plane(:luma, width, height, luma_stride, luma),
+    blue: checked_plane(:blue, width, height, color_stride, blue),
+    red: checked_plane(:red, width, height, color_stride, red),
+  }
+}
+
+fn checked_plane(
+  channel: Channel,
+  picture_width: Side,
+  picture_height: Side,
+  given_stride: Int?,
+  take samples: List<u8>,
+) -> Plane fails BadPlane {
+  width = picture_width.ceil_div(channel.step)
+  height = picture_height.ceil_div(channel.step)
+  stride = given_stride else width
+
+  // Spare bytes are refused too. They mean that the size is wrong, which would shear the picture.
+  padded_size = i128(stride) * height
+  if Size.of(stride) is none
+      or stride < width
+      or not (padded_size - stride + width <= samples.size <= padded_size) {
+    fail BadPlane { channel, width, height, stride, size: samples.size }
+  }
+
+  Plane { width, height, stride, samples }
+}
+
+// Returns a picture of one color, whose rows aren't padded.
+pub fn Picture.filled(width: Side, height: Side, color: Color) -> Picture {
+  Picture {
+    luma: filled_plane(width, height, color.luma),
+    blue: filled_plane(width.ceil_div(2), height.ceil_div(2), color.blue),
+    red: filled_plane(width.ceil_div(2), height.ceil_div(2), color.red),
+  }
+}
+
+fn filled_plane(width: Side, height: Side, sample: u8) -> Plane {
+  Plane { width, height, stride: width, samples: List.filled(width * height, sample) }
+}
+
+pub fn Picture.width(self) -> Side { @luma.width }
+pub fn Picture.height(self) -> Side { @luma.height }
+
+pub fn Picture.plane(self, channel: Channel) -> read Plane {
+  match channel {
+    :luma => @luma
+    :blue => @blue
+    :red => @red
+  }
+}
+
+pub fn Picture.color_at(self, x: Int, y: Int) -> Color {
+  require 0 <= x < @width(), 0 <= y < @height()
+
+  Color { luma: @luma.row(y)[x], blue: @blue.row(y / 2)[x / 2], red: @red.row(y / 2)[x / 2] }
+}
