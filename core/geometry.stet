@@ -24,3 +24,10 @@ pub fn Rect.contains(self, inner: Rect) -> Bool {
 pub fn Rect.overlaps(self, other: Rect) -> Bool {
   @x < other.right() and other.x < @right() and @y < other.bottom() and other.y < @bottom()
 }
+
+// Where a length starts if it's centered in a longer one, as nearly as an even number allows.
+pub fn even_margin(outer: Int, inner: Int) -> Coordinate {
+  require 0 <= inner <= outer <= max_side
+
+  (outer - inner) / 4 * 2
+}

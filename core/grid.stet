@@ -1,0 +1,187 @@
+// Chooses the grid, and says where each tile goes.
+
+import ./geometry { Coordinate, EvenSide, Rect, Side, even_margin }
+
+// The proportions of a tile, such as 16 by 9.
+pub data Shape { width: Side, height: Side }
+
+// The picture that the tiles share, and the shape that they should have.
+pub data Stage { width: EvenSide, height: EvenSide, shape: Shape }
+
+pub fn Stage.area(self) -> Rect { Rect { x: 0, y: 0, width: @width, height: @height } }
+
+// The most tiles that fit, each with at least 2 by 2 pixels.
+pub fn Stage.capacity(self) -> Size { @max_columns() * @max_rows() }
+
+fn Stage.max_columns(self) -> Coordinate {
+  min(@width / 2, @width * @shape.height / (2 * @shape.width))
+}
+
+fn Stage.max_rows(self) -> Coordinate {
+  min(@height / 2, @height * @shape.width / (2 * @shape.height))
+}
+
+// Each side is that of the exact shape, rounded down to an even number. Working one side out from
+// the other would round twice, and let rounding choose between grids that are really tied.
+fn Stage.tile_width(self, columns: Int, rows: Int) -> Coordinate {
+  require columns >= 1, rows >= 1
+
+  min(@width / columns, @height * @shape.width / @shape.height / rows) / 2 * 2
+}
+
+fn Stage.tile_height(self, columns: Int, rows: Int) -> Coordinate {
+  require columns >= 1, rows >= 1
+
+  min(@height / rows, @width * @shape.height / @shape.width / columns) / 2 * 2
+}
+
+// The pixels in each tile, when `count` tiles are put in this many columns.
+fn Stage.tile_pixels(self, count: Size, columns: Int) -> Int {
+  require count >= 1, columns >= 1
+
+  rows = count.ceil_div(columns)
+  @tile_width(columns, rows) * @tile_height(columns, rows)
+}
+
+pub type Grid {
+  pub readonly stage: Stage,
+  pub readonly count: Size,
+  pub readonly columns: Side,
+  pub readonly rows: Side,
+  pub readonly tile_width: EvenSide,
+  pub readonly tile_height: EvenSide,
+}
+  claim (@rows - 1) * @columns < @count <= @rows * @columns and @columns <= @count
+  claim @columns * @tile_width <= @stage.width and @rows * @tile_height <= @stage.height
+
+// Returns the grid with the largest tiles. A tie goes to the fewest rows, which puts two callers
+// side by side, and then to the fewest columns, which leaves the fewest gaps.
+pub fn choose(stage: Stage, count: Size) -> Grid {
+  require 1 <= count <= stage.capacity()
+
+  claim never panics
+  claim result.stage == stage and result.count == count
+  claim every columns in 1..=count {
+    stage.tile_pixels(count, columns) <= result.tile_width * result.tile_height
+  }
+
+  var best = 1
+  for columns in 1..count + 1 {
+    invariant 1 <= best <= count
+    invariant every tried in 1..columns {
+      stage.tile_pixels(count, tried) <= stage.tile_pixels(count, best)
+    }
+
+    gain = stage.tile_pixels(count, columns) - stage.tile_pixels(count, best)
+    if gain > 0 or (gain == 0 and count.ceil_div(columns) < count.ceil_div(best)) { best = columns }
+  }
+
+  proof widest_grid_fits(stage, count)
+  rows = count.ceil_div(best)
+  prove stage.tile_width(best, rows) > 0 and stage.tile_height(best, rows) > 0
+  Grid {
+    stage,
+    count,
+    columns: best,
+    rows,
+    tile_width: stage.tile_width(best, rows),
+    tile_height: stage.tile_height(best, rows),
+  }
+}
+
+proof fn widest_grid_fits(stage: Stage, count: Size) {
+  require 1 <= count <= stage.capacity()
+
+  claim stage.max_columns() >= 1 and stage.tile_pixels(count, min(count, stage.max_columns())) > 0
+
+  columns = min(count, stage.max_columns())
+  rows = count.ceil_div(columns)
+  prove rows <= stage.max_rows()
+  prove 2 * rows <= stage.height * stage.shape.width / stage.shape.height
+  prove 2 * columns <= stage.width * stage.shape.height / stage.shape.width
+  prove stage.tile_width(columns, rows) >= 2
+  prove stage.tile_height(columns, rows) >= 2
+}
+
+// The part of the picture that one row's tiles cover. The rows are centered, even a short last one.
+pub fn Grid.row_area(self, row: Int) -> Rect {
+  require 0 <= row < @rows
+
+  width = min(@columns, @count - row * @columns) * @tile_width
+  Rect {
+    x: even_margin(@stage.width, width),
+    y: even_margin(@stage.height, @rows * @tile_height) + row * @tile_height,
+    width,
+    height: @tile_height,
+  }
+}
+
+// Tiles are numbered in reading order.
+pub fn Grid.tile(self, index: Int) -> Rect {
+  require 0 <= index < @count
+
+  claim result.width == @tile_width and result.height == @tile_height
+  claim result.is_even() and @stage.area().contains(result)
+
+  row = @row_area(index / @columns)
+  Rect { ..row, x: row.x + index % @columns * @tile_width, width: @tile_width }
+}
+
+pub proof fn tiles_never_overlap(grid: Grid, first: Int, second: Int) {
+  require 0 <= first < second < grid.count
+
+  claim not grid.tile(first).overlaps(grid.tile(second))
+}
+
+// This says what "largest" means without using the code's arithmetic. Take any even tile of exactly
+// the stage's shape, in any columns and rows that fit and hold everyone: the chosen one is as
+// large.
+pub proof fn no_larger_tile_fits(
+  stage: Stage,
+  count: Size,
+  columns: Side,
+  rows: Side,
+  width: EvenSide,
+  height: EvenSide,
+) {
+  require 1 <= count <= stage.capacity(), count <= columns * rows
+  require columns * width <= stage.width, rows * height <= stage.height
+  require width * stage.shape.height == height * stage.shape.width
+
+  claim width * height <= choose(stage, count).tile_width * choose(stage, count).tile_height
+
+  used_columns = min(columns, count)
+  used_rows = count.ceil_div(used_columns)
+  prove used_rows <= rows
+  side_fits(
+    width, used_columns, stage.width, height, used_rows, stage.height, stage.shape.width,
+    stage.shape.height,
+  )
+  side_fits(
+    height, used_rows, stage.height, width, used_columns, stage.width, stage.shape.height,
+    stage.shape.width,
+  )
+  prove width <= stage.tile_width(used_columns, used_rows)
+  prove height <= stage.tile_height(used_columns, used_rows)
+  prove width * height <= stage.tile_pixels(count, used_columns)
+}
+
+// If tiles of the right shape fit both ways, neither way limits a side to less than it is.
+proof fn side_fits(
+  side: Side,
+  repeats: Side,
+  room: Side,
+  other_side: Side,
+  other_repeats: Side,
+  other_room: Side,
+  share: Side,
+  other_share: Side,
+) {
+  require repeats * side <= room, other_repeats * other_side <= other_room
+  require side * other_share == other_side * share
+
+  claim side <= room / repeats and side <= other_room * share / other_share / other_repeats
+
+  prove side * other_share * other_repeats <= other_room * share
+  prove side * other_repeats <= other_room * share / other_share
+}

@@ -1,0 +1,65 @@
+const wide = Shape { width: 16, height: 9 }
+const hd = Stage { width: 1280, height: 720, shape: wide }
+
+// Columns, rows, and a tile's width and height.
+fn summary(stage: Stage, count: Size) -> (Int, Int, Int, Int) {
+  grid = choose(stage, count)
+  (grid.columns, grid.rows, grid.tile_width, grid.tile_height)
+}
+
+test summary {
+  hd, 1  => (1, 1, 1280, 720)
+  hd, 2  => (2, 1, 640, 360)
+  hd, 3  => (2, 2, 640, 360)
+  hd, 5  => (3, 2, 426, 240)
+  hd, 7  => (3, 3, 426, 240)
+  hd, 10 => (4, 3, 320, 180)
+  hd, 49 => (7, 7, 182, 102)
+  Stage { width: 720, height: 1280, shape: wide }, 3 => (1, 3, 720, 404)
+  Stage { ..hd, shape: Shape { width: 1, height: 1 } }, 6 => (3, 2, 360, 360)
+}
+
+test "the grid is centered, and so is a short last row" {
+  grid = choose(hd, 5)
+  expect grid.tile(0) == Rect { x: 0, y: 120, width: 426, height: 240 }
+  expect grid.tile(3) == Rect { x: 214, y: 360, width: 426, height: 240 }
+  expect grid.tile(4) == Rect { x: 640, y: 360, width: 426, height: 240 }
+}
+
+test "a full stage has the smallest tiles that there can be" {
+  expect hd.capacity() == 360 * 360
+  expect summary(hd, hd.capacity()) == (360, 360, 2, 2)
+  expect Stage { width: 2, height: 2, shape: wide }.capacity() == 0
+}
+
+// Grows a tile two pixels at a time, for as long as the exact shape would still fit its cell.
+fn plain_pixels(stage: Stage, count: Int, columns: Int) -> Int {
+  var rows = 1, width = 0, height = 0
+  while rows * columns < count { rows += 1 }
+  (across, down) = (stage.shape.width, stage.shape.height)
+  while (width + 2) * columns <= stage.width
+      and (width + 2) * down * rows <= stage.height * across {
+    width += 2
+  }
+
+  while (height + 2) * rows <= stage.height
+      and (height + 2) * across * columns <= stage.width * down {
+    height += 2
+  }
+
+  width * height
+}
+
+test "every small stage gets its largest tiles, up to exactly its capacity" {
+  shape = each(wide, Shape { width: 1, height: 1 }, Shape { width: 2, height: 3 })
+  stage = Stage { width: each(2, 6, 14, 20), height: each(2, 4, 10, 18), shape }
+  for count in 1..=stage.capacity() + 1 {
+    var most = 0
+    for columns in 1..=count { most = max(most, plain_pixels(stage, count, columns)) }
+    expect (most > 0) == (count <= stage.capacity())
+    if most > 0 {
+      (_, _, width, height) = summary(stage, count)
+      expect width * height == most
+    }
+  }
+}
