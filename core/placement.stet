@@ -1,0 +1,60 @@
+// Decides whether a frame is cropped or padded, and by how much.
+
+import ./geometry { Rect, Side, even_margin, max_side }
+
+pub type Content = camera | screen
+
+// The source is a part of the frame, which is scaled to cover the target, a part of the picture.
+pub data Placement { source: Rect, target: Rect }
+
+// A screen is always shown whole. A camera is cropped to fill the window, unless that would cut off
+// more than half of its frame, and probably part of a face, as it would for an upright phone.
+pub fn place(content: Content, width: Side, height: Side, window: Rect) -> Placement {
+  require window.is_even(), window.width >= 2, window.height >= 2
+  require window.right() <= max_side, window.bottom() <= max_side
+
+  spec whole = Rect { x: 0, y: 0, width, height }
+  claim if content == :screen { result.source == whole }
+  claim whole.contains(result.source)
+  claim 2 * result.source.width * result.source.height >= width * height
+  claim result.target.is_even() and window.contains(result.target)
+  claim result.target.width >= 2 and result.target.height >= 2
+
+  // These are the frame's and the window's proportions, over a common denominator.
+  (frame_ratio, window_ratio) = (width * window.height, window.width * height)
+  keeps_half = 2 * min(frame_ratio, window_ratio) >= max(frame_ratio, window_ratio)
+  if content == :camera and keeps_half {
+    Placement { source: cropped(width, height, window), target: window }
+  } else {
+    Placement { source: Rect { x: 0, y: 0, width, height }, target: padded(width, height, window) }
+  }
+}
+
+// The middle of the frame, in the window's proportions.
+fn cropped(width: Side, height: Side, window: Rect) -> Rect {
+  kept_width = min(width, (height * window.width).ceil_div(window.height))
+  kept_height = min(height, (width * window.height).ceil_div(window.width))
+  Rect {
+    x: (width - kept_width) / 2,
+    y: (height - kept_height) / 2,
+    width: kept_width,
+    height: kept_height,
+  }
+}
+
+// The middle of the window, in the frame's proportions.
+fn padded(width: Side, height: Side, window: Rect) -> Rect {
+  shown_width = min(window.width, nearest_even_side(window.height * width, height))
+  shown_height = min(window.height, nearest_even_side(window.width * height, width))
+  Rect {
+    x: window.x + even_margin(window.width, shown_width),
+    y: window.y + even_margin(window.height, shown_height),
+    width: shown_width,
+    height: shown_height,
+  }
+}
+
+// Never 0, so that even a sliver of a frame is shown.
+fn nearest_even_side(numerator: Size, denominator: Side) -> Int {
+  max(2, (numerator / denominator + 1) / 2 * 2)
+}
