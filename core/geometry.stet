@@ -17,6 +17,13 @@ pub fn Rect.is_even(self) -> Bool {
   @x % 2 == 0 and @y % 2 == 0 and @width % 2 == 0 and @height % 2 == 0
 }
 
+// The same area in a plane that has one sample for every `step` pixels.
+internal fn Rect.in_samples(self, step: Int) -> Rect {
+  require 1 <= step <= 2, @is_even()
+
+  Rect { x: @x / step, y: @y / step, width: @width / step, height: @height / step }
+}
+
 pub fn Rect.contains(self, inner: Rect) -> Bool {
   @x <= inner.x and inner.right() <= @right() and @y <= inner.y and inner.bottom() <= @bottom()
 }

@@ -110,6 +110,16 @@ pub fn Picture.plane(self, channel: Channel) -> read Plane {
   }
 }
 
+internal fn Picture.row_to_edit(self, channel: Channel, y: Int) -> edit [u8] {
+  edit plane = match channel {
+    :luma => @luma
+    :blue => @blue
+    :red => @red
+  }
+
+  plane.samples[y * plane.stride..][..plane.width]
+}
+
 pub fn Picture.color_at(self, x: Int, y: Int) -> Color {
   require 0 <= x < @width(), 0 <= y < @height()
 

@@ -1,0 +1,53 @@
+const gray = Color { luma: 100, blue: 128, red: 128 }
+
+// Neither side is a whole number of blocks.
+fn seen_canvas() -> Canvas {
+  var canvas = Canvas(38, 18, gray)
+  _ = canvas.take_changed_blocks()
+  canvas
+}
+
+test "every block is new once" {
+  var canvas = Canvas(20, 18, gray)
+  expect canvas.take_changed_blocks() == [
+    Rect { x: 0, y: 0, width: 16, height: 16 },
+    Rect { x: 16, y: 0, width: 4, height: 16 },
+    Rect { x: 0, y: 16, width: 16, height: 2 },
+    Rect { x: 16, y: 16, width: 4, height: 2 },
+  ]
+
+  expect canvas.take_changed_blocks() == []
+}
+
+test "writing what's already there changes no block" {
+  var canvas = seen_canvas()
+  canvas.fill(Rect { x: 0, y: 0, width: 38, height: 18 }, gray)
+  expect canvas.take_changed_blocks() == []
+}
+
+test "any one sample changes just the block that it's in" {
+  channel = each(Channel.all)
+  var canvas = seen_canvas()
+  for y in 0..18 by channel.step {
+    for x in 0..38 by channel.step {
+      canvas.write(channel, x / channel.step, y / channel.step, [7])
+      blocks = canvas.take_changed_blocks()
+      expect blocks.size == 1 and blocks[0].contains(Rect { x, y, width: 1, height: 1 })
+      expect canvas.picture.color_at(x, y).sample(channel) == 7
+    }
+  }
+}
+
+test "a fill covers its area and no more" {
+  var canvas = seen_canvas()
+  area = Rect { x: 14, y: 2, width: 4, height: 6 }
+  color = Color { luma: 1, blue: 2, red: 3 }
+  canvas.fill(area, color)
+  expect canvas.take_changed_blocks().map(block => (block.x, block.y)) == [(0, 0), (16, 0)]
+  for y in 0..18 {
+    for x in 0..38 {
+      is_inside = area.contains(Rect { x, y, width: 1, height: 1 })
+      expect canvas.picture.color_at(x, y) == if is_inside { color } else { gray }
+    }
+  }
+}
