@@ -11,6 +11,7 @@ pub data Rect { x: Coordinate, y: Coordinate, width: Coordinate, height: Coordin
 
 pub fn Rect.right(self) -> Int { @x + @width }
 pub fn Rect.bottom(self) -> Int { @y + @height }
+pub fn Rect.has_row(self, y: Int) -> Bool { @y <= y < @bottom() }
 
 // A color sample covers 2 by 2 pixels, so an even rectangle shares none with its surroundings.
 pub fn Rect.is_even(self) -> Bool {
