@@ -1,10 +1,14 @@
 // Combines the frames of everyone in a call into one picture.
+//
+// Tell a Gallery who joins and leaves, and submit their frames as they arrive. Whenever it's time
+// to send a picture, call `compose`, which repaints the tiles that have something new to show.
 
 pub module
 
+import ./core/canvas { Canvas }
 import ./core/geometry
 import ./core/grid { Stage }
-import ./core/painter
+import ./core/painter { Painter, Plan }
 import ./core/picture
 import ./core/placement
 
@@ -20,6 +24,8 @@ pub type Picture = picture.Picture
 pub type BadPlane = picture.BadPlane
 pub type Content = placement.Content
 pub type Frame = painter.Frame
+pub type Style = painter.Style
+pub type BorderWidth = painter.BorderWidth
 
 // Any number that you choose for a caller, such as their stream's id.
 pub type CallerId = Int
@@ -39,10 +45,35 @@ Refusal is Shown {
   }
 }
 
+pub data Tile { caller: CallerId, area: Rect }
+
+pub data Update {
+  // The blocks of 16 by 16 pixels that differ from the last update's, in reading order. Those at
+  // the right and the bottom are cut off where the picture ends. The first update lists them all.
+  changed_blocks: List<Rect>,
+  repainted: List<CallerId>,
+}
+
 type Caller { frame: Frame? = none }
 
+// All that decides a tile's pixels. The timestamp stands for the frame, since no two that are kept
+// share one.
+type Look { area: Rect, timestamp: Int? }
+
+// What the canvas shows of a caller.
+type View { look: Look? = none, plan: Plan? = none }
+
 // The callers are in the order in which they joined, which is the order of their tiles.
-pub type Gallery { stage: Stage, callers: Map<CallerId, Caller> }
+pub type Gallery {
+  stage: Stage,
+  callers: Map<CallerId, Caller>,
+  views: Map<CallerId, View>,
+  canvas: Canvas,
+  painter: Painter,
+  background: Color,
+  // How many tiles the background was last painted around.
+  painted_count: Size,
+}
   claim @callers.size <= @stage.capacity()
 
   // For as long as a caller stays, their frame is only ever replaced by a newer one.
@@ -60,10 +91,19 @@ pub fn Gallery.new(
   width: EvenSide,
   height: EvenSide,
   tile_shape: Shape = Shape { width: 16, height: 9 },
+  style: Style = Style {},
 ) -> Gallery {
   claim result.size() == 0
 
-  Gallery { stage: Stage { width, height, shape: tile_shape }, callers: Map() }
+  Gallery {
+    stage: Stage { width, height, shape: tile_shape },
+    callers: Map(),
+    views: Map(),
+    canvas: Canvas(width, height, style.background),
+    painter: Painter(style),
+    background: style.background,
+    painted_count: 0,
+  }
 }
 
 // How many callers there are.
@@ -98,6 +138,7 @@ pub fn Gallery.leave(edit self, id: CallerId) fails Refusal {
 
   if not @has(id) { fail :unknown_caller(id) }
   @callers.retain((other, _) => other != id)
+  _ = @views.swap_remove(id)
 }
 
 // Takes over a frame without copying it, and keeps it until a newer one comes. No scaling is done
@@ -119,6 +160,47 @@ pub fn Gallery.submit(edit self, id: CallerId, take frame: Frame) -> Receipt fai
   caller.frame = frame
   :kept
 }
+
+// Where each caller goes in the next picture, in reading order.
+pub fn Gallery.tiles(self) -> List<Tile> {
+  claim result.size == @size()
+  claim every index, tile in result {
+    tile.caller == @callers.keys()[index] and tile.area == grid.choose(@stage, @size()).tile(index)
+  }
+
+  if @size() == 0 { return [] }
+  chosen = grid.choose(@stage, @size())
+  ids = @callers.keys()
+  List.filled_by(ids.size, index => Tile { caller: ids[index], area: chosen.tile(index) })
+}
+
+// Brings the picture up to date, and says what has changed since the last call.
+pub fn Gallery.compose(edit self) -> Update {
+  claim identical(@callers, old @callers)
+
+  if @painted_count != @size() {
+    gaps = if @size() == 0 { [@stage.area()] } else { grid.choose(@stage, @size()).gaps() }
+    for gap in gaps { @canvas.fill(gap, @background) }
+    @painted_count = @size()
+  }
+
+  var repainted = List<CallerId>()
+  for tile in @tiles() {
+    caller = @callers.get(tile.caller) else panic("every tile has a caller")
+    look = Look { area: tile.area, timestamp: caller.frame?.timestamp }
+    edit view = @views.get_or_insert(tile.caller, View {})
+    if view.look == look { continue }
+
+    @painter.paint(edit @canvas, tile.area, caller.frame, edit view.plan)
+    view.look = look
+    repainted.push(tile.caller)
+  }
+
+  Update { changed_blocks: @canvas.take_changed_blocks(), repainted }
+}
+
+// The picture as `compose` last left it. It's lent, and not copied, and its rows aren't padded.
+pub fn Gallery.picture(self) -> read Picture { @canvas.picture }
 
 spec fn Gallery.differs_only_in(self, id: CallerId, before: Gallery) -> Bool {
   every other: CallerId {

@@ -54,3 +54,85 @@ test "a refusal says what's wrong" {
   expect "{Refusal.already_joined(7)}" == "caller 7 is already in the gallery"
   expect "{Refusal.full(2)}" == "the picture only has room for 2 callers"
 }
+
+fn Gallery.send(edit self, id: CallerId, take frame: Frame) { expect @submit(id, frame) == :kept }
+
+fn Gallery.color_of(edit self, id: CallerId) -> Color {
+  area = @tiles().first_where(tile => tile.caller == id)?.area else panic("no such caller")
+  _ = @compose()
+  @picture().color_at(area.x + area.width / 2, area.y + area.height / 2)
+}
+
+test "the first picture is all new, even if it's empty" {
+  var gallery = gallery_of([])
+  expect gallery.compose().changed_blocks.size == 8 * 5
+  expect gallery.picture().color_at(127, 71) == Style {}.background
+}
+
+test "a late caller keeps their last frame, and isn't repainted" {
+  var gallery = gallery_of([ann, bo])
+  gallery.send(ann, flat(gray(10), 1))
+  gallery.send(bo, flat(gray(20), 1))
+  expect gallery.compose().repainted == [ann, bo]
+
+  gallery.send(bo, flat(gray(30), 2))
+  expect gallery.submit(ann, flat(gray(40), 0)) == :stale
+  expect gallery.compose().repainted == [bo]
+  expect gallery.color_of(ann) == gray(10) and gallery.color_of(bo) == gray(30)
+
+  update = gallery.compose()
+  expect update.repainted == [] and update.changed_blocks == []
+}
+
+test "a late caller's frame moves with their tile" {
+  var gallery = gallery_of([ann])
+  gallery.send(ann, flat(gray(10), 1))
+  _ = gallery.compose()
+  gallery.join(bo)
+  expect gallery.color_of(ann) == gray(10) and gallery.color_of(bo) == Style {}.padding
+}
+
+test "a newcomer only repaints the tiles that move" {
+  var gallery = gallery_of([ann, bo, cy])
+  _ = gallery.compose()
+  gallery.join(4)
+  expect gallery.compose().repainted == [cy, 4]
+}
+
+test "nothing is left of a caller who has gone" {
+  var gallery = gallery_of([ann])
+  gallery.send(ann, flat(gray(10), 1))
+  _ = gallery.compose()
+
+  // They come back before the next picture, to the same tile and with the same timestamp.
+  gallery.leave(ann)
+  gallery.join(ann)
+  gallery.send(ann, flat(gray(20), 1))
+  expect gallery.color_of(ann) == gray(20)
+
+  gallery.leave(ann)
+  _ = gallery.compose()
+  expect gallery.picture().luma.samples.all(luma => luma == Style {}.background.luma)
+}
+
+test "a pointer that appears on a screen changes one block" {
+  var gallery = gallery_of([ann])
+  var luma = List.filled(248 * 136, u8(200))
+  color = List.filled(124 * 68, u8(128))
+  gallery.send(ann, Frame {
+    picture: Picture(248, 136, luma, color, color),
+    timestamp: 1,
+    content: :screen,
+  })
+
+  _ = gallery.compose()
+
+  luma[40 * 248 + 70] = 0
+  gallery.send(ann, Frame {
+    picture: Picture(248, 136, luma, color, color),
+    timestamp: 2,
+    content: :screen,
+  })
+
+  expect gallery.compose().changed_blocks == [Rect { x: 32, y: 16, width: 16, height: 16 }]
+}

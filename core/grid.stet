@@ -104,7 +104,7 @@ proof fn widest_grid_fits(stage: Stage, count: Size) {
 }
 
 // The part of the picture that one row's tiles cover. The rows are centered, even a short last one.
-pub fn Grid.row_area(self, row: Int) -> Rect {
+fn Grid.row_area(self, row: Int) -> Rect {
   require 0 <= row < @rows
 
   width = min(@columns, @count - row * @columns) * @tile_width
@@ -125,6 +125,24 @@ pub fn Grid.tile(self, index: Int) -> Rect {
 
   row = @row_area(index / @columns)
   Rect { ..row, x: row.x + index % @columns * @tile_width, width: @tile_width }
+}
+
+// Covers everything that the tiles don't, and nothing twice. Some of the rectangles may be empty.
+pub fn Grid.gaps(self) -> List<Rect> {
+  whole = @stage.area()
+  bottom = @row_area(@rows - 1).bottom()
+  var gaps: List<Rect> = [
+    Rect { ..whole, height: @row_area(0).y },
+    Rect { ..whole, y: bottom, height: whole.height - bottom },
+  ]
+
+  for row in 0..@rows {
+    area = @row_area(row)
+    gaps.push(Rect { ..area, x: 0, width: area.x })
+    gaps.push(Rect { ..area, x: area.right(), width: whole.width - area.right() })
+  }
+
+  gaps
 }
 
 pub proof fn tiles_never_overlap(grid: Grid, first: Int, second: Int) {

@@ -63,3 +63,18 @@ test "every small stage gets its largest tiles, up to exactly its capacity" {
     }
   }
 }
+
+test "the tiles and the gaps cover every pixel exactly once" {
+  stage = Stage { width: each(22, 40), height: each(18, 30), shape: wide }
+  grid = choose(stage, each(1..14))
+  areas = grid.gaps() + List.filled_by(grid.count, index => grid.tile(index))
+  var covers = List.filled(stage.width * stage.height, 0)
+  for area in areas {
+    expect area.is_even() and stage.area().contains(area)
+    for y in area.y..area.bottom() {
+      for x in area.x..area.right() { covers[y * stage.width + x] += 1 }
+    }
+  }
+
+  expect covers.all(count => count == 1)
+}
