@@ -54,11 +54,11 @@ pub data Update {
   repainted: List<CallerId>,
 }
 
-type Caller { frame: Frame? = none }
+type Caller { frame: Frame? = none, is_muted: Bool = false }
 
 // All that decides a tile's pixels. The timestamp stands for the frame, since no two that are kept
 // share one.
-type Look { area: Rect, timestamp: Int? }
+type Look { area: Rect, timestamp: Int?, is_muted: Bool }
 
 // What the canvas shows of a caller.
 type View { look: Look? = none, plan: Plan? = none }
@@ -120,6 +120,10 @@ pub fn Gallery.frame_of(self, id: CallerId) -> read Frame? {
   try caller.frame
 }
 
+pub fn Gallery.is_muted(self, id: CallerId) -> Bool {
+  @callers.get(id) is some(caller) and caller.is_muted
+}
+
 // Adds a caller, whose tile comes after all the others. It's blank until they send a frame.
 pub fn Gallery.join(edit self, id: CallerId) fails Refusal {
   claim fails == ((old self).has(id) or (old self).size() == @capacity())
@@ -161,6 +165,16 @@ pub fn Gallery.submit(edit self, id: CallerId, take frame: Frame) -> Receipt fai
   :kept
 }
 
+// Shows or hides a caller's mute badge. That doesn't wait for their next frame.
+pub fn Gallery.set_muted(edit self, id: CallerId, is_muted: Bool) fails Refusal {
+  claim fails == not (old self).has(id)
+  claim if succeeds { @is_muted(id) == is_muted }
+  claim @differs_only_in(id, old self)
+
+  edit caller = @callers.get(id) else fail :unknown_caller(id)
+  caller.is_muted = is_muted
+}
+
 // Where each caller goes in the next picture, in reading order.
 pub fn Gallery.tiles(self) -> List<Tile> {
   claim result.size == @size()
@@ -187,11 +201,11 @@ pub fn Gallery.compose(edit self) -> Update {
   var repainted = List<CallerId>()
   for tile in @tiles() {
     caller = @callers.get(tile.caller) else panic("every tile has a caller")
-    look = Look { area: tile.area, timestamp: caller.frame?.timestamp }
+    look = Look { area: tile.area, timestamp: caller.frame?.timestamp, is_muted: caller.is_muted }
     edit view = @views.get_or_insert(tile.caller, View {})
     if view.look == look { continue }
 
-    @painter.paint(edit @canvas, tile.area, caller.frame, edit view.plan)
+    @painter.paint(edit @canvas, tile.area, caller.frame, caller.is_muted, edit view.plan)
     view.look = look
     repainted.push(tile.caller)
   }

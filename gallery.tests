@@ -136,3 +136,28 @@ test "a pointer that appears on a screen changes one block" {
 
   expect gallery.compose().changed_blocks == [Rect { x: 32, y: 16, width: 16, height: 16 }]
 }
+
+test "muting a late caller changes just the badge's blocks, and unmuting restores them" {
+  var gallery = gallery_of([ann])
+  gallery.send(ann, flat(gray(10), 1))
+  _ = gallery.compose()
+  before = copy gallery.picture().luma.samples
+
+  gallery.set_muted(ann, true)
+  corners = gallery.compose().changed_blocks.map(block => (block.x, block.y))
+  expect corners == [(0, 48), (16, 48), (0, 64), (16, 64)]
+  expect gallery.is_muted(ann) and gallery.picture().color_at(7, 58).red > 200
+
+  gallery.set_muted(ann, false)
+  expect gallery.compose().changed_blocks.size == 4
+  expect gallery.picture().luma.samples == before
+  expect gallery.set_muted(bo, true) fails :unknown_caller(-3)
+}
+
+test "a mute that's undone before the next picture repaints nothing" {
+  var gallery = gallery_of([ann])
+  _ = gallery.compose()
+  gallery.set_muted(ann, true)
+  gallery.set_muted(ann, false)
+  expect gallery.compose().repainted == []
+}

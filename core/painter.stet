@@ -1,5 +1,6 @@
-// Paints a tile: its border, and inside that the frame and any padding.
+// Paints a tile: its border, and inside that the frame, any padding and the mute badge.
 
+import ./badge { Badge }
 import ./canvas { Canvas }
 import ./filter { Axis, Filter }
 import ./geometry { Coordinate, EvenSide, Rect }
@@ -51,22 +52,35 @@ fn Plan.new(placement: Placement) -> Plan {
   Plan { placement, luma: Filters(placement, 1), color: Filters(placement, 2) }
 }
 
-pub type Painter { style: Style, scaler: Scaler, line: List<u8> }
+pub type Painter { style: Style, scaler: Scaler, badge: Badge, line: List<u8> }
 
-pub fn Painter.new(style: Style) -> Painter { Painter { style, scaler: Scaler(), line: [] } }
+pub fn Painter.new(style: Style) -> Painter {
+  Painter { style, scaler: Scaler(), badge: Badge(2), line: [] }
+}
 
 // Paints all of a tile, and brings the caller's plan up to date. Each row is put together before
 // it's written, since the canvas would take a sample that's painted over for a change.
-pub fn Painter.paint(edit self, edit canvas: Canvas, tile: Rect, frame: Frame?, edit plan: Plan?) {
+pub fn Painter.paint(
+  edit self,
+  edit canvas: Canvas,
+  tile: Rect,
+  frame: Frame?,
+  is_muted: Bool,
+  edit plan: Plan?,
+) {
   window = @style.window(tile.width, tile.height)
   if frame is some(shown) {
     placement = place(shown.content, shown.picture.width(), shown.picture.height(), window)
     if plan?.placement != placement { plan = Plan(placement) }
   }
 
+  badge_area = badge.area_in(window)
+  if is_muted and @badge.side != badge_area.width { @badge = Badge(badge_area.width) }
+
   for channel in Channel.all {
     area = tile.in_samples(channel.step)
     inside = window.in_samples(channel.step)
+    corner = badge_area.in_samples(channel.step)
     @line.grow_to(area.width, 0)
     edit line = @line[..area.width]
     for y in 0..area.height {
@@ -77,6 +91,10 @@ pub fn Painter.paint(edit self, edit canvas: Canvas, tile: Rect, frame: Frame?, 
 
       if frame is some(shown) and plan is some(ready) {
         add_frame_row(edit @scaler, shown.picture, ready, channel, y, edit line)
+      }
+
+      if is_muted and corner.has_row(y) {
+        @badge.blend_row(channel, y - corner.y, edit line[corner.x..corner.right()])
       }
 
       canvas.write(channel, area.x, area.y + y, line)

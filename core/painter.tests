@@ -9,7 +9,7 @@ fn green_frame(width: Int, height: Int, content: Content) -> Frame {
 // Paints the frames in turn, and returns a letter for each 2 by 2 pixels of the canvas.
 fn sketch(frames: [Frame?]) -> List<Text> {
   var canvas = Canvas(20, 12, style.background), painter = Painter(style), plan: Plan? = none
-  for frame in frames { painter.paint(edit canvas, tile, frame, edit plan) }
+  for frame in frames { painter.paint(edit canvas, tile, frame, false, edit plan) }
   List.filled_by(6, row => {
     List.filled_by(10, column => letter(canvas.picture, 2 * column, 2 * row)).join("")
   })

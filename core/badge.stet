@@ -1,0 +1,85 @@
+// The mute badge: a white microphone, struck through, on a red disc.
+
+import ./geometry { Coordinate, EvenSide, Rect }
+import ./picture { Channel, Color }
+
+pub const disc_color = Color { luma: 98, blue: 105, red: 206 }
+pub const icon_color = Color { luma: 235, blue: 128, red: 128 }
+
+// Where the badge goes, in the bottom left corner of a tile's window. It's a sixth of the window's
+// shorter side, within sizes that are easy to read, and never more than half unless that's under 2.
+pub fn area_in(window: Rect) -> Rect {
+  require window.is_even(), window.width >= 2, window.height >= 2
+
+  claim result.is_even() and window.contains(result)
+  claim result.width == result.height and result.width >= 2
+
+  shorter = min(window.width, window.height)
+  side = max(2, min((shorter / 6).clamp(16, 64), shorter / 2) / 2 * 2)
+  margin = side / 8 * 2
+  Rect { x: window.x + margin, y: window.bottom() - margin - side, width: side, height: side }
+}
+
+// Each sample looks at this many points each way, which smooths the edges.
+const points = 4
+
+// How many of a sample's points the badge covers, and the sum of its values at those.
+type Ink { covered: u16, total: u16 }
+
+// The badge at one size, with a square of inks for each channel.
+pub type Badge { pub readonly side: EvenSide, inks: List<List<Ink>> }
+
+pub fn Badge.new(side: EvenSide) -> Badge {
+  inks = Channel.all.map(channel => {
+    width = side / channel.step
+    List.filled_by(width * width, at => ink_at(at % width, at / width, width, channel))
+  })
+
+  Badge { side, inks }
+}
+
+// Lays one of the badge's rows over the samples that are behind it.
+pub fn Badge.blend_row(self, channel: Channel, y: Coordinate, edit behind: [u8]) {
+  require behind.size == @side / channel.step
+
+  all: u16 = points * points
+  for x, ink in @inks[Int(channel)].chunk(y, behind.size) {
+    behind[x] = u8((u16(behind[x]) * (all - ink.covered) + ink.total + all / 2) / all)
+  }
+}
+
+fn ink_at(x: Int, y: Int, width: Int, channel: Channel) -> Ink {
+  var ink = Ink { covered: 0, total: 0 }
+  radius = F64(width * points) / 2.0
+  for down in y * points..(y + 1) * points {
+    for across in x * points..(x + 1) * points {
+      if color_at((F64(across) + 0.5) / radius - 1.0, (F64(down) + 0.5) / radius - 1.0)
+          is some(color) {
+        ink.covered += 1
+        ink.total += color.sample(channel)
+      }
+    }
+  }
+
+  ink
+}
+
+// The disc has a radius of 1 around the origin, and y points down.
+fn color_at(x: F64, y: F64) -> Color? {
+  if length(x, y) > 1.0 { return none }
+
+  // The stroke has a gap on each side, to set it off from the microphone.
+  along = ((x + y) / 2.0).clamp(-0.5, 0.5)
+  from_stroke = length(x - along, y - along)
+  is_icon = from_stroke <= 0.065 or (from_stroke > 0.14 and is_microphone(x, y))
+  if is_icon { icon_color } else { disc_color }
+}
+
+fn is_microphone(x: F64, y: F64) -> Bool {
+  is_head = length(x, y - y.clamp(-0.42, 0.0)) <= 0.21
+  is_cradle = y >= 0.0 and 0.33 <= length(x, y) <= 0.45
+  is_stem = x.abs() <= 0.06 and 0.4 <= y <= 0.68
+  is_head or is_cradle or is_stem
+}
+
+fn length(x: F64, y: F64) -> F64 { (x * x + y * y).sqrt() }
