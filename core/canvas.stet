@@ -29,6 +29,8 @@ pub fn Canvas.new(width: EvenSide, height: EvenSide, color: Color) -> Canvas {
 
 // Writes part of one row. Here x and y count the channel's samples, and not pixels.
 pub fn Canvas.write(edit self, channel: Channel, x: Coordinate, y: Coordinate, samples: [u8]) {
+  require x + samples.size <= @picture.plane(channel).width, y < @picture.plane(channel).height
+
   edit strip = @strips[y * channel.step / block_size]
   strip.was_written = true
   edit changes = if channel == :luma { strip.luma_changes } else { strip.color_changes }
