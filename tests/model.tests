@@ -1,0 +1,224 @@
+// Runs generated calls on a gallery, and on a model that draws every picture from nothing. The
+// model takes the tiles, the crops and the badge's artwork from the real code, as those have their
+// own claims and tests. It remembers, scales, layers and compares by itself.
+
+import ../core/badge { Badge }
+import ../core/placement { place }
+import ../core/plain_scaler { plain_scale }
+import ../core/samples { noise }
+import ../gallery { Channel, Color, Content, Frame, Gallery, Picture, Rect, Shape, Style }
+
+type Id = Int where 0 <= it <= 4
+type Timestamp = Int where 0 <= it <= 5
+type FrameSide = Int where 1 <= it <= 70
+type HalfSide = Int where 3 <= it <= 36
+type HalfBorder = Int where 0 <= it <= 2
+
+data Shot { width: FrameSide, height: FrameSide, content: Content, timestamp: Timestamp, seed: u8 }
+
+type Step = join(Id) | leave(Id) | mute(Id, Bool) | submit(Id, Shot)
+
+// A picture is composed after each round.
+type Round = List<Step> where it.size <= 6
+type Rounds = List<Round> where it.size <= 6
+
+data Member { id: Int, frame: Frame? = none, is_muted: Bool = false, is_new: Bool = true }
+
+// Each channel's rows.
+type Image = List<List<List<u8>>>
+
+fn take_step(edit gallery: Gallery, edit members: List<Member>, step: Step) {
+  match step {
+    :join(id) => if members.any(member => member.id == id) {
+      expect gallery.join(id) fails :already_joined(_)
+    } else {
+      gallery.join(id)
+      members.push(Member { id })
+    }
+    :leave(id) => if members.find_where(member => member.id == id) is some(at) {
+      gallery.leave(id)
+      members.remove(at)
+    } else {
+      expect gallery.leave(id) fails :unknown_caller(_)
+    }
+    :mute(id, is_muted) => if edit members.first_where(member => member.id == id) is some(member) {
+      gallery.set_muted(id, is_muted)
+      member.is_muted = is_muted
+    }
+    :submit(id, shot) => if edit members.first_where(member => member.id == id) is some(member) {
+      picture = noise(shot.width, shot.height, shot.seed, padding: shot.seed % 3)
+      frame = Frame { picture, timestamp: shot.timestamp, content: shot.content }
+      is_newer = shot.timestamp > (member.frame?.timestamp else -1)
+      expect gallery.submit(id, frame) == if is_newer { :kept } else { :stale }
+      if is_newer { (member.frame, member.is_new) = (frame, true) }
+    }
+  }
+}
+
+fn fill(edit rows: List<List<u8>>, area: Rect, channel: Channel, color: Color) {
+  for y in area.y..area.bottom() {
+    for x in area.x..area.right() {
+      rows[y / channel.step][x / channel.step] = color.sample(channel)
+    }
+  }
+}
+
+fn draw_tile(
+  edit rows: List<List<u8>>,
+  channel: Channel,
+  tile: Rect,
+  member: Member,
+  style: Style,
+) {
+  var border = style.border_width
+  while 4 * border > min(tile.width, tile.height) { border -= 2 }
+  window = Rect {
+    x: tile.x + border,
+    y: tile.y + border,
+    width: tile.width - 2 * border,
+    height: tile.height - 2 * border,
+  }
+
+  fill(edit rows, tile, channel, style.border)
+  fill(edit rows, window, channel, style.padding)
+
+  step = channel.step
+  if member.frame is some(frame) {
+    placed = place(frame.content, frame.picture.width(), frame.picture.height(), window)
+    (width, height) = (placed.target.width / step, placed.target.height / step)
+    for y, row in plain_scale(frame.picture.plane(channel), step, placed.source, width, height) {
+      for x, sample in row {
+        rows[placed.target.y / step + y][placed.target.x / step + x] = sample
+      }
+    }
+  }
+
+  if member.is_muted {
+    area = badge.area_in(window)
+    artwork = Badge(area.width)
+    for y in 0..area.height / step {
+      artwork.blend_row(
+        channel,
+        y,
+        edit rows[area.y / step + y][area.x / step..area.right() / step],
+      )
+    }
+  }
+}
+
+fn draw(width: Int, height: Int, tiles: [Rect], members: [Member], style: Style) -> Image {
+  Channel.all.map(channel => {
+    blank_row = List.filled(width / channel.step, style.background.sample(channel))
+    var rows = List.filled(height / channel.step, blank_row)
+    for at, member in members { draw_tile(edit rows, channel, tiles[at], member, style) }
+    rows
+  })
+}
+
+fn image_of(picture: Picture) -> Image {
+  Channel.all.map(channel => {
+    plane = picture.plane(channel)
+    List.filled_by(plane.height, y => copy plane.row(y))
+  })
+}
+
+fn differs_in(block: Rect, before: Image, after: Image) -> Bool {
+  for at, channel in Channel.all {
+    for y in block.y / channel.step..block.bottom() / channel.step {
+      for x in block.x / channel.step..block.right() / channel.step {
+        if before[at][y][x] != after[at][y][x] { return true }
+      }
+    }
+  }
+
+  false
+}
+
+fn changed_blocks(width: Int, height: Int, last: Image?, image: Image) -> List<Rect> {
+  var blocks = List<Rect>()
+  for y in 0..height by 16 {
+    for x in 0..width by 16 {
+      block = Rect { x, y, width: min(16, width - x), height: min(16, height - y) }
+      if last is some(before) and not differs_in(block, before, image) { continue }
+      blocks.push(block)
+    }
+  }
+
+  blocks
+}
+
+fn check_call(width: Int, height: Int, shape: Shape, style: Style, rounds: [List<Step>]) {
+  var gallery = Gallery(width, height, shape, style), members = List<Member>()
+  var last_image: Image? = none, last_shown = Map<Int, (Rect, Bool)>()
+  for round in rounds {
+    for step in round { take_step(edit gallery, edit members, step) }
+    update = gallery.compose()
+    expect gallery.tiles().map(tile => tile.caller) == members.map(member => member.id)
+
+    tiles = gallery.tiles().map(tile => tile.area)
+    image = draw(width, height, tiles, members, style)
+    expect image_of(gallery.picture()) == image
+    expect update.changed_blocks == changed_blocks(width, height, last_image, image)
+    last_image = image
+
+    var repainted = List<Int>()
+    for at, edit member in members {
+      shown = (tiles[at], member.is_muted)
+      if member.is_new or last_shown.get(member.id) != shown { repainted.push(member.id) }
+      last_shown[member.id] = shown
+      member.is_new = false
+    }
+
+    expect update.repainted == repainted
+  }
+}
+
+test "every picture, changed block and repaint agrees with the model" (
+  half_width: HalfSide,
+  half_height: HalfSide,
+  half_border: HalfBorder,
+  is_square: Bool,
+  rounds: Rounds,
+) {
+  shape = if is_square { Shape { width: 1, height: 1 } } else { Shape { width: 4, height: 3 } }
+  style = Style { border_width: 2 * half_border }
+
+  // Most generated steps would do nothing in an empty call.
+  opening: List<Step> = [:join(0), :join(1), :join(2)]
+  check_call(2 * half_width, 2 * half_height, shape, style, [opening] + rounds)
+}
+
+fn shot(width: Int, height: Int, content: Content, timestamp: Int) -> Shot {
+  Shot { width, height, content, timestamp, seed: u8(width + timestamp) }
+}
+
+test "so does a call whose tiles are several bands high" {
+  check_call(262, 150, Shape { width: 16, height: 9 }, Style {}, [
+    [:join(0), :submit(0, shot(70, 53, :camera, 1)), :mute(0, true)],
+    [:join(1), :submit(1, shot(69, 70, :screen, 1))],
+    [:join(2), :submit(2, shot(21, 70, :camera, 3)), :submit(0, shot(33, 17, :screen, 2))],
+    [:submit(2, shot(70, 21, :camera, 2)), :mute(1, true)],
+    [:leave(0), :join(3)],
+    [:leave(1), :leave(2), :leave(3)],
+  ])
+}
+
+test "whatever one caller sends, no other tile changes" (
+  first: Shot,
+  second: Shot,
+  is_muted: Bool,
+) {
+  var gallery = Gallery(66, 38, style: Style { border_width: 0 }), members = List<Member>()
+  for id in 0..5 { take_step(edit gallery, edit members, :join(id)) }
+  for id in [0, 2, 3, 4] { take_step(edit gallery, edit members, :submit(id, first)) }
+  _ = gallery.compose()
+  before = image_of(gallery.picture())
+
+  take_step(edit gallery, edit members, :submit(1, second))
+  gallery.set_muted(1, is_muted)
+  _ = gallery.compose()
+  after = image_of(gallery.picture())
+  for tile in gallery.tiles() {
+    expect tile.caller == 1 or not differs_in(tile.area, before, after)
+  }
+}
