@@ -12,6 +12,16 @@ pub table Channel | step: Int {
 // Brightness and the two color differences, also called Y, Cb and Cr.
 pub data Color { luma: u8, blue: u8, red: u8 }
 
+// Converts as BT.601 does, to video's usual range, in which black is 16 and white is 235.
+pub fn Color.from_rgb(red: u8, green: u8, blue: u8) -> Color {
+  (r, g, b) = (Int(red), Int(green), Int(blue))
+  Color {
+    luma: u8(16 + ((66 * r + 129 * g + 25 * b + 128) >> 8)),
+    blue: u8(128 + ((112 * b - 38 * r - 74 * g + 128) >> 8)),
+    red: u8(128 + ((112 * r - 94 * g - 18 * b + 128) >> 8)),
+  }
+}
+
 pub fn Color.sample(self, channel: Channel) -> u8 {
   match channel {
     :luma => @luma

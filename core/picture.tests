@@ -34,3 +34,10 @@ test "a filled picture has its color everywhere" (color: Color) {
   picture = Picture.filled(5, 3, color)
   expect picture.color_at(0, 0) == color and picture.color_at(4, 2) == color
 }
+
+test "red, green and blue are converted to video's range" {
+  expect Color.from_rgb(0, 0, 0) == Color { luma: 16, blue: 128, red: 128 }
+  expect Color.from_rgb(255, 255, 255) == Color { luma: 235, blue: 128, red: 128 }
+  expect Color.from_rgb(255, 0, 0) == Color { luma: 82, blue: 90, red: 240 }
+  expect Color.from_rgb(0, 0, 255) == Color { luma: 41, blue: 240, red: 110 }
+}

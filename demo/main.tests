@@ -1,0 +1,9 @@
+test "while Bo's network stalls, Bo's tile is left alone" {
+  var call = Gallery(width, height)
+  play(edit call, Person.bo.joins)
+  expect call.compose().repainted == [Int(Person.bo)]
+  play(edit call, 30)
+  expect call.compose().repainted == []
+  play(edit call, 45)
+  expect call.compose().repainted == [Int(Person.bo)]
+}
