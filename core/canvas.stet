@@ -31,6 +31,10 @@ pub fn Canvas.new(width: EvenSide, height: EvenSide, color: Color) -> Canvas {
 pub fn Canvas.write(edit self, channel: Channel, x: Coordinate, y: Coordinate, samples: [u8]) {
   require x + samples.size <= @picture.plane(channel).width, y < @picture.plane(channel).height
 
+  // A tile's rows are too short and far apart for the processor to see the next ones coming.
+  plane = @picture.plane(channel)
+  for at in 0..samples.size + 63 by 64 { plane.samples.prefetch((y + 4) * plane.stride + x + at) }
+
   edit strip = @strips[y * channel.step / block_size]
   strip.was_written = true
   edit changes = if channel == :luma { strip.luma_changes } else { strip.color_changes }
@@ -38,12 +42,26 @@ pub fn Canvas.write(edit self, channel: Channel, x: Coordinate, y: Coordinate, s
   store(samples, edit row[x..x + samples.size], edit changes[x..x + samples.size])
 }
 
+// How many samples are stored at once.
+const run = 32
+
 simd fn store(samples: [u8], edit row: [u8], edit changes: [u8]) {
   require row.size == samples.size, changes.size == samples.size
 
-  for x, sample in samples {
-    changes[x] |= row[x] ^ sample
-    row[x] = sample
+  if samples.size < run {
+    for x, sample in samples {
+      changes[x] |= row[x] ^ sample
+      row[x] = sample
+    }
+
+    return
+  }
+
+  // The last run overlaps the one before it, which is harmless, and faster than a scalar tail.
+  for next in 0..samples.size by run {
+    x = min(next, samples.size - run)
+    for k in 0..run { changes[x + k] |= row[x + k] ^ samples[x + k] }
+    for k in 0..run { row[x + k] = samples[x + k] }
   }
 }
 

@@ -22,7 +22,11 @@ pub fn Rect.is_even(self) -> Bool {
 internal fn Rect.in_samples(self, step: Int) -> Rect {
   require 1 <= step <= 2, @is_even()
 
-  Rect { x: @x / step, y: @y / step, width: @width / step, height: @height / step }
+  if step == 1 {
+    self
+  } else {
+    Rect { x: @x / 2, y: @y / 2, width: @width / 2, height: @height / 2 }
+  }
 }
 
 pub fn Rect.contains(self, inner: Rect) -> Bool {

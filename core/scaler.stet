@@ -85,11 +85,15 @@ simd fn blend_rows(source: [u8], stride: Size, weights: [u16], edit out: [u8]) {
     return
   }
 
+  // A new frame is seldom in the cache, and reading several rows side by side defeats the
+  // processor's own prefetching. So each read asks for its counterpart in the next call.
+  ahead = weights.size * stride
   for next in 0..out.size by run {
     x = min(next, out.size - run)  // The last run overlaps the one before it.
     var sums = [half; run], at = x
     for weight in weights {
       samples = source[at..at + run]
+      source.prefetch(at + ahead)
       for k in 0..run { sums[k] = add_weighted(sums[k], samples[k], weight) }
       at += stride
     }
