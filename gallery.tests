@@ -161,3 +161,12 @@ test "a mute that's undone before the next picture repaints nothing" {
   gallery.set_muted(ann, false)
   expect gallery.compose().repainted == []
 }
+
+test "a frame of one row may have any stride" {
+  var gallery = gallery_of([ann])
+  (luma, color) = (List.filled(200, u8(9)), List.filled(100, u8(128)))
+  picture = Picture(200, 1, luma, color, color, 1 << 56, 1 << 56)
+  gallery.send(ann, Frame { picture, timestamp: 0 })
+  _ = gallery.compose()
+  expect gallery.picture().color_at(64, 34) == gray(9)
+}

@@ -1,0 +1,79 @@
+// Puts the longest sides, the most callers and a very large screen through the built package.
+
+import gallery { Color, Content, Frame, Gallery, Picture, Shape, Style }
+
+const longest = 65_536
+const green = Color { luma: 150, blue: 44, red: 21 }
+const borderless = Style { border_width: 0 }
+
+fn check(holds: Bool, what: Str) {
+  if not holds { panic("expected that {what}") }
+}
+
+fn is_all(picture: Picture, color: Color) -> Bool {
+  picture.luma.samples.all(sample => sample == color.luma)
+    and picture.blue.samples.all(sample => sample == color.blue)
+    and picture.red.samples.all(sample => sample == color.red)
+}
+
+// The one tile is the whole picture.
+fn show(width: Int, height: Int, take picture: Picture, content: Content) -> Gallery {
+  var call = Gallery(width, height, Shape { width, height }, borderless)
+  call.join(0)
+  _ = call.submit(0, Frame { picture, timestamp: 0, content })
+  _ = call.compose()
+  call
+}
+
+fn longest_sides() {
+  for (width, height) in [(2, 2), (longest, 2), (2, longest), (640, 360)] {
+    for (from_width, from_height) in [
+      (1, 1),
+      (longest, 1),
+      (1, longest),
+      (longest - 1, 3),
+      (longest, 64),
+    ] {
+      for content in Content.all {
+        call = show(width, height, Picture.filled(from_width, from_height, green), content)
+        middle = call.picture().color_at((width - 1) / 2, (height - 1) / 2)
+        check(middle == green, "{from_width}x{from_height} shows in {width}x{height}")
+      }
+    }
+  }
+}
+
+fn most_callers() {
+  var call = Gallery(640, 360, Shape { width: 1, height: 1 })
+  check(call.capacity() == 320 * 180, "there's room for a caller in every 2 by 2 pixels")
+  for id in 0..call.capacity() {
+    call.join(id)
+    _ = call.submit(id, Frame { picture: Picture.filled(3, 3, green), timestamp: 0 })
+  }
+
+  check(call.compose().repainted.size == call.capacity(), "everyone is painted")
+  check(is_all(call.picture(), green), "the callers cover the picture")
+  call.set_muted(12_345, true)
+  check(call.compose().changed_blocks.size == 1, "one badge changes one block")
+}
+
+// Shrinking by 4 turns each square of the screen into one pixel, so every answer is known.
+fn large_screen() {
+  (width, height) = (7680, 4320)
+  luma = List.filled_by(width * height, at => shade(at % width / 4, at / width / 4))
+  color = List.filled(width * height / 4, u8(128))
+  call = show(width / 4, height / 4, Picture(width, height, luma, color, color), :screen)
+  for y in 0..height / 4 {
+    for x, sample in call.picture().luma.row(y) {
+      check(sample == shade(x, y), "every square of the screen is in its place")
+    }
+  }
+}
+
+fn shade(x: Int, y: Int) -> u8 { u8((7 * x + 13 * y) % 251) }
+
+fn main() {
+  longest_sides()
+  most_callers()
+  large_screen()
+}
