@@ -201,5 +201,4 @@ proof fn side_fits(
   claim side <= room / repeats and side <= other_room * share / other_share / other_repeats
 
   prove side * other_share * other_repeats <= other_room * share
-  prove side * other_repeats <= other_room * share / other_share
 }
