@@ -19,3 +19,24 @@
 5. A device that copies just the changed blocks has the whole picture, and is sent no block that it
    already has.
 6. A tile is repainted when it has something new to show, and only then.
+
+## Other rules
+- A camera is cropped around its middle to fill its tile. If that would cut off more than half of
+  the frame, as for an upright phone, it's padded instead.
+- Each frame says whether it's a camera's or a screen's, so a caller can switch at any time. Someone
+  who shows both joins twice, with two ids.
+- Frames that are smaller than their tile are enlarged.
+- A tile's sides are those of the exact shape, each rounded down to an even number.
+- If column counts tie, the fewest rows win, and then the fewest columns.
+- The grid is centered, and so is a short last row.
+- A caller who hasn't sent a frame has a blank tile. One who leaves and joins again goes to the end,
+  unmuted, with no frame and no last timestamp.
+- A border is inside its tile, and is thinned to at most a quarter of the tile's shorter side.
+- The mute badge lies over the bottom left corner of the tile, even of a shared screen.
+- The picture is full when another caller would make tiles smaller than 2 by 2 pixels.
+- The first `compose` lists every block. Later ones compare with the picture before, so a device
+  that has missed one needs the whole picture.
+- Shrinking averages the pixels that are covered, with weights in 256ths. So beyond about 200 times,
+  a line that's one pixel thick may add nothing.
+- Samples aren't converted, so all frames should use the same color space. The default colors, the
+  badge and `Color.from_rgb` use BT.601 in video range.
