@@ -7,6 +7,7 @@ import ./geometry { Coordinate, EvenSide, Rect }
 import ./picture { Channel, Color, Picture }
 import ./placement { Content, Placement, place }
 import ./scaler { Scaler, band_height }
+import ./shuffle { Shuffle }
 
 // A larger timestamp means a newer frame. Only one caller's frames are ever compared, so each can
 // have a clock and a unit of their own.
@@ -33,13 +34,18 @@ fn Style.window(self, width: EvenSide, height: EvenSide) -> Rect {
   Rect { x: border, y: border, width: width - 2 * border, height: height - 2 * border }
 }
 
-type Filters { across: Filter, down: Filter }
+type Filters { across: Shuffle, down: Filter }
 
 fn Filters.new(placement: Placement, step: Int) -> Filters {
   source = placement.source
   target = placement.target.in_samples(step)
   Filters {
-    across: Filter(Axis { start: source.x, length: source.width, step, outputs: target.width }),
+    across: Shuffle(Filter(Axis {
+      start: source.x,
+      length: source.width,
+      step,
+      outputs: target.width,
+    })),
     down: Filter(Axis { start: source.y, length: source.height, step, outputs: target.height }),
   }
 }

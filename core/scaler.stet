@@ -1,162 +1,176 @@
-// Scales a plane, a band of rows at a time.
-//
-// Blending rows suits vector instructions, and blending the samples within a row doesn't. So a band
-// is scaled down the picture, turned on its side, scaled the same way again, and turned back. It's
-// small enough to stay in the cache, and each source row is read in order.
+// Scales a plane, a band of rows at a time: first down the picture, and then across it. A band is
+// small enough to stay in the nearest cache between the two, and the source is read in order.
 
 import ./filter { Filter }
 import ./picture { Plane }
+import ./shuffle { Pairs, Shuffle, max_group_size, window_size }
 
-pub const band_height = 32
+pub const band_height = 8
 
 // How many samples of a row are blended at once.
 const run = 64
 
-// The size of the pieces that are transposed in registers.
-const piece_width = 32
-const piece_height = 16
+// How far ahead of the reads, in bytes, the source is asked for.
+const prefetch_distance = 4096
 
 type Stride = Int where 0 <= it < 1 << 17
 
 // The stages of one band. They only grow, so that a call that has settled allocates nothing here.
-pub type Scaler {
-  rows: List<u8> = [],
-  columns: List<u8> = [],
-  scaled_columns: List<u8> = [],
-  scaled_rows: List<u8> = [],
-  scaled_width: Size = 0,
-}
+pub type Scaler { blended: List<i8> = [], scaled: List<u8> = [], scaled_width: Size = 0 }
 
 pub fn Scaler.new() -> Scaler { Scaler {} }
 
 // Scales the band of output rows that starts at `top`.
-pub fn Scaler.scale_band(edit self, source: Plane, across: Filter, down: Filter, top: Size) {
+pub fn Scaler.scale_band(edit self, source: Plane, across: Shuffle, down: Filter, top: Size) {
   height = min(band_height, down.outputs() - top)
-  @scaled_width = across.outputs()
+  @scaled_width = across.outputs
   stride = stride_for(across.length)
   scaled_stride = stride_for(@scaled_width)
-  @rows.grow_to(band_height * stride, 0)
-  @columns.grow_to(band_height * stride, 0)
-  @scaled_columns.grow_to(band_height * scaled_stride, 0)
-  @scaled_rows.grow_to(band_height * scaled_stride, 0)
+  @blended.grow_to(band_height * stride, 0)
+  @scaled.grow_to(band_height * scaled_stride, 0)
 
-  for y in 0..height {
-    start = (down.first + down.offsets[top + y]) * source.stride + across.first
-    weights = down.weights_of(top + y)
-    blend_rows(
-      source.samples[start..],
-      source.stride,
-      weights,
-      edit @rows[y * stride..][..across.length],
-    )
-  }
-
-  transpose(@rows, stride, across.length, height, edit @columns, band_height)
-  blend_columns(@columns, across, edit @scaled_columns)
-  transpose(@scaled_columns, band_height, height, @scaled_width, edit @scaled_rows, scaled_stride)
+  blend_down(source, across.first, across.length, down, top, height, edit @blended, stride)
+  blend_across(@blended, stride, across, edit @scaled, scaled_stride)
 }
 
 // A row of the band that was scaled last.
 pub fn Scaler.row(self, y: Int) -> [u8] {
   require 0 <= y < band_height
 
-  @scaled_rows[y * stride_for(@scaled_width)..][..@scaled_width]
+  @scaled[y * stride_for(@scaled_width)..][..@scaled_width]
 }
 
-// An odd number of cache lines, so that a band's rows don't compete for the same few cache sets.
-fn stride_for(width: Size) -> Stride { width.round_up(64) | 64 }
+// Leaves room for a whole vector to start at the end of the row.
+fn stride_for(width: Size) -> Stride { width.round_up(64) + 64 }
 
-// Sums start at half a level, so that dropping their low byte rounds them.
-const half: u16 = 128
+// Between the two stages a sample is stored as 127 minus its value, since the instruction that
+// weighs bytes needs them signed. Each stage subtracts its weighted samples from one of these, and
+// keeps the high byte, which flips the mean and rounds it. The sums are meant to wrap.
+const down_start: u16 = 127 * 256 + 127
+const across_start: u16 = 127 * 256 + 128
 
-// The wrapping operators here never wrap, since the weights add up to 256. They spare a guard that
-// would cost more than the arithmetic.
-inline fn add_weighted(sum: u16, sample: u8, weight: u16) -> u16 { sum +% u16(sample) *% weight }
-
-// Blends one row of `source` for each weight.
-simd fn blend_rows(source: [u8], stride: Size, weights: [u16], edit out: [u8]) {
-  if out.size < run {
-    for x, edit sample in out {
-      var sum = half
-      for tap, weight in weights { sum = add_weighted(sum, source[tap * stride + x], weight) }
-      sample = u8(sum >> 8)
+// Fills `height` rows of the band, each by blending some rows of the source.
+simd fn blend_down(
+  source: Plane,
+  left: Stride,
+  width: Stride,
+  filter: Filter,
+  top: Size,
+  height: Size,
+  edit band: [i8],
+  band_stride: Stride,
+) {
+  // A new frame is seldom in the cache, and reading several rows side by side defeats the
+  // processor's own prefetching. So each read asks for its counterpart in a later row.
+  stride = source.stride
+  ahead = if source.height == 1 { 0 } else { stride * max(filter.taps, prefetch_distance / width) }
+  for y in 0..height {
+    all_weights = filter.weights_of(top + y)
+    var taps = all_weights.size
+    while all_weights[taps - 1] == 0 { taps -= 1 }
+    weights = all_weights[..taps]
+    start = (filter.first + filter.offsets[top + y]) * stride + left
+    rows = source.samples[start..][..(taps - 1) * stride + width]
+    edit out = band[y * band_stride..][..width]
+    if width < run {
+      blend_short_rows(rows, stride, weights, edit out)
+      continue
     }
 
-    return
+    // With a literal count, the loop over the rows is unrolled, and its weights stay in registers.
+    match taps {
+      1 => blend_rows(rows, stride, weights, 1, ahead, edit out)
+      2 => blend_rows(rows, stride, weights, 2, ahead, edit out)
+      3 => blend_rows(rows, stride, weights, 3, ahead, edit out)
+      4 => blend_rows(rows, stride, weights, 4, ahead, edit out)
+      5 => blend_rows(rows, stride, weights, 5, ahead, edit out)
+      6 => blend_rows(rows, stride, weights, 6, ahead, edit out)
+      7 => blend_rows(rows, stride, weights, 7, ahead, edit out)
+      else => blend_rows(rows, stride, weights, taps, ahead, edit out)
+    }
   }
+}
 
-  // A new frame is seldom in the cache, and reading several rows side by side defeats the
-  // processor's own prefetching. So each read asks for its counterpart in the next call.
-  ahead = weights.size * stride
+inline fn blend_short_rows(rows: [u8], stride: Size, weights: [u16], edit out: [i8]) {
+  for x, edit sample in out {
+    var sum = down_start
+    for tap, weight in weights { sum = sum -% u16(rows[tap * stride + x]) *% weight }
+    sample = i8.wrap(sum >> 8)
+  }
+}
+
+// Two neighboring samples are read as one u16, which spares widening them. Weighing that gives the
+// even one's sum plus 256 times the odd one's, and the odd one's is taken back out at the end.
+inline fn blend_rows(
+  rows: [u8],
+  stride: Size,
+  weights: [u16],
+  taps: Stride,
+  ahead: Size,
+  edit out: [i8],
+) {
+  require taps >= 1, weights.size == taps
+  require out.size >= run, rows.size == (taps - 1) * stride + out.size
+
   for next in 0..out.size by run {
     x = min(next, out.size - run)  // The last run overlaps the one before it.
-    var sums = [half; run], at = x
-    for weight in weights {
-      samples = source[at..at + run]
-      source.prefetch(at + ahead)
-      for k in 0..run { sums[k] = add_weighted(sums[k], samples[k], weight) }
-      at += stride
+    var even = [down_start +% (down_start <<% 8); run / 2], odd = [down_start; run / 2]
+    for tap in 0..taps {
+      (at, weight) = (tap * stride + x, weights[tap])
+      samples = rows[at..at + run]
+      rows.prefetch(at + ahead)
+      var pairs = [u16(0); run / 2]
+      for k in 0..run / 2 { pairs[k] = samples.load_le16(2 * k) }
+      for k in 0..run / 2 { even[k] = even[k] -% pairs[k] *% weight }
+      for k in 0..run / 2 { odd[k] = odd[k] -% (pairs[k] >> 8) *% weight }
     }
 
-    for k in 0..run { out[x + k] = u8(sums[k] >> 8) }
+    for k in 0..run / 2 { even[k] = even[k] -% (odd[k] <<% 8) }
+    var means = [u8(0); run]
+    for k in 0..run / 2 {
+      (means[2 * k], means[2 * k + 1]) = (u8(even[k] >> 8), u8(odd[k] >> 8))
+    }
+
+    edit target = out[x..x + run]
+    for k in 0..run { target[k] = i8.wrap(means[k]) }
   }
 }
 
-// Each column of the band is stored as one vector, both in `columns` and in `out`.
-simd fn blend_columns(columns: [u8], filter: Filter, edit out: [u8]) {
-  for x, offset in filter.offsets {
-    var sums = [half; band_height]
-    for tap, weight in filter.weights_of(x) {
-      samples = columns.chunk(offset + tap, band_height)
-      for k in 0..band_height { sums[k] = add_weighted(sums[k], samples[k], weight) }
-    }
-
-    edit column = out.chunk(x, band_height)
-    for k in 0..band_height { column[k] = u8(sums[k] >> 8) }
-  }
-}
-
-// Turns the rows of `from` into the columns of `to`. It moves whole pieces, so both need room for
-// the width and the height to be rounded up.
-simd fn transpose(
-  from: [u8],
-  from_stride: Stride,
-  width: Stride,
-  height: Stride,
-  edit to: [u8],
-  to_stride: Stride,
+// Scales all the rows of the band side by side, so that they share each load of the weights. Every
+// group stores a whole vector, and the next one overwrites the part that's spare.
+simd fn blend_across(
+  band: [i8],
+  stride: Stride,
+  shuffle: Shuffle,
+  edit out: [u8],
+  out_stride: Stride,
 ) {
-  for y in 0..height by piece_height {
-    for x in 0..width by piece_width {
-      source = from[y * from_stride + x..][..(piece_height - 1) * from_stride + piece_width]
-      var piece = [[u8(0); piece_width]; piece_height]
-      for row in 0..piece_height {
-        for k in 0..piece_width { piece[row][k] = source[row * from_stride + k] }
+  for number, group in shuffle.groups {
+    var sums = [[across_start; max_group_size]; band_height], picks = [u8(0); window_size]
+    for k in 0..window_size { picks[k] = group.picks[k] }
+    for pass, weights in shuffle.weights.chunk(number, shuffle.passes) {
+      windows = band[Int(group.start) + 2 * pass..][..(band_height - 1) * stride + window_size]
+      for y in 0..band_height {
+        var window = [i8(0); window_size], picked = [i8(0); window_size]
+        for k in 0..window_size { window[k] = windows[y * stride + k] }
+        for k in 0..window_size { picked[k] = window[Int(picks[k] & (window_size - 1))] }
+        for k in 0..max_group_size { sums[y][k] = sums[y][k] -% weigh_pair(weights, picked, k) }
       }
+    }
 
-      turned = interleave(interleave(interleave(interleave(piece))))
-      edit target = to[x * to_stride + y..][..(piece_width - 1) * to_stride + piece_height]
-      for row in 0..16 {
-        for k in 0..16 { target[row * to_stride + k] = turned[row][k] }
-        for k in 0..16 { target[(16 + row) * to_stride + k] = turned[row][16 + k] }
-      }
+    edit target = out[Int(group.output)..][..(band_height - 1) * out_stride + max_group_size]
+    for y in 0..band_height {
+      for k in 0..max_group_size { target[y * out_stride + k] = u8(sums[y][k] >> 8) }
     }
   }
 }
 
-type Piece = [[u8; piece_width]; piece_height]
+// The clamp never changes a sum, as two weights add up to at most 256. It's part of what x86's
+// multiply-and-add instruction does, so the compiler only picks that instruction if it's there.
+inline fn weigh_pair(weights: Pairs, samples: [i8; window_size], k: Int) -> u16 {
+  require 0 <= k < max_group_size
 
-// A piece is two squares of 16 by 16, side by side. This shuffles the top half of each into its
-// bottom half, like a deck of cards, and four such shuffles transpose it. Each inner loop compiles
-// to one instruction.
-inline fn interleave(piece: Piece) -> Piece {
-  var out = [[u8(0); piece_width]; piece_height]
-  for row in 0..16 {
-    for k in 0..piece_width {
-      column = k / 16 * 16 + row % 2 * 8 + k % 16 / 2
-      out[row][k] = if k % 2 == 0 { piece[row / 2][column] } else { piece[row / 2 + 8][column] }
-    }
-  }
-
-  out
+  sum = i32(weights[2 * k]) * i32(samples[2 * k])
+    + i32(weights[2 * k + 1]) * i32(samples[2 * k + 1])
+  u16.wrap(i16(sum.clamp(-32_768, 32_767)))
 }

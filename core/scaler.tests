@@ -12,7 +12,7 @@ fn Scaler.scale(
   width: Int,
   height: Int,
 ) -> List<List<u8>> {
-  across = Filter(Axis { start: area.x, length: area.width, step, outputs: width })
+  across = Shuffle(Filter(Axis { start: area.x, length: area.width, step, outputs: width }))
   down = Filter(Axis { start: area.y, length: area.height, step, outputs: height })
   var rows = List<List<u8>>()
   for y in 0..height {
@@ -34,6 +34,19 @@ test "the same size is a copy" {
   for y, row in scale_whole(picture, picture.width(), picture.height()) {
     expect row == picture.luma.row(y)
   }
+}
+
+test "every level survives a weight of 255 in place of 256" {
+  levels = List.filled_by(256, level => u8(level))
+  color = List.filled(128, u8(0))
+  expect scale_whole(Picture(256, 1, levels, color, color), 256, 1) == [levels]
+}
+
+test "it agrees with the plain scaler for every count of rows that's blended" {
+  picture = noise(each(63, 200), 3 * each(1..=18) + 1, 2)
+  whole = Rect { x: 0, y: 0, width: picture.width(), height: picture.height() }
+  width = each(1, 3, 17, 99)
+  expect scale_whole(picture, width, 3) == plain_scale(picture.luma, 1, whole, width, 3)
 }
 
 test "a flat color stays exactly the same" {
