@@ -8,9 +8,9 @@ pub module
 import ./core/canvas { Canvas }
 import ./core/geometry
 import ./core/grid { Stage }
-import ./core/painter { Painter, Plan }
+import ./core/painter { Job, Painter, Plan, Scene }
 import ./core/picture
-import ./core/placement
+import ./core/placement { Placement }
 
 pub type Coordinate = geometry.Coordinate
 pub type Side = geometry.Side
@@ -58,7 +58,10 @@ type Caller { frame: Frame? = none, is_muted: Bool = false }
 
 // All that decides a tile's pixels. The timestamp stands for the frame, since no two that are kept
 // share one.
-type Look { area: Rect, timestamp: Int?, is_muted: Bool }
+type Look { layout: Layout, timestamp: Int? }
+
+// All that decides the pixels around a tile's frame.
+type Layout { area: Rect, placement: Placement?, is_muted: Bool }
 
 // What the canvas shows of a caller.
 type View { look: Look? = none, plan: Plan? = none }
@@ -198,19 +201,36 @@ pub fn Gallery.compose(edit self) -> Update {
     @painted_count = @size()
   }
 
-  var repainted = List<CallerId>()
+  var changes = List<(CallerId, Layout, Bool)>()
   for tile in @tiles() {
-    caller = @callers.get(tile.caller) else panic("every tile has a caller")
-    look = Look { area: tile.area, timestamp: caller.frame?.timestamp, is_muted: caller.is_muted }
+    caller = @callers[tile.caller]
+    placed = if caller.frame is some(frame) { @painter.place(frame, tile.area) } else { none }
+    layout = Layout { area: tile.area, placement: placed, is_muted: caller.is_muted }
+    look = Look { layout, timestamp: caller.frame?.timestamp }
     edit view = @views.get_or_insert(tile.caller, View {})
     if view.look == look { continue }
 
-    @painter.paint(edit @canvas, tile.area, caller.frame, caller.is_muted, edit view.plan)
+    changes.push((tile.caller, layout, view.look?.layout == layout))
+    if placed is some(wanted) and view.plan?.placement != wanted { view.plan = Plan(wanted) }
     view.look = look
-    repainted.push(tile.caller)
   }
 
-  Update { changed_blocks: @canvas.take_changed_blocks(), repainted }
+  var jobs = List<Job>()
+  for (id, layout, has_surround) in changes {
+    scene = if @callers[id].frame is some(frame) and @views[id].plan is some(plan) {
+      Scene { picture: frame.picture, plan, has_surround }
+    } else {
+      none
+    }
+
+    jobs.push(Job { tile: layout.area, scene, is_muted: layout.is_muted })
+  }
+
+  @painter.paint(edit @canvas, jobs)
+  Update {
+    changed_blocks: @canvas.take_changed_blocks(),
+    repainted: changes.map(change => change.0),
+  }
 }
 
 // The picture as `compose` last left it. It's lent, and not copied, and its rows aren't padded.

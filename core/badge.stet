@@ -23,32 +23,52 @@ pub fn area_in(window: Rect) -> Rect {
 // Each sample looks at this many points each way, which smooths the edges.
 const points = 4
 
+const points_per_sample: u16 = points * points
+
 // How many of a sample's points the badge covers, and the sum of its values at those.
-type Ink { covered: u16, total: u16 }
+pub data Ink { covered: u16, total: u16 }
+
+// The inks of as many samples as are blended at once. Those past the badge's edge are clear.
+const run = 32
+type Run { covered: [u16; run] = [0; run], total: [u16; run] = [0; run] }
 
 // The badge at one size, with a square of inks for each channel.
-pub type Badge { pub readonly side: EvenSide, inks: List<List<Ink>> }
+pub type Badge { pub readonly side: EvenSide, runs: List<List<Run>> }
 
 pub fn Badge.new(side: EvenSide) -> Badge {
-  inks = Channel.all.map(channel => {
+  runs = Channel.all.map(channel => {
     width = side / channel.step
-    List.filled_by(width * width, at => ink_at(at % width, at / width, width, channel))
+    runs_per_row = width.ceil_div(run)
+    var square = List.filled(width * runs_per_row, Run {})
+    for y in 0..width {
+      for x in 0..width {
+        ink = ink_at(x, y, width, channel)
+        edit inks = square[y * runs_per_row + x / run]
+        (inks.covered[x % run], inks.total[x % run]) = (ink.covered, ink.total)
+      }
+    }
+
+    square
   })
 
-  Badge { side, inks }
+  Badge { side, runs }
 }
 
-// Lays one of the badge's rows over the samples that are behind it.
-pub fn Badge.blend_row(self, channel: Channel, y: Coordinate, edit behind: [u8]) {
-  require behind.size == @side / channel.step
-
-  all: u16 = points * points
-  for x, ink in @inks[Int(channel)].chunk(y, behind.size) {
-    behind[x] = u8((u16(behind[x]) * (all - ink.covered) + ink.total + all / 2) / all)
+// Lays one of the badge's rows over the samples that are behind it. They have to go on to a
+// multiple of 32, and those past the badge stay as they are.
+pub simd fn Badge.blend_row(self, channel: Channel, y: Coordinate, edit behind: [u8]) {
+  runs_per_row = (@side / channel.step).ceil_div(run)
+  for number, inks in @runs[Int(channel)].chunk(y, runs_per_row) {
+    edit samples = behind.chunk(number, run)
+    for k in 0..run {
+      clear = u16(samples[k]) * (points_per_sample - inks.covered[k])
+      samples[k] = u8((clear + inks.total[k] + points_per_sample / 2) / points_per_sample)
+    }
   }
 }
 
-fn ink_at(x: Int, y: Int, width: Int, channel: Channel) -> Ink {
+// The ink of one sample, in a badge that's `width` samples wide.
+pub fn ink_at(x: Int, y: Int, width: Int, channel: Channel) -> Ink {
   var ink = Ink { covered: 0, total: 0 }
   radius = F64(width * points) / 2.0
   for down in y * points..(y + 1) * points {

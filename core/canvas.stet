@@ -3,103 +3,227 @@
 // A sample that's changed and then changed back still counts, so write each at most once between
 // two calls of `take_changed_blocks`.
 
-import ./geometry { Coordinate, EvenSide, Rect }
+import masks
+import ./geometry { Coordinate, EvenSide, Rect, Stride }
 import ./picture { Channel, Color, Picture }
 
 // The side of a video encoder's macroblock.
 pub const block_size = 16
 
-// A row of blocks. It has a byte for each column of samples, which isn't 0 if any sample in that
-// column has changed. That keeps blocks, and any branch, out of the loop that writes.
-type Strip { luma_changes: List<u8>, color_changes: List<u8>, was_written: Bool }
+// The picture is drawn in stripes, each of which is as wide as it is, and this many blocks high.
+const stripe_blocks = 4
+pub const stripe_height = stripe_blocks * block_size
 
-pub type Canvas { pub readonly picture: Picture, strips: List<Strip> }
+// There's a byte for each block, which isn't 0 if it has changed. Each row of them is padded.
+pub type Canvas { pub readonly picture: Picture, changed: List<u8> }
+
+// How many blocks are looked at together. A row of blocks is padded to a multiple of this.
+const blocks_per_mask = 16
+
+fn padded_blocks(width: EvenSide) -> Stride { width.ceil_div(block_size).round_up(blocks_per_mask) }
 
 // Every block starts out as changed, since nobody has seen it yet.
 pub fn Canvas.new(width: EvenSide, height: EvenSide, color: Color) -> Canvas {
-  padded_width = width.round_up(block_size)
-  strips = List.filled_by(height.ceil_div(block_size), _ => Strip {
-    luma_changes: List.filled(padded_width, u8(1)),
-    color_changes: List.filled(padded_width / 2, u8(1)),
-    was_written: true,
-  })
-
-  Canvas { picture: Picture.filled(width, height, color), strips }
+  row = List.filled_by(padded_blocks(width), column => u8(Int(column * block_size < width)))
+  changed = row.repeat(height.ceil_div(block_size))
+  Canvas { picture: Picture.filled(width, height, color), changed }
 }
 
-// Writes part of one row. Here x and y count the channel's samples, and not pixels.
-pub fn Canvas.write(edit self, channel: Channel, x: Coordinate, y: Coordinate, samples: [u8]) {
-  require x + samples.size <= @picture.plane(channel).width, y < @picture.plane(channel).height
-
-  // A tile's rows are too short and far apart for the processor to see the next ones coming.
-  plane = @picture.plane(channel)
-  for at in 0..samples.size + 63 by 64 { plane.samples.prefetch((y + 4) * plane.stride + x + at) }
-
-  edit strip = @strips[y * channel.step / block_size]
-  strip.was_written = true
-  edit changes = if channel == :luma { strip.luma_changes } else { strip.color_changes }
-  edit row = @picture.row_to_edit(channel, y)
-  store(samples, edit row[x..x + samples.size], edit changes[x..x + samples.size])
+// Writes to one channel of one stripe. Its area and its arguments count samples, and not pixels.
+pub type Pen {
+  pub readonly channel: Channel,
+  pub readonly area: Rect,
+  // For each row of blocks, a byte for each column of samples, which isn't 0 if any of those has
+  // changed. That keeps blocks, and any branch, out of the loop that writes.
+  changes: List<u8>,
+  changes_stride: Stride,
 }
 
-// How many samples are stored at once.
-const run = 32
+// Calls `paint` for each channel of each stripe that has some of the rows from `top` to `bottom`.
+// It's given the stripe's samples, which it has to pass to the pen.
+pub fn Canvas.draw(
+  edit self,
+  top: Coordinate,
+  bottom: Coordinate,
+  paint: pure fn(edit Pen, edit [u8]),
+) {
+  require top <= bottom <= @picture.height()
 
-simd fn store(samples: [u8], edit row: [u8], edit changes: [u8]) {
-  require row.size == samples.size, changes.size == samples.size
-
-  if samples.size < run {
-    for x, sample in samples {
-      changes[x] |= row[x] ^ sample
-      row[x] = sample
+  (width, height) = (@picture.width(), @picture.height())
+  blocks = padded_blocks(width)
+  edit changed = @changed[..]
+  @picture.edit_samples((edit luma, edit blue, edit red) => {
+    for stripe in top / stripe_height..bottom.ceil_div(stripe_height) {
+      y = stripe * stripe_height
+      area = Rect { x: 0, y, width, height: min(stripe_height, height - y) }
+      edit flags = changed.chunk_up_to(stripe, stripe_blocks * blocks)
+      draw_stripe(
+        :luma,
+        area,
+        edit luma.chunk_up_to(stripe, stripe_height * width),
+        edit flags,
+        paint,
+      )
+      draw_stripe(
+        :blue,
+        area,
+        edit blue.chunk_up_to(stripe, stripe_height * width / 4),
+        edit flags,
+        paint,
+      )
+      draw_stripe(
+        :red,
+        area,
+        edit red.chunk_up_to(stripe, stripe_height * width / 4),
+        edit flags,
+        paint,
+      )
     }
+  })
+}
 
-    return
+fn draw_stripe(
+  channel: Channel,
+  area: Rect,
+  edit samples: [u8],
+  edit changed: [u8],
+  paint: pure fn(edit Pen, edit [u8]),
+) {
+  block_width = block_size / channel.step
+  var pen = Pen {
+    channel,
+    area: area.in_samples(channel.step),
+    changes: List.filled(changed.size * block_width, u8(0)),
+    changes_stride: padded_blocks(area.width) * block_width,
   }
 
+  paint(edit pen, edit samples)
+  note_changes(channel, pen.changes, edit changed)
+}
+
+simd fn note_changes(channel: Channel, changes: [u8], edit changed: [u8]) {
+  require changes.size == changed.size * (block_size / channel.step)
+
+  if channel == :luma {
+    for at, edit flag in changed {
+      flag |= u8(Int((changes.load_le64(16 * at) | changes.load_le64(16 * at + 8)) != 0))
+    }
+  } else {
+    for at, edit flag in changed { flag |= u8(Int(changes.load_le64(8 * at) != 0)) }
+  }
+}
+
+// The most rows that a pen writes at once. It's the height of a block in a color plane.
+pub const band_height = 8
+
+// Calls `visit` with the parts of an area that are in this stripe, cut into bands that can each be
+// written at once.
+pub inline fn each_band(stripe: Rect, area: Rect, visit: fn(Rect)) {
+  bottom = min(area.bottom(), stripe.bottom())
+  var y = max(area.y, stripe.y)
+  while y < bottom {
+    end = min(bottom, y.round_down(band_height) + band_height)
+    visit(Rect { ..area, y, height: end - y })
+    y = end
+  }
+}
+
+// A band's rows are too short and far apart for the processor to see them coming.
+pub fn Pen.prefetch(self, samples: [u8], band: Rect) {
+  start = (band.y - @area.y) * @area.width + band.x
+  for y in 0..band.height {
+    for x in 0..band.width + 63 by 64 { samples.prefetch(start + y * @area.width + x) }
+  }
+}
+
+// Copies rows, which start `stride` bytes apart, to a band of the stripe's samples.
+pub fn Pen.write(edit self, edit samples: [u8], band: Rect, rows: [u8], stride: Stride) {
+  require @area.contains(band), 1 <= band.height <= band_height - band.y % band_height
+
+  y = band.y - @area.y
+  block_row = y * @channel.step / block_size
+  edit changes = @changes[block_row * @changes_stride + band.x..][..band.width]
+  edit target = samples[y * @area.width + band.x..][..(band.height - 1) * @area.width + band.width]
+  source = rows[..(band.height - 1) * stride + band.width]
+  if band.width >= 64 {
+    store<64>(source, stride, edit target, @area.width, band.height, edit changes)
+  } else if band.width >= 16 {
+    store<16>(source, stride, edit target, @area.width, band.height, edit changes)
+  } else {
+    store<1>(source, stride, edit target, @area.width, band.height, edit changes)
+  }
+}
+
+simd fn store<run>(
+  source: [u8],
+  source_stride: Stride,
+  edit target: [u8],
+  target_stride: Stride,
+  height: Stride,
+  edit changes: [u8],
+) {
+  require changes.size >= run, height >= 1
+  require source.size == (height - 1) * source_stride + changes.size
+  require target.size == (height - 1) * target_stride + changes.size
+
   // The last run overlaps the one before it, which is harmless, and faster than a scalar tail.
-  for next in 0..samples.size by run {
-    x = min(next, samples.size - run)
-    for k in 0..run { changes[x + k] |= row[x + k] ^ samples[x + k] }
-    for k in 0..run { row[x + k] = samples[x + k] }
+  for next in 0..changes.size by run {
+    x = min(next, changes.size - run)
+    var differences = [u8(0); run]
+    for y in 0..height {
+      var samples = [u8(0); run]
+      for k in 0..run { samples[k] = source[y * source_stride + x + k] }
+      edit row = target[y * target_stride + x..][..run]
+      for k in 0..run { differences[k] |= row[k] ^ samples[k] }
+      for k in 0..run { row[k] = samples[k] }
+    }
+
+    for k in 0..run { changes[x + k] |= differences[k] }
   }
 }
 
 pub fn Canvas.fill(edit self, area: Rect, color: Color) {
   require area.is_even()
 
-  for channel in Channel.all {
-    part = area.in_samples(channel.step)
-    samples = List.filled(part.width, color.sample(channel))
-    for y in part.y..part.bottom() { @write(channel, part.x, y, samples) }
-  }
+  if area.width == 0 or area.height == 0 { return }
+  @draw(area.y, area.bottom(), (edit pen, edit samples) => {
+    part = area.in_samples(pen.channel.step)
+    row = List.filled(part.width, color.sample(pen.channel))
+    stripe = pen.area
+    each_band(stripe, part, band => pen.write(edit samples, band, row, 0))
+  })
 }
 
 // Returns the blocks that have changed since the last call, in reading order. Those at the right
 // and the bottom are cut off where the picture ends.
-pub fn Canvas.take_changed_blocks(edit self) -> List<Rect> {
+pub simd fn Canvas.take_changed_blocks(edit self) -> List<Rect> {
+  (width, height) = (@picture.width(), @picture.height())
+  var count = 0
+  for flag in @changed { count += flag }
   var blocks = List<Rect>()
-  for row, edit strip in @strips {
-    if not strip.was_written { continue }
+  if count == 0 { return blocks }
 
+  blocks.reserve_exact(count)
+  for row in 0..height.ceil_div(block_size) {
     y = row * block_size
-    height = min(block_size, @picture.height() - y)
-    for x in 0..@picture.width() by block_size {
-      if strip.has_changed(x) {
-        blocks.push(Rect { x, y, width: min(block_size, @picture.width() - x), height })
+    flags = @changed.chunk(row, padded_blocks(width))
+    for first in 0..flags.size by blocks_per_mask {
+      some_flags = flags[first..first + blocks_per_mask]
+      var mask = u64(masks.bitmask_x16(k => some_flags[k] != 0))
+      while mask != 0 {
+        x = (first + masks.first_set_bit(mask)) * block_size
+        blocks.push(Rect {
+          x,
+          y,
+          width: min(block_size, width - x),
+          height: min(block_size, height - y),
+        })
+
+        mask = masks.clear_first_set_bit(mask)
       }
     }
-
-    strip.luma_changes.fill(0)
-    strip.color_changes.fill(0)
-    strip.was_written = false
   }
 
+  @changed.fill(0)
   blocks
-}
-
-// Looks at the 16 columns of brightness and the 8 of color in the block that starts at x.
-fn Strip.has_changed(self, x: Coordinate) -> Bool {
-  luma = @luma_changes.load_le64(x) | @luma_changes.load_le64(x + 8)
-  (luma | @color_changes.load_le64(x / 2)) != 0
 }

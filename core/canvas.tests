@@ -30,7 +30,11 @@ test "any one sample changes just the block that it's in" {
   var canvas = seen_canvas()
   for y in 0..18 by channel.step {
     for x in 0..38 by channel.step {
-      canvas.write(channel, x / channel.step, y / channel.step, [7])
+      sample = Rect { x: x / channel.step, y: y / channel.step, width: 1, height: 1 }
+      canvas.draw(y, y + 1, (edit pen, edit samples) => {
+        if pen.channel == channel { pen.write(edit samples, sample, [7], 0) }
+      })
+
       blocks = canvas.take_changed_blocks()
       expect blocks.size == 1 and blocks[0].contains(Rect { x, y, width: 1, height: 1 })
       expect canvas.picture.color_at(x, y).sample(channel) == 7

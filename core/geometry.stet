@@ -7,6 +7,9 @@ pub type Coordinate = Int where 0 <= it <= max_side
 pub type Side = Int where 1 <= it <= max_side
 pub type EvenSide = Int where 2 <= it <= max_side and it % 2 == 0
 
+// How far apart the rows of a buffer are, which is a side and some padding.
+pub type Stride = Int where 0 <= it < 2 * max_side
+
 pub data Rect { x: Coordinate, y: Coordinate, width: Coordinate, height: Coordinate }
 
 pub fn Rect.right(self) -> Int { @x + @width }

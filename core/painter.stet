@@ -1,12 +1,12 @@
 // Paints a tile: its border, and inside that the frame, any padding and the mute badge.
 
 import ./badge { Badge }
-import ./canvas { Canvas }
+import ./canvas { Canvas, Pen, band_height, each_band }
 import ./filter { Axis, Filter }
-import ./geometry { Coordinate, EvenSide, Rect }
+import ./geometry { Coordinate, EvenSide, Rect, Stride }
 import ./picture { Channel, Color, Picture }
 import ./placement { Content, Placement, place }
-import ./scaler { Scaler, band_height }
+import ./scaler { Scaler, stride_for }
 import ./shuffle { Shuffle }
 
 // A larger timestamp means a newer frame. Only one caller's frames are ever compared, so each can
@@ -52,79 +52,133 @@ fn Filters.new(placement: Placement, step: Int) -> Filters {
 
 // How to scale a caller's frames. It's kept from one frame to the next, as their size seldom
 // changes.
-pub type Plan { placement: Placement, luma: Filters, color: Filters }
+pub type Plan { pub readonly placement: Placement, luma: Filters, color: Filters }
 
-fn Plan.new(placement: Placement) -> Plan {
+pub fn Plan.new(placement: Placement) -> Plan {
   Plan { placement, luma: Filters(placement, 1), color: Filters(placement, 2) }
 }
 
-pub type Painter { style: Style, scaler: Scaler, badge: Badge, line: List<u8> }
+// A picture, and how to scale it. If it `has_surround`, the rest of its tile is already painted.
+pub data Scene { picture: read Picture, plan: read Plan, has_surround: Bool }
 
-pub fn Painter.new(style: Style) -> Painter {
-  Painter { style, scaler: Scaler(), badge: Badge(2), line: [] }
+pub data Job { tile: Rect, scene: Scene?, is_muted: Bool }
+
+pub type Painter { style: Style, badge: Badge }
+
+pub fn Painter.new(style: Style) -> Painter { Painter { style, badge: Badge(2) } }
+
+// Where a frame goes in a tile, measured from the tile's corner.
+pub fn Painter.place(self, frame: Frame, tile: Rect) -> Placement {
+  window = @style.window(tile.width, tile.height)
+  place(frame.content, frame.picture.width(), frame.picture.height(), window)
 }
 
-// Paints all of a tile, and brings the caller's plan up to date. Each row is put together before
-// it's written, since the canvas would take a sample that's painted over for a change.
-pub fn Painter.paint(
-  edit self,
-  edit canvas: Canvas,
-  tile: Rect,
-  frame: Frame?,
-  is_muted: Bool,
-  edit plan: Plan?,
-) {
-  window = @style.window(tile.width, tile.height)
-  if frame is some(shown) {
-    placement = place(shown.content, shown.picture.width(), shown.picture.height(), window)
-    if plan?.placement != placement { plan = Plan(placement) }
+// Paints tiles that are all the same size, and in reading order.
+pub fn Painter.paint(edit self, edit canvas: Canvas, jobs: [Job]) {
+  if jobs.is_empty() { return }
+
+  (first, last) = (jobs[0].tile, jobs[jobs.size - 1].tile)
+  window = @style.window(first.width, first.height)
+  badge_area = badge.area_in(window)
+  if @badge.side != badge_area.width and jobs.any(job => job.is_muted) {
+    @badge = Badge(badge_area.width)
   }
 
-  badge_area = badge.area_in(window)
-  if is_muted and @badge.side != badge_area.width { @badge = Badge(badge_area.width) }
+  canvas.draw(first.y, last.bottom(), (edit pen, edit samples) => {
+    step = pen.channel.step
+    start = jobs.partition_point(job => job.tile.bottom() <= pen.area.y * step)
+    end = jobs.partition_point(job => job.tile.y < pen.area.bottom() * step)
+    if start == end { return }
 
-  for channel in Channel.all {
-    area = tile.in_samples(channel.step)
-    inside = window.in_samples(channel.step)
-    corner = badge_area.in_samples(channel.step)
-    @line.grow_to(area.width, 0)
-    edit line = @line[..area.width]
-    for y in 0..area.height {
-      line.fill(@style.border.sample(channel))
-      if inside.has_row(y) {
-        line[inside.x..inside.right()].fill(@style.padding.sample(channel))
-      }
+    stride = stride_for(first.width / step)
+    var draft = Draft {
+      channel: pen.channel,
+      window: window.in_samples(step),
+      badge_area: badge_area.in_samples(step),
+      rows: List.filled((2 * band_height) * stride, u8(0)),
+      stride,
+      scaler: Scaler(),
+    }
 
-      if frame is some(shown) and plan is some(ready) {
-        add_frame_row(edit @scaler, shown.picture, ready, channel, y, edit line)
-      }
+    for job in jobs[start..end] { @paint_tile(job, edit draft, edit pen, edit samples) }
+  })
+}
 
-      if is_muted and corner.has_row(y) {
-        @badge.blend_row(channel, y - corner.y, edit line[corner.x..corner.right()])
-      }
+// One channel of a band of a tile. It's put together before it's written, since the canvas would
+// take a sample that's painted over for a change. Areas are in samples, from the tile's corner.
+type Draft {
+  channel: Channel,
+  window: Rect,
+  badge_area: Rect,
+  rows: List<u8>,
+  stride: Stride,
+  scaler: Scaler,
+}
 
-      canvas.write(channel, area.x, area.y + y, line)
+// Paints the part of a tile that's in the pen's stripe.
+fn Painter.paint_tile(self, job: Job, edit draft: Draft, edit pen: Pen, edit samples: [u8]) {
+  tile = job.tile.in_samples(draft.channel.step)
+  target = job.scene?.plan.placement.target.in_samples(draft.channel.step)
+  has_surround = job.scene?.has_surround else false
+  area = if has_surround and target is some(part) {
+    Rect { ..part, x: tile.x + part.x, y: tile.y + part.y }
+  } else {
+    tile
+  }
+
+  stripe = pen.area
+  each_band(stripe, area, band => {
+    top = band.y - tile.y
+    pen.prefetch(samples, band)
+    if job.scene is some(scene) { draft.add_scene(scene, top, band.height) }
+    if not has_surround { draft.add_surround(@style, target, top, band.height) }
+    if job.is_muted { draft.add_badge(@badge, top, band.height) }
+    pen.write(edit samples, band, draft.rows[band.x - tile.x..], draft.stride)
+  })
+}
+
+// This leaves junk around the frame, so it has to come first.
+fn Draft.add_scene(edit self, scene: Scene, top: Coordinate, height: Coordinate) {
+  target = scene.plan.placement.target.in_samples(@channel.step)
+  (start, end) = (max(top, target.y), min(top + height, target.bottom()))
+  if start >= end { return }
+
+  filters = if @channel == :luma { scene.plan.luma } else { scene.plan.color }
+  @scaler.scale_band(
+    scene.picture.plane(@channel),
+    filters.across,
+    filters.down,
+    start - target.y,
+    end - start,
+    edit @rows[(start - top) * @stride + target.x..],
+    @stride,
+  )
+}
+
+// Fills in the border, and the padding around the frame's target.
+fn Draft.add_surround(edit self, style: Style, target: Rect?, top: Coordinate, height: Coordinate) {
+  (border, padding) = (style.border.sample(@channel), style.padding.sample(@channel))
+  for y in top..top + height {
+    edit row = @rows[(y - top) * @stride..][..@window.right() + @window.x]
+    if not @window.has_row(y) {
+      row.fill(border)
+      continue
+    }
+
+    row[..@window.x].fill(border)
+    row[@window.right()..].fill(border)
+    if target is some(shown) and shown.has_row(y) {
+      row[@window.x..shown.x].fill(padding)
+      row[shown.right()..@window.right()].fill(padding)
+    } else {
+      row[@window.x..@window.right()].fill(padding)
     }
   }
 }
 
-// Copies in the frame's part of a tile's row, if it has one. The rows have to come in order.
-fn add_frame_row(
-  edit scaler: Scaler,
-  picture: Picture,
-  plan: Plan,
-  channel: Channel,
-  y: Coordinate,
-  edit line: [u8],
-) {
-  target = plan.placement.target.in_samples(channel.step)
-  if not target.has_row(y) { return }
-
-  row = y - target.y
-  if row % band_height == 0 {
-    filters = if channel == :luma { plan.luma } else { plan.color }
-    scaler.scale_band(picture.plane(channel), filters.across, filters.down, row)
+fn Draft.add_badge(edit self, artwork: Badge, top: Coordinate, height: Coordinate) {
+  area = @badge_area
+  for y in max(top, area.y)..min(top + height, area.bottom()) {
+    artwork.blend_row(@channel, y - area.y, edit @rows[(y - top) * @stride + area.x..])
   }
-
-  line[target.x..target.right()].copy_from(scaler.row(row % band_height))
 }

@@ -8,8 +8,17 @@ fn green_frame(width: Int, height: Int, content: Content) -> Frame {
 
 // Paints the frames in turn, and returns a letter for each 2 by 2 pixels of the canvas.
 fn sketch(frames: [Frame?]) -> List<Text> {
-  var canvas = Canvas(20, 12, style.background), painter = Painter(style), plan: Plan? = none
-  for frame in frames { painter.paint(edit canvas, tile, frame, false, edit plan) }
+  var canvas = Canvas(20, 12, style.background), painter = Painter(style)
+  for frame in frames {
+    if frame is some(shown) {
+      plan = Plan(painter.place(shown, tile))
+      scene = Scene { picture: shown.picture, plan, has_surround: false }
+      painter.paint(edit canvas, [Job { tile, scene, is_muted: false }])
+    } else {
+      painter.paint(edit canvas, [Job { tile, scene: none, is_muted: false }])
+    }
+  }
+
   List.filled_by(6, row => {
     List.filled_by(10, column => letter(canvas.picture, 2 * column, 2 * row)).join("")
   })

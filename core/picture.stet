@@ -120,14 +120,9 @@ pub fn Picture.plane(self, channel: Channel) -> read Plane {
   }
 }
 
-internal fn Picture.row_to_edit(self, channel: Channel, y: Int) -> edit [u8] {
-  edit plane = match channel {
-    :luma => @luma
-    :blue => @blue
-    :red => @red
-  }
-
-  plane.samples[y * plane.stride..][..plane.width]
+// Lends the samples of the luma, blue and red planes, all at once.
+internal inline fn Picture.edit_samples(edit self, change: fn(edit [u8], edit [u8], edit [u8])) {
+  change(edit @luma.samples[..], edit @blue.samples[..], edit @red.samples[..])
 }
 
 pub fn Picture.color_at(self, x: Int, y: Int) -> Color {

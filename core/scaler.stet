@@ -1,11 +1,11 @@
 // Scales a plane, a band of rows at a time: first down the picture, and then across it. A band is
 // small enough to stay in the nearest cache between the two, and the source is read in order.
 
+import ./canvas { band_height }
 import ./filter { Filter }
+import ./geometry { Side, Stride }
 import ./picture { Plane }
 import ./shuffle { Pairs, Shuffle, max_group_size, window_size }
-
-pub const band_height = 8
 
 // How many samples of a row are blended at once.
 const run = 64
@@ -13,35 +13,33 @@ const run = 64
 // How far ahead of the reads, in bytes, the source is asked for.
 const prefetch_distance = 4096
 
-type Stride = Int where 0 <= it < 1 << 17
-
-// The stages of one band. They only grow, so that a call that has settled allocates nothing here.
-pub type Scaler { blended: List<i8> = [], scaled: List<u8> = [], scaled_width: Size = 0 }
+// Holds a band between the two stages.
+pub type Scaler { blended: List<i8> = [] }
 
 pub fn Scaler.new() -> Scaler { Scaler {} }
 
-// Scales the band of output rows that starts at `top`.
-pub fn Scaler.scale_band(edit self, source: Plane, across: Shuffle, down: Filter, top: Size) {
-  height = min(band_height, down.outputs() - top)
-  @scaled_width = across.outputs
+// The stride that rows of this width need, so that a whole vector can start at any sample.
+pub fn stride_for(width: Side) -> Stride { width.round_up(64) + 64 }
+
+// Scales `height` output rows, from `top` on, into `out`. That needs room for a whole band, and
+// what's below those rows or a little to their right is overwritten with junk.
+pub fn Scaler.scale_band(
+  edit self,
+  source: Plane,
+  across: Shuffle,
+  down: Filter,
+  top: Size,
+  height: Size,
+  edit out: [u8],
+  out_stride: Stride,
+) {
+  require height <= band_height, across.outputs + max_group_size <= out_stride
+
   stride = stride_for(across.length)
-  scaled_stride = stride_for(@scaled_width)
   @blended.grow_to(band_height * stride, 0)
-  @scaled.grow_to(band_height * scaled_stride, 0)
-
   blend_down(source, across.first, across.length, down, top, height, edit @blended, stride)
-  blend_across(@blended, stride, across, edit @scaled, scaled_stride)
+  blend_across(@blended, stride, across, edit out, out_stride)
 }
-
-// A row of the band that was scaled last.
-pub fn Scaler.row(self, y: Int) -> [u8] {
-  require 0 <= y < band_height
-
-  @scaled[y * stride_for(@scaled_width)..][..@scaled_width]
-}
-
-// Leaves room for a whole vector to start at the end of the row.
-fn stride_for(width: Size) -> Stride { width.round_up(64) + 64 }
 
 // Between the two stages a sample is stored as 127 minus its value, since the instruction that
 // weighs bytes needs them signed. Each stage subtracts its weighted samples from one of these, and

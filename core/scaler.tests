@@ -14,10 +14,12 @@ fn Scaler.scale(
 ) -> List<List<u8>> {
   across = Shuffle(Filter(Axis { start: area.x, length: area.width, step, outputs: width }))
   down = Filter(Axis { start: area.y, length: area.height, step, outputs: height })
-  var rows = List<List<u8>>()
-  for y in 0..height {
-    if y % band_height == 0 { @scale_band(plane, across, down, y) }
-    rows.push(copy @row(y % band_height))
+  stride = stride_for(width)
+  var rows = List<List<u8>>(), band = List.filled(band_height * stride, u8(0))
+  for top in 0..height by band_height {
+    count = min(band_height, height - top)
+    @scale_band(plane, across, down, top, count, edit band, stride)
+    for y in 0..count { rows.push(copy band[y * stride..][..width]) }
   }
 
   rows

@@ -2,7 +2,7 @@
 // model takes the tiles, the crops and the badge's artwork from the real code, as those have their
 // own claims and tests. It remembers, scales, layers and compares by itself.
 
-import ../core/badge { Badge }
+import ../core/badge
 import ../core/placement { place }
 import ../core/plain_scaler { plain_scale }
 import ../core/samples { noise }
@@ -95,13 +95,13 @@ fn draw_tile(
 
   if member.is_muted {
     area = badge.area_in(window)
-    artwork = Badge(area.width)
-    for y in 0..area.height / step {
-      artwork.blend_row(
-        channel,
-        y,
-        edit rows[area.y / step + y][area.x / step..area.right() / step],
-      )
+    side = area.width / step
+    for y in 0..side {
+      for x in 0..side {
+        ink = badge.ink_at(x, y, side, channel)
+        edit sample = rows[area.y / step + y][area.x / step + x]
+        sample = u8((Int(sample) * (16 - ink.covered) + ink.total + 8) / 16)
+      }
     }
   }
 }
@@ -200,6 +200,17 @@ test "so does a call whose tiles are several bands high" {
     [:submit(2, shot(70, 21, :camera, 2)), :mute(1, true)],
     [:leave(0), :join(3)],
     [:leave(1), :leave(2), :leave(3)],
+  ])
+}
+
+test "so does a call in which frames keep their size, and only they are repainted" {
+  (width, height) = each((70, 40), (21, 70), (70, 9))
+  sends = List.filled_by(4, tick => Step.submit(tick / 3, shot(width, height, :camera, tick)))
+  check_call(each(132, 420), 236, Shape { width: 16, height: 9 }, Style {}, [
+    [:join(0), :mute(0, true), sends[0]],
+    [sends[1]],
+    [:join(1), :submit(1, shot(width, height, :screen, 0))],
+    [sends[2], sends[3]],
   ])
 }
 
