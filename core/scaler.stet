@@ -11,7 +11,7 @@ import ./shuffle { Pairs, Shuffle, max_group_size, window_size }
 const run = 64
 
 // How far ahead of the reads, in bytes, the source is asked for.
-const prefetch_distance = 4096
+const prefetch_distance = 6144
 
 // Holds a band between the two stages.
 pub type Scaler { blended: List<i8> = [] }
@@ -59,9 +59,12 @@ simd fn blend_down(
   band_stride: Stride,
 ) {
   // A new frame is seldom in the cache, and reading several rows side by side defeats the
-  // processor's own prefetching. So each read asks for its counterpart in a later row.
+  // processor's own prefetching. So a cursor goes ahead and asks for the source in order, moving on
+  // with each run by as much as an average run uses up.
   stride = source.stride
-  ahead = if source.height == 1 { 0 } else { stride * max(filter.taps, prefetch_distance / width) }
+  runs = width.ceil_div(run)
+  pace = stride * filter.length / (filter.outputs() * runs)
+  unread = (filter.first + filter.offsets[top] + filter.taps) * stride
   for y in 0..height {
     all_weights = filter.weights_of(top + y)
     var taps = all_weights.size
@@ -75,16 +78,18 @@ simd fn blend_down(
       continue
     }
 
+    cursor = unread + prefetch_distance + y * runs * pace - start
+
     // With a literal count, the loop over the rows is unrolled, and its weights stay in registers.
     match taps {
-      1 => blend_rows(rows, stride, weights, 1, ahead, edit out)
-      2 => blend_rows(rows, stride, weights, 2, ahead, edit out)
-      3 => blend_rows(rows, stride, weights, 3, ahead, edit out)
-      4 => blend_rows(rows, stride, weights, 4, ahead, edit out)
-      5 => blend_rows(rows, stride, weights, 5, ahead, edit out)
-      6 => blend_rows(rows, stride, weights, 6, ahead, edit out)
-      7 => blend_rows(rows, stride, weights, 7, ahead, edit out)
-      else => blend_rows(rows, stride, weights, taps, ahead, edit out)
+      1 => blend_rows(rows, stride, weights, 1, cursor, pace, edit out)
+      2 => blend_rows(rows, stride, weights, 2, cursor, pace, edit out)
+      3 => blend_rows(rows, stride, weights, 3, cursor, pace, edit out)
+      4 => blend_rows(rows, stride, weights, 4, cursor, pace, edit out)
+      5 => blend_rows(rows, stride, weights, 5, cursor, pace, edit out)
+      6 => blend_rows(rows, stride, weights, 6, cursor, pace, edit out)
+      7 => blend_rows(rows, stride, weights, 7, cursor, pace, edit out)
+      else => blend_rows(rows, stride, weights, taps, cursor, pace, edit out)
     }
   }
 }
@@ -104,25 +109,28 @@ inline fn blend_rows(
   stride: Size,
   weights: [u16],
   taps: Stride,
-  ahead: Size,
+  first_cursor: Int,
+  pace: Int,
   edit out: [i8],
 ) {
   require taps >= 1, weights.size == taps
   require out.size >= run, rows.size == (taps - 1) * stride + out.size
 
+  var cursor = first_cursor
   for next in 0..out.size by run {
     x = min(next, out.size - run)  // The last run overlaps the one before it.
     var even = [down_start +% (down_start <<% 8); run / 2], odd = [down_start; run / 2]
     for tap in 0..taps {
       (at, weight) = (tap * stride + x, weights[tap])
       samples = rows[at..at + run]
-      rows.prefetch(at + ahead)
+      rows.prefetch(cursor + tap * run)
       var pairs = [u16(0); run / 2]
       for k in 0..run / 2 { pairs[k] = samples.load_le16(2 * k) }
       for k in 0..run / 2 { even[k] = even[k] -% pairs[k] *% weight }
       for k in 0..run / 2 { odd[k] = odd[k] -% (pairs[k] >> 8) *% weight }
     }
 
+    cursor += pace
     for k in 0..run / 2 { even[k] = even[k] -% (odd[k] <<% 8) }
     var means = [u8(0); run]
     for k in 0..run / 2 {
