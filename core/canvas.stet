@@ -4,6 +4,7 @@
 // two calls of `take_changed_blocks`.
 
 import masks
+import parallel
 import ./geometry { Coordinate, EvenSide, Rect, Stride }
 import ./picture { Channel, Color, Picture }
 
@@ -11,7 +12,7 @@ import ./picture { Channel, Color, Picture }
 pub const block_size = 16
 
 // The picture is drawn in stripes, each of which is as wide as it is, and this many blocks high.
-const stripe_blocks = 4
+const stripe_blocks = 6
 pub const stripe_height = stripe_blocks * block_size
 
 // There's a byte for each block, which isn't 0 if it has changed. Each row of them is padded.
@@ -34,71 +35,88 @@ pub type Pen {
   pub readonly channel: Channel,
   pub readonly area: Rect,
   // For each row of blocks, a byte for each column of samples, which isn't 0 if any of those has
-  // changed. That keeps blocks, and any branch, out of the loop that writes.
-  changes: List<u8>,
+  // changed. That keeps blocks, and any branch, out of the loop that writes. It ends with the last
+  // row that was written.
+  changes: List<u8> = [],
   changes_stride: Stride,
 }
 
+pub type Cores = one | several
+
 // Calls `paint` for each channel of each stripe that has some of the rows from `top` to `bottom`.
-// It's given the stripe's samples, which it has to pass to the pen.
+// It's given the stripe's samples, which it has to pass to the pen. Stripes share no sample and no
+// block, so the result is the same on any number of cores.
 pub fn Canvas.draw(
   edit self,
   top: Coordinate,
   bottom: Coordinate,
+  cores: Cores,
   paint: pure fn(edit Pen, edit [u8]),
 ) {
-  require top <= bottom <= @picture.height()
+  require top < bottom <= @picture.height()
 
   (width, height) = (@picture.width(), @picture.height())
-  blocks = padded_blocks(width)
-  edit changed = @changed[..]
-  @picture.edit_samples((edit luma, edit blue, edit red) => {
-    for stripe in top / stripe_height..bottom.ceil_div(stripe_height) {
-      y = stripe * stripe_height
-      area = Rect { x: 0, y, width, height: min(stripe_height, height - y) }
-      edit flags = changed.chunk_up_to(stripe, stripe_blocks * blocks)
-      draw_stripe(
-        :luma,
-        area,
-        edit luma.chunk_up_to(stripe, stripe_height * width),
-        edit flags,
-        paint,
+  (first, end) = (top / stripe_height, bottom.ceil_div(stripe_height))
+  (luma_size, color_size) = (stripe_height * width, stripe_height * width / 4)
+  flag_count = stripe_blocks * padded_blocks(width)
+  edit changed = @changed[first * flag_count..]
+  @picture.edit_samples(first * stripe_height, (edit luma, edit blue, edit red) => {
+    if cores == :several {
+      parallel.each_index(
+        end - first,
+        at => draw_stripe(
+          stripe_area(first + at, width, height),
+          edit luma.chunk_up_to(at, luma_size),
+          edit blue.chunk_up_to(at, color_size),
+          edit red.chunk_up_to(at, color_size),
+          edit changed.chunk_up_to(at, flag_count),
+          paint,
+        ),
       )
-      draw_stripe(
-        :blue,
-        area,
-        edit blue.chunk_up_to(stripe, stripe_height * width / 4),
-        edit flags,
-        paint,
-      )
-      draw_stripe(
-        :red,
-        area,
-        edit red.chunk_up_to(stripe, stripe_height * width / 4),
-        edit flags,
-        paint,
-      )
+    } else {
+      for at in 0..end - first {
+        draw_stripe(
+          stripe_area(first + at, width, height),
+          edit luma.chunk_up_to(at, luma_size),
+          edit blue.chunk_up_to(at, color_size),
+          edit red.chunk_up_to(at, color_size),
+          edit changed.chunk_up_to(at, flag_count),
+          paint,
+        )
+      }
     }
   })
 }
 
+fn stripe_area(stripe: Size, width: EvenSide, height: EvenSide) -> Rect {
+  y = stripe * stripe_height
+  Rect { x: 0, y, width, height: min(stripe_height, height - y) }
+}
+
 fn draw_stripe(
-  channel: Channel,
   area: Rect,
-  edit samples: [u8],
+  edit luma: [u8],
+  edit blue: [u8],
+  edit red: [u8],
   edit changed: [u8],
   paint: pure fn(edit Pen, edit [u8]),
 ) {
-  block_width = block_size / channel.step
-  var pen = Pen {
-    channel,
-    area: area.in_samples(channel.step),
-    changes: List.filled(changed.size * block_width, u8(0)),
-    changes_stride: padded_blocks(area.width) * block_width,
-  }
+  for channel in Channel.all {
+    edit samples = match channel {
+      :luma => luma
+      :blue => blue
+      :red => red
+    }
 
-  paint(edit pen, edit samples)
-  note_changes(channel, pen.changes, edit changed)
+    var pen = Pen {
+      channel,
+      area: area.in_samples(channel.step),
+      changes_stride: padded_blocks(area.width) * block_size / channel.step,
+    }
+
+    paint(edit pen, edit samples)
+    note_changes(channel, pen.changes, edit changed[..pen.changes.size * channel.step / block_size])
+  }
 }
 
 simd fn note_changes(channel: Channel, changes: [u8], edit changed: [u8]) {
@@ -142,6 +160,7 @@ pub fn Pen.write(edit self, edit samples: [u8], band: Rect, rows: [u8], stride: 
 
   y = band.y - @area.y
   block_row = y * @channel.step / block_size
+  @changes.grow_to((block_row + 1) * @changes_stride, 0)
   edit changes = @changes[block_row * @changes_stride + band.x..][..band.width]
   edit target = samples[y * @area.width + band.x..][..(band.height - 1) * @area.width + band.width]
   source = rows[..(band.height - 1) * stride + band.width]
@@ -186,7 +205,7 @@ pub fn Canvas.fill(edit self, area: Rect, color: Color) {
   require area.is_even()
 
   if area.width == 0 or area.height == 0 { return }
-  @draw(area.y, area.bottom(), (edit pen, edit samples) => {
+  @draw(area.y, area.bottom(), :one, (edit pen, edit samples) => {
     part = area.in_samples(pen.channel.step)
     row = List.filled(part.width, color.sample(pen.channel))
     stripe = pen.area

@@ -31,7 +31,7 @@ test "any one sample changes just the block that it's in" {
   for y in 0..18 by channel.step {
     for x in 0..38 by channel.step {
       sample = Rect { x: x / channel.step, y: y / channel.step, width: 1, height: 1 }
-      canvas.draw(y, y + 1, (edit pen, edit samples) => {
+      canvas.draw(y, y + 1, :one, (edit pen, edit samples) => {
         if pen.channel == channel { pen.write(edit samples, sample, [7], 0) }
       })
 
@@ -40,6 +40,36 @@ test "any one sample changes just the block that it's in" {
       expect canvas.picture.color_at(x, y).sample(channel) == 7
     }
   }
+}
+
+test "a write lands in its own stripe and block, on one core or on several" {
+  cores = each(Cores.one, Cores.several)
+  var canvas = Canvas(300, 3 * stripe_height + 6, gray)
+  _ = canvas.take_changed_blocks()
+  area = Rect {
+    x: 250,
+    y: each(0, stripe_height + 2),
+    width: each(2, 20, 50),
+    height: 2 * stripe_height + 4,
+  }
+
+  color = Color { luma: 1, blue: 2, red: 3 }
+  canvas.draw(area.y, area.bottom(), cores, (edit pen, edit samples) => {
+    (stripe, part) = (pen.area, area.in_samples(pen.channel.step))
+    row = List.filled(part.width, color.sample(pen.channel))
+    each_band(stripe, part, band => pen.write(edit samples, band, row, 0))
+  })
+
+  var blocks = List<(Coordinate, Coordinate)>()
+  for y in 0..canvas.picture.height() {
+    for x in 0..canvas.picture.width() {
+      is_inside = area.contains(Rect { x, y, width: 1, height: 1 })
+      expect canvas.picture.color_at(x, y) == if is_inside { color } else { gray }
+      if is_inside { blocks.push_unique((x.round_down(16), y.round_down(16))) }
+    }
+  }
+
+  expect canvas.take_changed_blocks().map(block => (block.x, block.y)) == blocks
 }
 
 test "a fill covers its area and no more" {

@@ -1,7 +1,7 @@
 // Paints a tile: its border, and inside that the frame, any padding and the mute badge.
 
 import ./badge { Badge }
-import ./canvas { Canvas, Pen, band_height, each_band }
+import ./canvas { Canvas, Cores, Pen, band_height, each_band }
 import ./filter { Axis, Filter }
 import ./geometry { Coordinate, EvenSide, Rect, Stride }
 import ./picture { Channel, Color, Picture }
@@ -84,7 +84,7 @@ pub fn Painter.paint(edit self, edit canvas: Canvas, jobs: [Job]) {
     @badge = Badge(badge_area.width)
   }
 
-  canvas.draw(first.y, last.bottom(), (edit pen, edit samples) => {
+  canvas.draw(first.y, last.bottom(), cores_for(jobs), (edit pen, edit samples) => {
     step = pen.channel.step
     start = jobs.partition_point(job => job.tile.bottom() <= pen.area.y * step)
     end = jobs.partition_point(job => job.tile.y < pen.area.bottom() * step)
@@ -102,6 +102,18 @@ pub fn Painter.paint(edit self, edit canvas: Canvas, jobs: [Job]) {
 
     for job in jobs[start..end] { @paint_tile(job, edit draft, edit pen, edit samples) }
   })
+}
+
+// Waking the other cores takes about as long as one core needs for this many pixels.
+const pixels_worth_sharing = 1_000_000
+
+fn cores_for(jobs: [Job]) -> Cores {
+  pixels = jobs.sum(job => {
+    source = job.scene?.plan.placement.source
+    job.tile.width * job.tile.height + (source.map(part => part.width * part.height) else 0)
+  })
+
+  if pixels >= pixels_worth_sharing { :several } else { :one }
 }
 
 // One channel of a band of a tile. It's put together before it's written, since the canvas would

@@ -120,9 +120,20 @@ pub fn Picture.plane(self, channel: Channel) -> read Plane {
   }
 }
 
-// Lends the samples of the luma, blue and red planes, all at once.
-internal inline fn Picture.edit_samples(edit self, change: fn(edit [u8], edit [u8], edit [u8])) {
-  change(edit @luma.samples[..], edit @blue.samples[..], edit @red.samples[..])
+// Lends the samples of the luma, blue and red planes, from an even row of pixels on.
+internal inline fn Picture.edit_samples(
+  edit self,
+  top: Int,
+  change: fn(edit [u8], edit [u8], edit [u8]),
+) {
+  require 0 <= top < @height(), top % 2 == 0
+
+  (luma_start, color_start) = (top * @luma.stride, top / 2 * @blue.stride)
+  change(
+    edit @luma.samples[luma_start..],
+    edit @blue.samples[color_start..],
+    edit @red.samples[color_start..],
+  )
 }
 
 pub fn Picture.color_at(self, x: Int, y: Int) -> Color {

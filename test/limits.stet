@@ -1,6 +1,8 @@
-// Puts the longest sides, the most callers and a very large screen through the built package.
+// Puts the longest sides, the most callers, a very large screen and calls on several threads
+// through the built package.
 
-import gallery { Color, Content, Frame, Gallery, Picture, Shape, Style }
+import gallery { Channel, Color, Content, Frame, Gallery, Picture, Rect, Shape, Style }
+import parallel
 
 const longest = 65_536
 const green = Color { luma: 150, blue: 44, red: 21 }
@@ -72,7 +74,45 @@ fn large_screen() {
 
 fn shade(x: Int, y: Int) -> u8 { u8((7 * x + 13 * y) % 251) }
 
+// `stet test` runs parallel loops in order, so this is where threads really share a picture.
+fn calls_side_by_side() {
+  alone = play()
+  check(parallel.filled_by(6, _ => play()).all(other => other == alone), "calls don't interfere")
+}
+
+// Each frame is the size of its tile, so it has to be shown exactly as it is.
+fn play() -> List<List<Rect>> {
+  var call = Gallery(1920, 1080, style: borderless), changes = List<List<Rect>>()
+  for id in 0..9 {
+    call.join(id) catch e { panic("{e}") }
+  }
+
+  for tick in 0..4 {
+    for id in tick..9 {
+      luma = List.filled_by(640 * 360, at => shade(at % 640 + id + tick, at / 640))
+      color = luma[..320 * 180]
+      picture = Picture(640, 360, luma, copy color, copy color) catch e { panic("{e}") }
+      _ = call.submit(id, Frame { picture, timestamp: tick }) catch e { panic("{e}") }
+    }
+
+    changes.push(call.compose().changed_blocks)
+    for tile in call.tiles() {
+      frame = call.frame_of(tile.caller) else panic("everyone has sent a frame")
+      for channel in Channel.all {
+        (x, top) = (tile.area.x / channel.step, tile.area.y / channel.step)
+        (sent, shown) = (frame.picture.plane(channel), call.picture().plane(channel))
+        for y in 0..sent.height {
+          check(shown.row(top + y)[x..][..sent.width] == sent.row(y), "every row is in its place")
+        }
+      }
+    }
+  }
+
+  changes
+}
+
 fn main() {
+  calls_side_by_side()
   longest_sides()
   most_callers()
   large_screen()
