@@ -5,6 +5,7 @@
 
 import masks
 import parallel
+import ./buffer { Buffer }
 import ./geometry { Coordinate, EvenSide, Rect, Stride }
 import ./picture { Channel, Color, Picture }
 
@@ -35,9 +36,8 @@ pub type Pen {
   pub readonly channel: Channel,
   pub readonly area: Rect,
   // For each row of blocks, a byte for each column of samples, which isn't 0 if any of those has
-  // changed. That keeps blocks, and any branch, out of the loop that writes. It ends with the last
-  // row that was written.
-  changes: List<u8> = [],
+  // changed. That keeps blocks, and any branch, out of the loop that writes.
+  changes: Buffer<u8>,
   changes_stride: Stride,
 }
 
@@ -111,11 +111,13 @@ fn draw_stripe(
     var pen = Pen {
       channel,
       area: area.in_samples(channel.step),
+      changes: Buffer<u8>.new(0),
       changes_stride: padded_blocks(area.width) * block_size / channel.step,
     }
 
     paint(edit pen, edit samples)
-    note_changes(channel, pen.changes, edit changed[..pen.changes.size * channel.step / block_size])
+    edit changes = pen.changes.items(stripe_blocks * pen.changes_stride)
+    note_changes(channel, changes[..changed.size * block_size / channel.step], edit changed)
   }
 }
 
@@ -160,8 +162,8 @@ pub fn Pen.write(edit self, edit samples: [u8], band: Rect, rows: [u8], stride: 
 
   y = band.y - @area.y
   block_row = y * @channel.step / block_size
-  @changes.grow_to((block_row + 1) * @changes_stride, 0)
-  edit changes = @changes[block_row * @changes_stride + band.x..][..band.width]
+  edit changes = @changes.items(stripe_blocks * @changes_stride)[block_row * @changes_stride
+    + band.x..][..band.width]
   edit target = samples[y * @area.width + band.x..][..(band.height - 1) * @area.width + band.width]
   source = rows[..(band.height - 1) * stride + band.width]
   if band.width >= 64 {

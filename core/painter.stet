@@ -1,6 +1,7 @@
 // Paints a tile: its border, and inside that the frame, any padding and the mute badge.
 
 import ./badge { Badge }
+import ./buffer { Buffer }
 import ./canvas { Canvas, Cores, Pen, band_height, each_band }
 import ./filter { Axis, Filter }
 import ./geometry { Coordinate, EvenSide, Rect, Stride }
@@ -95,7 +96,7 @@ pub fn Painter.paint(edit self, edit canvas: Canvas, jobs: [Job]) {
       channel: pen.channel,
       window: window.in_samples(step),
       badge_area: badge_area.in_samples(step),
-      rows: List.filled((2 * band_height) * stride, u8(0)),
+      rows: Buffer<u8>.new(0),
       stride,
       scaler: Scaler(),
     }
@@ -122,7 +123,7 @@ type Draft {
   channel: Channel,
   window: Rect,
   badge_area: Rect,
-  rows: List<u8>,
+  rows: Buffer<u8>,
   stride: Stride,
   scaler: Scaler,
 }
@@ -145,7 +146,8 @@ fn Painter.paint_tile(self, job: Job, edit draft: Draft, edit pen: Pen, edit sam
     if job.scene is some(scene) { draft.add_scene(scene, top, band.height) }
     if not has_surround { draft.add_surround(@style, target, top, band.height) }
     if job.is_muted { draft.add_badge(@badge, top, band.height) }
-    pen.write(edit samples, band, draft.rows[band.x - tile.x..], draft.stride)
+    edit rows = draft.rows.items(band_height * draft.stride)
+    pen.write(edit samples, band, rows[band.x - tile.x..], draft.stride)
   })
 }
 
@@ -162,7 +164,8 @@ fn Draft.add_scene(edit self, scene: Scene, top: Coordinate, height: Coordinate)
     filters.down,
     start - target.y,
     end - start,
-    edit @rows[(start - top) * @stride + target.x..],
+    start - top,
+    edit @rows.items(band_height * @stride)[target.x..],
     @stride,
   )
 }
@@ -171,7 +174,8 @@ fn Draft.add_scene(edit self, scene: Scene, top: Coordinate, height: Coordinate)
 fn Draft.add_surround(edit self, style: Style, target: Rect?, top: Coordinate, height: Coordinate) {
   (border, padding) = (style.border.sample(@channel), style.padding.sample(@channel))
   for y in top..top + height {
-    edit row = @rows[(y - top) * @stride..][..@window.right() + @window.x]
+    edit row =
+      @rows.items(band_height * @stride)[(y - top) * @stride..][..@window.right() + @window.x]
     if not @window.has_row(y) {
       row.fill(border)
       continue
@@ -191,6 +195,10 @@ fn Draft.add_surround(edit self, style: Style, target: Rect?, top: Coordinate, h
 fn Draft.add_badge(edit self, artwork: Badge, top: Coordinate, height: Coordinate) {
   area = @badge_area
   for y in max(top, area.y)..min(top + height, area.bottom()) {
-    artwork.blend_row(@channel, y - area.y, edit @rows[(y - top) * @stride + area.x..])
+    artwork.blend_row(
+      @channel,
+      y - area.y,
+      edit @rows.items(band_height * @stride)[(y - top) * @stride + area.x..],
+    )
   }
 }

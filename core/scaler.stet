@@ -1,6 +1,7 @@
 // Scales a plane, a band of rows at a time: first down the picture, and then across it. A band is
 // small enough to stay in the nearest cache between the two, and the source is read in order.
 
+import ./buffer { Buffer }
 import ./canvas { band_height }
 import ./filter { Filter }
 import ./geometry { Side, Stride }
@@ -14,15 +15,15 @@ const run = 64
 const prefetch_distance = 6144
 
 // Holds a band between the two stages.
-pub type Scaler { blended: List<i8> = [] }
+pub type Scaler { blended: Buffer<i8> }
 
-pub fn Scaler.new() -> Scaler { Scaler {} }
+pub inline fn Scaler.new() -> Scaler { Scaler { blended: Buffer<i8>.new(0) } }
 
 // The stride that rows of this width need, so that a whole vector can start at any sample.
 pub fn stride_for(width: Side) -> Stride { width.round_up(64) + 64 }
 
-// Scales `height` output rows, from `top` on, into `out`. That needs room for a whole band, and
-// what's below those rows or a little to their right is overwritten with junk.
+// Scales `height` output rows, from `top` on, into the band `out`, from its row `first_row` on.
+// The band's other rows, and a little to the right of them all, are overwritten with junk.
 pub fn Scaler.scale_band(
   edit self,
   source: Plane,
@@ -30,15 +31,25 @@ pub fn Scaler.scale_band(
   down: Filter,
   top: Size,
   height: Size,
+  first_row: Size,
   edit out: [u8],
   out_stride: Stride,
 ) {
-  require height <= band_height, across.outputs + max_group_size <= out_stride
+  require first_row + height <= band_height, across.outputs + max_group_size <= out_stride
 
   stride = stride_for(across.length)
-  @blended.grow_to(band_height * stride, 0)
-  blend_down(source, across.first, across.length, down, top, height, edit @blended, stride)
-  blend_across(@blended, stride, across, edit out, out_stride)
+  edit blended = @blended.items(band_height * stride)
+  blend_down(
+    source,
+    across.first,
+    across.length,
+    down,
+    top,
+    height,
+    edit blended[first_row * stride..],
+    stride,
+  )
+  blend_across(blended, stride, across, edit out, out_stride)
 }
 
 // Between the two stages a sample is stored as 127 minus its value, since the instruction that

@@ -18,7 +18,7 @@ fn Scaler.scale(
   var rows = List<List<u8>>(), band = List.filled(band_height * stride, u8(0))
   for top in 0..height by band_height {
     count = min(band_height, height - top)
-    @scale_band(plane, across, down, top, count, edit band, stride)
+    @scale_band(plane, across, down, top, count, 0, edit band, stride)
     for y in 0..count { rows.push(copy band[y * stride..][..width]) }
   }
 
@@ -49,6 +49,12 @@ test "it agrees with the plain scaler for every count of rows that's blended" {
   whole = Rect { x: 0, y: 0, width: picture.width(), height: picture.height() }
   width = each(1, 3, 17, 99)
   expect scale_whole(picture, width, 3) == plain_scale(picture.luma, 1, whole, width, 3)
+}
+
+test "it agrees with the plain scaler on a plane that's too wide for the stack" {
+  picture = noise(2100, 11, 3)
+  whole = Rect { x: 0, y: 0, width: 2100, height: 11 }
+  expect scale_whole(picture, 40, 9) == plain_scale(picture.luma, 1, whole, 40, 9)
 }
 
 test "a flat color stays exactly the same" {

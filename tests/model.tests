@@ -214,6 +214,14 @@ test "so does a call in which frames keep their size, and only they are repainte
   ])
 }
 
+test "so does a call that's too wide for the scratch space on the stack" {
+  wide = Shape { width: 2800, height: 4 }
+  check_call(wide.width, wide.height, wide, Style {}, [
+    [:join(0), :submit(0, shot(70, 1, :screen, 1))],
+    [:mute(0, true)],
+  ])
+}
+
 test "whatever one caller sends, no other tile changes" (
   first: Shot,
   second: Shot,
