@@ -63,14 +63,17 @@ type Look { layout: Layout, timestamp: Int? }
 // All that decides the pixels around a tile's frame.
 type Layout { area: Rect, placement: Placement?, is_muted: Bool }
 
-// What the canvas shows of a caller.
-type View { look: Look? = none, plan: Plan? = none }
+// A tile that has to be repainted. If its layout is as it was, only its frame has to be.
+type Change { caller: CallerId, layout: Layout, has_same_layout: Bool }
 
 // The callers are in the order in which they joined, which is the order of their tiles.
 pub type Gallery {
   stage: Stage,
   callers: Map<CallerId, Caller>,
-  views: Map<CallerId, View>,
+  // What the canvas shows of each caller.
+  looks: Map<CallerId, Look>,
+  // Callers whose frames are placed alike share a plan.
+  plans: Map<Placement, Plan>,
   canvas: Canvas,
   painter: Painter,
   background: Color,
@@ -101,7 +104,8 @@ pub fn Gallery.new(
   Gallery {
     stage: Stage { width, height, shape: tile_shape },
     callers: Map(),
-    views: Map(),
+    looks: Map(),
+    plans: Map(),
     canvas: Canvas(width, height, style.background),
     painter: Painter(style),
     background: style.background,
@@ -145,7 +149,7 @@ pub fn Gallery.leave(edit self, id: CallerId) fails Refusal {
 
   if not @has(id) { fail :unknown_caller(id) }
   @callers.retain((other, _) => other != id)
-  _ = @views.swap_remove(id)
+  _ = @looks.swap_remove(id)
 }
 
 // Takes over a frame without copying it, and keeps it until a newer one comes. No scaling is done
@@ -195,30 +199,21 @@ pub fn Gallery.tiles(self) -> List<Tile> {
 pub fn Gallery.compose(edit self) -> Update {
   claim identical(@callers, old @callers)
 
-  if @painted_count != @size() {
+  has_new_grid = @painted_count != @size()
+  if has_new_grid {
     gaps = if @size() == 0 { [@stage.area()] } else { grid.choose(@stage, @size()).gaps() }
     for gap in gaps { @canvas.fill(gap, @background) }
     @painted_count = @size()
   }
 
-  var changes = List<(CallerId, Layout, Bool)>()
-  for tile in @tiles() {
-    caller = @callers[tile.caller]
-    placed = if caller.frame is some(frame) { @painter.place(frame, tile.area) } else { none }
-    layout = Layout { area: tile.area, placement: placed, is_muted: caller.is_muted }
-    look = Look { layout, timestamp: caller.frame?.timestamp }
-    edit view = @views.get_or_insert(tile.caller, View {})
-    if view.look == look { continue }
-
-    changes.push((tile.caller, layout, view.look?.layout == layout))
-    if placed is some(wanted) and view.plan?.placement != wanted { view.plan = Plan(wanted) }
-    view.look = look
-  }
+  changes = @update_looks()
+  if has_new_grid or changes.any(change => not change.has_same_layout) { @update_plans() }
 
   var jobs = List<Job>()
-  for (id, layout, has_surround) in changes {
-    scene = if @callers[id].frame is some(frame) and @views[id].plan is some(plan) {
-      Scene { picture: frame.picture, plan, has_surround }
+  for change in changes {
+    layout = change.layout
+    scene = if @callers[change.caller].frame is some(frame) and layout.placement is some(placed) {
+      Scene { picture: frame.picture, plan: @plans[placed], has_surround: change.has_same_layout }
     } else {
       none
     }
@@ -227,9 +222,33 @@ pub fn Gallery.compose(edit self) -> Update {
   }
 
   @painter.paint(edit @canvas, jobs)
-  Update {
-    changed_blocks: @canvas.take_changed_blocks(),
-    repainted: changes.map(change => change.0),
+  repainted = changes.map(change => change.caller)
+  Update { changed_blocks: @canvas.take_changed_blocks(), repainted }
+}
+
+// Records how every tile is about to look, and returns those for which that's new.
+fn Gallery.update_looks(edit self) -> List<Change> {
+  var changes = List<Change>()
+  for tile in @tiles() {
+    caller = @callers[tile.caller]
+    placed = if caller.frame is some(frame) { @painter.place(frame, tile.area) } else { none }
+    layout = Layout { area: tile.area, placement: placed, is_muted: caller.is_muted }
+    look = Look { layout, timestamp: caller.frame?.timestamp }
+    last = @looks.put(tile.caller, look)
+    if last != look {
+      changes.push(Change { caller: tile.caller, layout, has_same_layout: last?.layout == layout })
+    }
+  }
+
+  changes
+}
+
+// Keeps a plan for each placement that's in use, and for no other.
+fn Gallery.update_plans(edit self) {
+  in_use = Set.of(@looks.filter_map((_, look) => look.layout.placement))
+  @plans.retain((placed, _) => in_use.has(placed))
+  for placed in in_use {
+    if not @plans.has(placed) { @plans[placed] = Plan(placed) }
   }
 }
 

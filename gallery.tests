@@ -162,6 +162,22 @@ test "a mute that's undone before the next picture repaints nothing" {
   expect gallery.compose().repainted == []
 }
 
+test "callers share a plan, which is dropped once nobody uses it" {
+  var gallery = gallery_of([ann, bo, cy])
+  for id in [ann, bo, cy] { gallery.send(id, flat(gray(10), 0)) }
+  _ = gallery.compose()
+  expect gallery.plans.size == 1
+
+  for side in 1..20 {
+    gallery.send(bo, Frame { picture: Picture.filled(side, side, gray(20)), timestamp: side })
+    expect gallery.color_of(bo) == gray(20) and gallery.plans.size == 2
+  }
+
+  for id in [ann, bo, cy] { gallery.leave(id) }
+  _ = gallery.compose()
+  expect gallery.plans.is_empty()
+}
+
 test "a frame of one row may have any stride" {
   var gallery = gallery_of([ann])
   (luma, color) = (List.filled(200, u8(9)), List.filled(100, u8(128)))

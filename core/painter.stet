@@ -51,8 +51,8 @@ fn Filters.new(placement: Placement, step: Int) -> Filters {
   }
 }
 
-// How to scale a caller's frames. It's kept from one frame to the next, as their size seldom
-// changes.
+// How to scale frames that have one placement. It's kept from one frame to the next, as their size
+// seldom changes.
 pub type Plan { pub readonly placement: Placement, luma: Filters, color: Filters }
 
 pub fn Plan.new(placement: Placement) -> Plan {
