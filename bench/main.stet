@@ -1,4 +1,4 @@
-// Times `compose` on one core, for calls of several sizes.
+// Times `compose`, for calls of several sizes. Set STET_CORES=1 to time it on one core.
 
 import gallery { Frame, Gallery, Picture }
 import random
@@ -16,6 +16,11 @@ const cases = [
   Case { callers: 49, sending: 49, from: (320, 180), to: (1280, 720) },
   Case { callers: 49, sending: 1, from: (320, 180), to: (1280, 720) },
   Case { callers: 49, sending: 0, from: (320, 180), to: (1280, 720) },
+  Case { callers: 1, sending: 1, from: (4, 4), to: (16, 10) },
+  Case { callers: 4, sending: 4, from: (48, 36), to: (160, 90) },
+  Case { callers: 2000, sending: 2000, from: (40, 30), to: (1280, 720) },
+  Case { callers: 1, sending: 1, from: (7680, 4320), to: (64, 36) },
+  Case { callers: 1, sending: 1, from: (16, 10), to: (3840, 2160) },
 ]
 
 fn noise(width: Int, height: Int, edit rng: random.Rng) -> Picture {
@@ -32,7 +37,7 @@ fn time(case: Case) {
     call.set_muted(id, id % 2 == 1)
   }
 
-  var times = List<Int>(), blocks = 0
+  var times = List<Duration>(), blocks = 0
   for round in 0..rounds {
     for id in 0..case.sending {
       _ = call.submit(id, Frame { picture: pictures[round % 2], timestamp: round })
@@ -40,12 +45,12 @@ fn time(case: Case) {
 
     start = Clock.monotonic()
     blocks = call.compose().changed_blocks.size
-    times.push((Clock.monotonic() - start).micros())
+    times.push(Clock.monotonic() - start)
   }
 
   frames = "{case.sending} of {case.callers} send {case.from.0}x{case.from.1}"
   median = times.sorted()[rounds / 2]
-  Console.print("{frames} into {case.to.0}x{case.to.1}: {median} us, {blocks} blocks")
+  Console.print("{frames} into {case.to.0}x{case.to.1}: {median}, {blocks} blocks")
 }
 
 fn main() {
