@@ -82,13 +82,18 @@ simd fn blend_down(
     while all_weights[taps - 1] == 0 { taps -= 1 }
     weights = all_weights[..taps]
     start = (filter.first + filter.offsets[top + y]) * stride + left
-    rows = source.samples[start..][..(taps - 1) * stride + width]
-    edit out = band[y * band_stride..][..width]
-    if width < run {
-      blend_short_rows(rows, stride, weights, edit out)
+    rest = source.samples[start..]
+
+    // A narrow frame is read a whole run wide, with junk to its right, until the plane ends.
+    read_width = max(width, run)
+    size = (taps - 1) * stride + read_width
+    if size > rest.size {
+      blend_short_rows(rest, stride, weights, edit band[y * band_stride..][..width])
       continue
     }
 
+    rows = rest[..size]
+    edit out = band[y * band_stride..][..read_width]
     cursor = unread + prefetch_distance + y * runs * pace - start
 
     // With a literal count, the loop over the rows is unrolled, and its weights stay in registers.
