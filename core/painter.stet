@@ -128,6 +128,11 @@ type Draft {
   scaler: Scaler,
 }
 
+// The band, from the start of one of its rows on.
+fn Draft.rows_from(edit self, row: Int) -> edit [u8] {
+  @rows.items(band_height * @stride)[row * @stride..]
+}
+
 // Paints the part of a tile that's in the pen's stripe.
 fn Painter.paint_tile(self, job: Job, edit draft: Draft, edit pen: Pen, edit samples: [u8]) {
   tile = job.tile.in_samples(draft.channel.step)
@@ -146,8 +151,9 @@ fn Painter.paint_tile(self, job: Job, edit draft: Draft, edit pen: Pen, edit sam
     if job.scene is some(scene) { draft.add_scene(scene, top, band.height) }
     if not has_surround { draft.add_surround(@style, target, top, band.height) }
     if job.is_muted { draft.add_badge(@badge, top, band.height) }
-    edit rows = draft.rows.items(band_height * draft.stride)
-    pen.write(edit samples, band, rows[band.x - tile.x..], draft.stride)
+    stride = draft.stride
+    edit rows = draft.rows_from(0)
+    pen.write(edit samples, band, rows[band.x - tile.x..], stride)
   })
 }
 
@@ -173,32 +179,28 @@ fn Draft.add_scene(edit self, scene: Scene, top: Coordinate, height: Coordinate)
 // Fills in the border, and the padding around the frame's target.
 fn Draft.add_surround(edit self, style: Style, target: Rect?, top: Coordinate, height: Coordinate) {
   (border, padding) = (style.border.sample(@channel), style.padding.sample(@channel))
+  window = @window
   for y in top..top + height {
-    edit row =
-      @rows.items(band_height * @stride)[(y - top) * @stride..][..@window.right() + @window.x]
-    if not @window.has_row(y) {
+    edit row = @rows_from(y - top)[..window.right() + window.x]
+    if not window.has_row(y) {
       row.fill(border)
       continue
     }
 
-    row[..@window.x].fill(border)
-    row[@window.right()..].fill(border)
+    row[..window.x].fill(border)
+    row[window.right()..].fill(border)
     if target is some(shown) and shown.has_row(y) {
-      row[@window.x..shown.x].fill(padding)
-      row[shown.right()..@window.right()].fill(padding)
+      row[window.x..shown.x].fill(padding)
+      row[shown.right()..window.right()].fill(padding)
     } else {
-      row[@window.x..@window.right()].fill(padding)
+      row[window.x..window.right()].fill(padding)
     }
   }
 }
 
 fn Draft.add_badge(edit self, artwork: Badge, top: Coordinate, height: Coordinate) {
-  area = @badge_area
+  (channel, area) = (@channel, @badge_area)
   for y in max(top, area.y)..min(top + height, area.bottom()) {
-    artwork.blend_row(
-      @channel,
-      y - area.y,
-      edit @rows.items(band_height * @stride)[(y - top) * @stride + area.x..],
-    )
+    artwork.blend_row(channel, y - area.y, edit @rows_from(y - top)[area.x..])
   }
 }
