@@ -1,4 +1,5 @@
-// Scratch space that's on the stack, unless a picture is wider than 1920 pixels.
+// Scratch space that's on the stack, with room for pictures and frames up to 1920 pixels wide.
+// For much wider ones it's on the heap.
 //
 // Buffers of many sizes that come and go on several threads would fragment the heap that the
 // callers' frames are in.

@@ -159,11 +159,13 @@ pub fn Pen.prefetch(self, samples: [u8], band: Rect) {
 // Copies rows, which start `stride` bytes apart, to a band of the stripe's samples.
 pub fn Pen.write(edit self, edit samples: [u8], band: Rect, rows: [u8], stride: Stride) {
   require @area.contains(band), 1 <= band.height <= band_height - band.y % band_height
+  require samples.size == @area.width * @area.height
+  require rows.size >= (band.height - 1) * stride + band.width
 
   y = band.y - @area.y
   block_row = y * @channel.step / block_size
-  edit changes = @changes.items(stripe_blocks * @changes_stride)[block_row * @changes_stride
-    + band.x..][..band.width]
+  edit all_changes = @changes.items(stripe_blocks * @changes_stride)
+  edit changes = all_changes[block_row * @changes_stride + band.x..][..band.width]
   edit target = samples[y * @area.width + band.x..][..(band.height - 1) * @area.width + band.width]
   source = rows[..(band.height - 1) * stride + band.width]
   if band.width >= 64 {
