@@ -3,7 +3,8 @@ A Stet package that combines everyone in a video call into one picture, for devi
 decode one stream. It picks the grid, crops or pads each caller's frame, and scales it into the
 shared planes, with borders and mute badges. It repaints only the tiles that have something new, and
 lists the blocks that changed. Frames and the picture are 8-bit I420: full-resolution brightness and
-two half-resolution color planes. It uses one core, and no files, network or clock.
+two half-resolution color planes. It paints a large update on all idle cores, with the same result
+as on one, and uses no files, network or clock.
 
 Add it to your program with `stet add PATH/TO/THIS/FOLDER video/gallery`.
 
@@ -57,16 +58,31 @@ video of 47 MB, which mpv, VLC or ffplay can open.
     stet build demo/main.stet -o tmp/demo && tmp/demo tmp/call.y4m
 
 ## Speed
-These are median times for `compose` on one core of an AMD EPYC with AVX-512. To measure your own,
-run `stet build bench/main.stet -o tmp/bench && tmp/bench`.
+These are median times on an AMD EPYC with AVX-512. `STET_CORES=1` keeps a program to one core. To
+time `compose` yourself, run `stet build bench/main.stet -o tmp/bench && tmp/bench`.
 
-| New frames | Picture | Time |
-|-|-|-:|
-| 4 of 1280x720 | 1280x720 | 0.5 ms |
-| 9 of 640x480 | 1280x720 | 0.4 ms |
-| 25 of 1280x720 | 1920x1080 | 2.7 ms |
-| 49 of 320x180 | 1280x720 | 0.6 ms |
-| 1 of 320x180, among 49 callers | 1280x720 | 0.014 ms |
+| New frames | Picture | One core | Four cores |
+|-|-|-:|-:|
+| 4 of 1280x720 | 1280x720 | 0.21 ms | 0.12 ms |
+| 9 of 640x480 | 1280x720 | 0.19 ms | 0.11 ms |
+| 25 of 1280x720 | 1920x1080 | 1.4 ms | 0.65 ms |
+| 49 of 320x180 | 1280x720 | 0.27 ms | 0.17 ms |
+| 1 of 320x180, among 49 callers | 1280x720 | 0.009 ms | 0.009 ms |
+
+bench/service.stet plays 20 seconds of a service with eight calls of 4 to 49 callers, whose frames
+don't fit in the cache. There `compose` mostly waits for memory, and the rest of the run is the
+caller copying frames. The peak is 215 MB, nearly all of it for each caller's last frame and the
+pictures.
+
+| The calls take turns | In `compose` | The whole run |
+|-|-:|-:|
+| One core | 3.0 s | 5.9 s |
+| Four cores | 1.6 s | 5.3 s |
+| One core, without AVX-512 | 5.0 s | 7.9 s |
+| Four cores, without AVX-512 | 2.1 s | 5.8 s |
+
+A service with many calls does best to run them on its own threads. With the eight in a parallel
+loop, the whole run takes 2.5 s, and peaks at about 250 MB.
 
 ## What's proved
 - Tiles are all the same size, begin and end on even pixels, lie inside the picture and never
@@ -85,4 +101,5 @@ The code that writes pixels isn't proved, and its indexes are checked as it runs
   stretches a frame or a tile.
 - That the changed blocks are exactly those that differ, and that only tiles with something new are
   repainted. Generated calls are compared with a model that redraws every picture.
+- That painting on several cores puts every row in its place, even while other calls do the same.
 - That tiles keep the order of joining, and that a caller is refused only when no grid has room.
