@@ -68,7 +68,7 @@ pub simd fn Badge.blend_row(self, channel: Channel, y: Coordinate, edit behind: 
 }
 
 // The ink of one sample, in a badge that's `width` samples wide.
-pub fn ink_at(x: Int, y: Int, width: Int, channel: Channel) -> Ink {
+fn ink_at(x: Int, y: Int, width: Int, channel: Channel) -> Ink {
   var ink = Ink { covered: 0, total: 0 }
   radius = F64(width * points) / 2.0
   for down in y * points..(y + 1) * points {
@@ -85,7 +85,7 @@ pub fn ink_at(x: Int, y: Int, width: Int, channel: Channel) -> Ink {
 }
 
 // The disc has a radius of 1 around the origin, and y points down.
-fn color_at(x: F64, y: F64) -> Color? {
+pub fn color_at(x: F64, y: F64) -> Color? {
   if length(x, y) > 1.0 { return none }
 
   // The stroke has a gap on each side, to set it off from the microphone.

@@ -24,3 +24,34 @@ test "it's a white icon on a red disc, and its corners are clear" {
 }
 
 test "its edge is smoothed" { expect 0 < over(0, :luma, 26, 0) < disc_color.luma }
+
+fn sketch_of(color: Color?) -> Str {
+  if color == icon_color { "#" } else if color == disc_color { "." } else { " " }
+}
+
+test "it shows a microphone that's struck through" {
+  sketch = List.filled_by(16, y => {
+    List
+      .filled_by(32, x => sketch_of(color_at(F64(2 * x - 31) / 32.0, F64(2 * y - 15) / 16.0)))
+      .join("")
+  })
+
+  expect sketch == [
+    "          ............          ",
+    "       ..................       ",
+    "    ........................    ",
+    "   ...........####...........   ",
+    "  ......##...######...........  ",
+    " .........##..#####............ ",
+    "............##..###.............",
+    "..............##..#.............",
+    ".........##..#..##...##.........",
+    ".........###..##..##..#.........",
+    " ..........###......##......... ",
+    "  ............####....##......  ",
+    "   ............##............   ",
+    "    ........................    ",
+    "       ..................       ",
+    "          ............          ",
+  ]
+}

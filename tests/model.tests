@@ -1,12 +1,12 @@
 // Runs generated calls on a gallery, and on a model that draws every picture from nothing. The
-// model takes the tiles, the crops and the badge's artwork from the real code, as those have their
-// own claims and tests. It remembers, scales, layers and compares by itself.
+// model lays out, remembers, scales, layers and compares by itself. All that it takes from the real
+// code is the color of a point of the badge's drawing, which core/badge.tests has a sketch of.
 
 import ../core/badge
-import ../core/placement { place }
 import ../core/plain_scaler { plain_scale }
 import ../core/samples { noise }
 import ../gallery { Channel, Color, Content, Frame, Gallery, Picture, Rect, Shape, Style }
+import ./plain_layout { plain_badge_area, plain_place, plain_tiles, plain_window }
 
 type Id = Int where 0 <= it <= 4
 type Timestamp = Int where 0 <= it <= 5
@@ -63,6 +63,21 @@ fn fill(edit rows: List<List<u8>>, area: Rect, channel: Channel, color: Color) {
   }
 }
 
+// The mean of 4 by 4 points, each of which shows the badge or what's behind it.
+fn under_badge(behind: u8, channel: Channel, x: Int, y: Int, side: Int) -> u8 {
+  var total = 0
+  for point in 0..16 {
+    (across, down) = (4 * x + point % 4, 4 * y + point / 4)
+    color = badge.color_at(
+      F64(2 * across + 1) / F64(4 * side) - 1.0,
+      F64(2 * down + 1) / F64(4 * side) - 1.0,
+    )
+    total += color?.sample(channel) else behind
+  }
+
+  u8((total + 8) / 16)
+}
+
 fn draw_tile(
   edit rows: List<List<u8>>,
   channel: Channel,
@@ -70,37 +85,27 @@ fn draw_tile(
   member: Member,
   style: Style,
 ) {
-  var border = style.border_width
-  while 4 * border > min(tile.width, tile.height) { border -= 2 }
-  window = Rect {
-    x: tile.x + border,
-    y: tile.y + border,
-    width: tile.width - 2 * border,
-    height: tile.height - 2 * border,
-  }
-
+  window = plain_window(tile, style.border_width)
   fill(edit rows, tile, channel, style.border)
   fill(edit rows, window, channel, style.padding)
 
   step = channel.step
   if member.frame is some(frame) {
-    placed = place(frame.content, frame.picture.width(), frame.picture.height(), window)
-    (width, height) = (placed.target.width / step, placed.target.height / step)
-    for y, row in plain_scale(frame.picture.plane(channel), step, placed.source, width, height) {
-      for x, sample in row {
-        rows[placed.target.y / step + y][placed.target.x / step + x] = sample
-      }
+    (source, target) =
+      plain_place(frame.content, frame.picture.width(), frame.picture.height(), window)
+    (width, height) = (target.width / step, target.height / step)
+    for y, row in plain_scale(frame.picture.plane(channel), step, source, width, height) {
+      for x, sample in row { rows[target.y / step + y][target.x / step + x] = sample }
     }
   }
 
   if member.is_muted {
-    area = badge.area_in(window)
+    area = plain_badge_area(window)
     side = area.width / step
     for y in 0..side {
       for x in 0..side {
-        ink = badge.ink_at(x, y, side, channel)
         edit sample = rows[area.y / step + y][area.x / step + x]
-        sample = u8((Int(sample) * (16 - ink.covered) + ink.total + 8) / 16)
+        sample = under_badge(sample, channel, x, y, side)
       }
     }
   }
@@ -155,7 +160,8 @@ fn check_call(width: Int, height: Int, shape: Shape, style: Style, rounds: [List
     update = gallery.compose()
     expect gallery.tiles().map(tile => tile.caller) == members.map(member => member.id)
 
-    tiles = gallery.tiles().map(tile => tile.area)
+    tiles = plain_tiles(width, height, shape, members.size) else panic("there's room for everyone")
+    expect gallery.tiles().map(tile => tile.area) == tiles
     image = draw(width, height, tiles, members, style)
     expect image_of(gallery.picture()) == image
     expect update.changed_blocks == changed_blocks(width, height, last_image, image)
