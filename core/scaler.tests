@@ -1,8 +1,8 @@
 import ./filter { Axis }
 import ./geometry { Rect }
 import ./picture { Channel, Color, Picture }
-import ./plain_scaler { plain_scale }
-import ./samples { noise }
+import ../tests/plain_scaler { plain_scale }
+import ../tests/samples { noise }
 
 fn Scaler.scale(
   edit self,

@@ -1,7 +1,7 @@
 // A slow and obvious scaler, which shares no code with the real one.
 
-import ./geometry { Rect }
-import ./picture { Plane }
+import ../core/geometry { Rect }
+import ../core/picture { Plane }
 
 // The samples that an output covers, each with its share in 256ths.
 fn shares(start: Int, length: Int, step: Int, outputs: Int, output: Int) -> List<(Int, Int)> {

@@ -1,8 +1,8 @@
 // Pictures for the other tests.
 
 import random
-import ./geometry { Side }
-import ./picture { Picture }
+import ../core/geometry { Side }
+import ../core/picture { Picture }
 
 // Every sample is random, even in the padding after each row, so any that's misplaced shows.
 pub fn noise(width: Side, height: Side, seed: u64, padding: Size = 0) -> Picture {

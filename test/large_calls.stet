@@ -1,0 +1,91 @@
+// Compares generated calls with the model, at sizes that need the built package: pictures of many
+// stripes that are painted on several cores, and rows that are too wide for the stack.
+//
+// `stet test` runs parallel loops in order, so this is where threads meet scaling, borders, padding
+// and badges.
+
+import gallery { Content, Shape, Style }
+import parallel
+import random { Rng }
+import ../tests/model { Shot, Step, check_call }
+
+// The least and the most that a side can be.
+type Range = (Int, Int)
+data Kind { width: Range, height: Range, frame_width: Range, frame_height: Range, callers: Int }
+
+const kinds = [
+  // A painter turns to several cores at a million pixels, counting frames and tiles.
+  Kind {
+    width: (1000, 1300),
+    height: (700, 800),
+    frame_width: (300, 1000),
+    frame_height: (300, 800),
+    callers: 5,
+  },
+  Kind {
+    width: (1000, 1300),
+    height: (700, 800),
+    frame_width: (1, 400),
+    frame_height: (1, 400),
+    callers: 40,
+  },
+  // The scratch space moves to the heap for frames and tiles that are over 1984 samples wide, and
+  // for pictures over 2560. Frames on both sides of that share it.
+  Kind {
+    width: (2500, 5600),
+    height: (100, 300),
+    frame_width: (1500, 4500),
+    frame_height: (1, 250),
+    callers: 3,
+  },
+]
+
+fn pick(edit rng: Rng, range: Range) -> Int { rng.between(range.0, range.1) }
+
+fn any_shot(edit rng: Rng, kind: Kind) -> Shot {
+  Shot {
+    width: pick(edit rng, kind.frame_width),
+    height: pick(edit rng, kind.frame_height),
+    content: Content.all[rng.below(2)],
+    timestamp: 0,
+    seed: 0,
+  }
+}
+
+// Most callers keep their frames' size, so that only their frames are repainted.
+fn any_rounds(edit rng: Rng, kind: Kind) -> List<List<Step>> {
+  var shots = List.filled_by(kind.callers, _ => any_shot(edit rng, kind))
+  List.filled_by(4, round => {
+    var steps = List<Step>()
+    for id, edit shot in shots {
+      if round == 0 or rng.chance(0.3) { steps.push(:join(id)) }
+      if rng.chance(0.2) { shot = any_shot(edit rng, kind) }
+      if rng.chance(0.3) { steps.push(:mute(id, rng.chance(0.7))) }
+      (shot.timestamp, shot.seed) = (round + rng.below(2), u8(rng.below(256)))
+      if rng.chance(0.9) { steps.push(:submit(id, shot)) }
+    }
+
+    if round == 2 { steps.push(:leave(rng.below(kind.callers))) }
+    steps
+  })
+}
+
+fn play(seed: Int) {
+  var rng = random.new(seed)
+  kind = kinds[seed % kinds.size]
+  (width, height) = (pick(edit rng, kind.width) / 2 * 2, pick(edit rng, kind.height) / 2 * 2)
+  shape = Shape { width: width + rng.below(width) - width / 2, height }
+  style = Style { border_width: 2 * rng.below(4) }
+  check_call(width, height, shape, style, any_rounds(edit rng, kind)) catch e { panic("{e}") }
+}
+
+fn main() {
+  // A call that's by itself gets all the cores.
+  for seed in 0..12 {
+    Log.line("call {seed}")
+    play(seed)
+  }
+
+  // These compete for them.
+  parallel.each_index(12, at => play(12 + at))
+}
