@@ -16,6 +16,10 @@ pub fn Rect.right(self) -> Int { @x + @width }
 pub fn Rect.bottom(self) -> Int { @y + @height }
 pub fn Rect.has_row(self, y: Int) -> Bool { @y <= y < @bottom() }
 
+pub spec fn Rect.has(self, x: Int, y: Int) -> Bool {
+  @x <= x < @x + @width and @y <= y < @y + @height
+}
+
 // A color sample covers 2 by 2 pixels, so an even rectangle shares none with its surroundings.
 pub fn Rect.is_even(self) -> Bool {
   @x % 2 == 0 and @y % 2 == 0 and @width % 2 == 0 and @height % 2 == 0

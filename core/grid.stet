@@ -1,5 +1,7 @@
 // Chooses the grid, and says where each tile goes.
 
+must not panic
+
 import ./geometry { Coordinate, EvenSide, Rect, Side, even_margin }
 
 // The proportions of a tile, such as 16 by 9.
@@ -127,8 +129,24 @@ pub fn Grid.tile(self, index: Int) -> Rect {
   Rect { ..row, x: row.x + index % @columns * @tile_width, width: @tile_width }
 }
 
+// Whether a pixel is in one of the tiles.
+pub spec fn Grid.covers(self, x: Int, y: Int) -> Bool {
+  any index in 0..@count { @tile(index).has(x, y) }
+}
+
 // Covers everything that the tiles don't, and nothing twice. Some of the rectangles may be empty.
 pub fn Grid.gaps(self) -> List<Rect> {
+  claim every gap in result { gap.is_even() and @stage.area().contains(gap) }
+  claim every gap in result {
+    every index in 0..@count { not gap.overlaps(@tile(index)) }
+  }
+
+  claim every y in 0..@stage.height {
+    every x in 0..@stage.width {
+      @covers(x, y) or any gap in result { gap.has(x, y) }
+    }
+  }
+
   whole = @stage.area()
   bottom = @row_area(@rows - 1).bottom()
   var gaps: List<Rect> = [
@@ -137,7 +155,21 @@ pub fn Grid.gaps(self) -> List<Rect> {
   ]
 
   for row in 0..@rows {
+    invariant every y in 0..@stage.height {
+      every x in 0..@stage.width {
+        @row_area(0).y + row * @tile_height <= y < bottom
+          or @covers(x, y)
+          or any gap in gaps { gap.has(x, y) }
+      }
+    }
+
     area = @row_area(row)
+    prove every y in area.y..area.bottom() {
+      every x in area.x..area.right() { @covers(x, y) }
+    } by {
+      row_is_covered(self, row, x, y)
+    }
+
     gaps.push(Rect { ..area, x: 0, width: area.x })
     gaps.push(Rect { ..area, x: area.right(), width: whole.width - area.right() })
   }
@@ -145,10 +177,34 @@ pub fn Grid.gaps(self) -> List<Rect> {
   gaps
 }
 
+proof fn row_is_covered(grid: Grid, row: Int, x: Int, y: Int) {
+  require 0 <= row < grid.rows, grid.row_area(row).has(x, y)
+
+  claim grid.covers(x, y)
+
+  column = (x - grid.row_area(row).x) / grid.tile_width
+  index = row * grid.columns + column
+  prove 0 <= column < grid.columns and index < grid.count
+  prove index / grid.columns == row and index % grid.columns == column
+  prove grid.tile(index).has(x, y)
+}
+
 pub proof fn tiles_never_overlap(grid: Grid, first: Int, second: Int) {
   require 0 <= first < second < grid.count
 
   claim not grid.tile(first).overlaps(grid.tile(second))
+  claim grid.tile(first).y <= grid.tile(second).y
+}
+
+// A stage is only full if no grid has room for more, even with tiles of 2 by 2 pixels. Those stand
+// for an exact shape whose shorter side is 2.
+pub proof fn no_grid_holds_more(stage: Stage, columns: Side, rows: Side) {
+  spec shorter = min(stage.shape.width, stage.shape.height)
+
+  require columns * 2 * stage.shape.width <= stage.width * shorter
+  require rows * 2 * stage.shape.height <= stage.height * shorter
+
+  claim columns * rows <= stage.capacity()
 }
 
 // This says what "largest" means without using the code's arithmetic. Take any even tile of exactly
