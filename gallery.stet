@@ -81,6 +81,7 @@ pub type Gallery {
   painted_count: Size,
 }
   claim @callers.size <= @stage.capacity()
+  claim every pub method { @stage == old @stage }
 
   // For as long as a caller stays, their frame is only ever replaced by a newer one.
   claim every pub method {
@@ -99,7 +100,7 @@ pub fn Gallery.new(
   tile_shape: Shape = Shape { width: 16, height: 9 },
   style: Style = Style {},
 ) -> Gallery {
-  claim result.size() == 0
+  claim result.size() == 0 and result.stage == Stage { width, height, shape: tile_shape }
 
   Gallery {
     stage: Stage { width, height, shape: tile_shape },
@@ -134,7 +135,9 @@ pub fn Gallery.is_muted(self, id: CallerId) -> Bool {
 // Adds a caller, whose tile comes after all the others. It's blank until they send a frame.
 pub fn Gallery.join(edit self, id: CallerId) fails Refusal {
   claim fails == ((old self).has(id) or (old self).size() == @capacity())
-  claim if succeeds { @has(id) and @frame_of(id) is none } else { identical(self, old self) }
+  claim if fails { identical(self, old self) }
+  claim if succeeds { @has(id) and @frame_of(id) is none and not @is_muted(id) }
+  claim if succeeds { @order() == (old self).order() + [id] }
   claim @differs_only_in(id, old self)
 
   if @has(id) { fail :already_joined(id) }
@@ -146,6 +149,7 @@ pub fn Gallery.join(edit self, id: CallerId) fails Refusal {
 pub fn Gallery.leave(edit self, id: CallerId) fails Refusal {
   claim fails == not (old self).has(id)
   claim not @has(id) and @differs_only_in(id, old self)
+  claim @order() == (old self).order().filter(other => other != id)
 
   if not @has(id) { fail :unknown_caller(id) }
   @callers.retain((other, _) => other != id)
@@ -164,7 +168,8 @@ pub fn Gallery.submit(edit self, id: CallerId, take frame: Frame) -> Receipt fai
     @frame_of(id) is some(kept) and identical(kept, old frame)
   }
 
-  claim @differs_only_in(id, old self)
+  claim @differs_only_in(id, old self) and @is_muted(id) == (old self).is_muted(id)
+  claim @order() == (old self).order()
 
   edit caller = @callers.get(id) else fail :unknown_caller(id)
   if caller.frame is some(last) and frame.timestamp <= last.timestamp { return :stale }
@@ -176,7 +181,8 @@ pub fn Gallery.submit(edit self, id: CallerId, take frame: Frame) -> Receipt fai
 pub fn Gallery.set_muted(edit self, id: CallerId, is_muted: Bool) fails Refusal {
   claim fails == not (old self).has(id)
   claim if succeeds { @is_muted(id) == is_muted }
-  claim @differs_only_in(id, old self)
+  claim @differs_only_in(id, old self) and identical(@frame_of(id), (old self).frame_of(id))
+  claim @order() == (old self).order()
 
   edit caller = @callers.get(id) else fail :unknown_caller(id)
   caller.is_muted = is_muted
@@ -186,7 +192,7 @@ pub fn Gallery.set_muted(edit self, id: CallerId, is_muted: Bool) fails Refusal 
 pub fn Gallery.tiles(self) -> List<Tile> {
   claim result.size == @size()
   claim every index, tile in result {
-    tile.caller == @callers.keys()[index] and tile.area == grid.choose(@stage, @size()).tile(index)
+    tile.caller == @order()[index] and tile.area == grid.choose(@stage, @size()).tile(index)
   }
 
   if @size() == 0 { return [] }
@@ -254,6 +260,9 @@ fn Gallery.update_plans(edit self) {
 
 // The picture as `compose` last left it. It's lent, and not copied, and its rows aren't padded.
 pub fn Gallery.picture(self) -> read Picture { @canvas.picture }
+
+// The callers, in the order of their tiles.
+spec fn Gallery.order(self) -> [CallerId] { @callers.keys() }
 
 spec fn Gallery.differs_only_in(self, id: CallerId, before: Gallery) -> Bool {
   every other: CallerId {
