@@ -1,0 +1,53 @@
+// Why a filter's weights are in range, and add up.
+
+part of filter
+
+// The samples that an output's footprint touches.
+spec fn Axis.start_of(self, output: Int) -> Int { @low(output) / (2 * @outputs * @step) }
+spec fn Axis.end_of(self, output: Int) -> Int { @high(output).ceil_div(2 * @outputs * @step) }
+
+proof fn footprint_is_inside(axis: Axis, output: Int) {
+  require 0 <= output < axis.outputs
+
+  claim 0 <= axis.low(output) < axis.high(output) <= 2 * max_side * max_side
+  claim axis.first_sample() <= axis.start_of(output) < axis.end_of(output) <= axis.end_sample()
+}
+
+proof fn footprints_move_on(axis: Axis, earlier: Int, later: Int) {
+  require 0 <= earlier <= later
+
+  claim axis.start_of(earlier) <= axis.start_of(later)
+
+  prove 0 <= axis.low(earlier) <= axis.low(later)
+}
+
+proof fn weights_start_and_end(axis: Axis, output: Int, start: Int, taps: Int) {
+  require 0 <= output < axis.outputs
+  require start <= axis.start_of(output), axis.end_of(output) <= start + taps
+
+  claim axis.is_within(output, start, start + taps)
+
+  footprint_is_inside(axis, output)
+  unit = 2 * axis.outputs * axis.step
+  prove start * unit <= axis.low(output)
+  prove (start + taps) * unit >= axis.high(output)
+}
+
+pub proof fn weights_grow(axis: Axis, output: Int, earlier: Int, later: Int) {
+  require earlier <= later
+
+  claim 0 <= axis.weight_before(output, earlier) <= axis.weight_before(output, later) <= 256
+
+  unit = 2 * axis.outputs * axis.step
+  prove earlier * unit <= later * unit
+}
+
+proof fn weights_add_up(axis: Axis, output: Int, start: Int, weights: [u16]) {
+  require axis.has_weights(output, start, weights)
+
+  claim weights.sum() == 256
+
+  prove every taps in 0..weights.size + 1 {
+    weights[..taps].sum() == axis.weight_before(output, start + taps)
+  }
+}
