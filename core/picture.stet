@@ -1,5 +1,7 @@
 // Pictures with full-resolution brightness and half-resolution color, a layout known as I420.
 
+must not panic
+
 import ./geometry { Side }
 
 // The step is how many pixels one sample covers, both across and down.
@@ -37,14 +39,21 @@ pub type Plane {
   pub readonly stride: Size,
   pub readonly samples: List<u8>,
 }
+  claim @width <= @stride and (@height - 1) * @stride + @width <= @samples.size
+
+pub spec fn Plane.at(self, x: Int, y: Int) -> u8 { @samples.get(y * @stride + x) else 0 }
 
 pub fn Plane.row(self, y: Int) -> [u8] {
   require 0 <= y < @height
+
+  claim result.size == @width and every x, sample in result { sample == @at(x, y) }
 
   @samples[y * @stride..][..@width]
 }
 
 pub type Picture { pub readonly luma: Plane, pub readonly blue: Plane, pub readonly red: Plane }
+  claim @blue.width == (@luma.width + 1) / 2 and @blue.height == (@luma.height + 1) / 2
+  claim @red.width == @blue.width and @red.height == @blue.height and @red.stride == @blue.stride
 
 // A plane whose bytes don't match the picture's size.
 pub data BadPlane { channel: Channel, width: Side, height: Side, stride: Int, size: Size }
@@ -67,6 +76,8 @@ pub fn Picture.new(
   luma_stride: Int? = none,
   color_stride: Int? = none,
 ) -> Picture fails BadPlane {
+  claim if succeeds { result.width() == width and result.height() == height }
+
   Picture {
     luma: checked_plane(:luma, width, height, luma_stride, luma),
     blue: checked_plane(:blue, width, height, color_stride, blue),
@@ -98,6 +109,11 @@ fn checked_plane(
 
 // Returns a picture of one color, whose rows aren't padded.
 pub fn Picture.filled(width: Side, height: Side, color: Color) -> Picture {
+  claim result.width() == width and result.height() == height and result.is_packed()
+  claim every channel: Channel {
+    every sample in result.plane(channel).samples { sample == color.sample(channel) }
+  }
+
   Picture {
     luma: filled_plane(width, height, color.luma),
     blue: filled_plane(width.ceil_div(2), height.ceil_div(2), color.blue),
@@ -120,6 +136,13 @@ pub fn Picture.plane(self, channel: Channel) -> read Plane {
   }
 }
 
+// Whether no row is padded.
+pub spec fn Picture.is_packed(self) -> Bool {
+  @luma.is_packed() and @blue.is_packed() and @red.is_packed()
+}
+
+spec fn Plane.is_packed(self) -> Bool { @stride == @width and @samples.size == @width * @height }
+
 // Lends the samples of the luma, blue and red planes, from an even row of pixels on.
 internal inline fn Picture.edit_samples(
   edit self,
@@ -138,6 +161,9 @@ internal inline fn Picture.edit_samples(
 
 pub fn Picture.color_at(self, x: Int, y: Int) -> Color {
   require 0 <= x < @width(), 0 <= y < @height()
+
+  claim result.luma == @luma.at(x, y)
+  claim result.blue == @blue.at(x / 2, y / 2) and result.red == @red.at(x / 2, y / 2)
 
   Color { luma: @luma.row(y)[x], blue: @blue.row(y / 2)[x / 2], red: @red.row(y / 2)[x / 2] }
 }
