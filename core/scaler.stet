@@ -1,10 +1,13 @@
 // Scales a plane, a band of rows at a time: first down the picture, and then across it. A band is
 // small enough to stay in the nearest cache between the two, and the source is read in order.
 
+part proofs/scaler
+
 import ./buffer { Buffer }
 import ./canvas { band_height }
-import ./filter { Filter }
+import ./filter { Axis, Filter, weights_grow }
 import ./geometry { Side, Stride }
+import ./means { column, mean, mean_within, means_down, scaled, weighed }
 import ./picture { Plane }
 import ./shuffle { Pairs, Shuffle, max_group_size, window_size }
 
@@ -36,6 +39,8 @@ pub fn Scaler.scale_band(
   out_stride: Stride,
 ) {
   require first_row + height <= band_height, across.outputs + max_group_size <= out_stride
+  require across.first + across.length <= source.width, down.first + down.length <= source.height
+  require height >= 1, top + height <= down.outputs()
 
   stride = stride_for(across.length)
   edit blended = @blended.items(band_height * stride)
@@ -69,32 +74,68 @@ simd fn blend_down(
   edit band: [i8],
   band_stride: Stride,
 ) {
+  proved require width >= 1,
+    left + width <= source.width,
+    filter.first + filter.length <= source.height
+  proved require height >= 1, top + height <= filter.outputs()
+  proved require max(width, run) <= band_stride, height * band_stride <= band.size
+
+  claim never panics
+  claim every y in 0..height {
+    every x in 0..width {
+      band[y * band_stride + x]
+        == 127 - mean(filter.axis, top + y, column(source, filter.axis, left + x))
+    }
+  }
+
   // A new frame is seldom in the cache, and reading several rows side by side defeats the
   // processor's own prefetching. So a cursor goes ahead and asks for the source in order, moving on
-  // with each run by as much as an average run uses up.
+  // with each run by as much as an average run uses up. It's only a hint, which may be any number.
   stride = source.stride
   runs = width.ceil_div(run)
   pace = stride * filter.length / (filter.outputs() * runs)
   unread = (filter.first + filter.offsets[top] + filter.taps) * stride
   for y in 0..height {
-    all_weights = filter.weights_of(top + y)
-    var taps = all_weights.size
-    while all_weights[taps - 1] == 0 { taps -= 1 }
-    weights = all_weights[..taps]
+    invariant every done in 0..y {
+      every x in 0..width {
+        band[done * band_stride + x]
+          == 127 - mean(filter.axis, top + done, column(source, filter.axis, left + x))
+      }
+    }
+
+    weights = used_weights(filter, top + y)
+    taps = weights.size
     start = (filter.first + filter.offsets[top + y]) * stride + left
     rest = source.samples[start..]
+    prove (taps - 1) * stride + width <= rest.size
 
     // A narrow frame is read a whole run wide, with junk to its right, until the plane ends.
     read_width = max(width, run)
     size = (taps - 1) * stride + read_width
     if size > rest.size {
       blend_short_rows(rest, stride, weights, edit band[y * band_stride..][..width])
+      prove every x in 0..width {
+        band[y * band_stride + x]
+          == 127 - mean(filter.axis, top + y, column(source, filter.axis, left + x))
+      } by {
+        column_total_is_mean(
+          source,
+          filter.axis,
+          left + x,
+          top + y,
+          filter.offsets[top + y],
+          rest,
+          weights,
+          x,
+        )
+      }
+
       continue
     }
 
     rows = rest[..size]
     edit out = band[y * band_stride..][..read_width]
-    cursor = unread + prefetch_distance + y * runs * pace - start
+    cursor = (unread + prefetch_distance - start) +% (y * runs) *% pace
 
     // With a literal count, the loop over the rows is unrolled, and its weights stay in registers.
     match taps {
@@ -107,13 +148,57 @@ simd fn blend_down(
       7 => blend_rows(rows, stride, weights, 7, cursor, pace, edit out)
       else => blend_rows(rows, stride, weights, taps, cursor, pace, edit out)
     }
+
+    prove every x in 0..width {
+      out[x] == 127 - mean(filter.axis, top + y, column(source, filter.axis, left + x))
+    } by {
+      column_total_is_mean(
+        source,
+        filter.axis,
+        left + x,
+        top + y,
+        filter.offsets[top + y],
+        rows,
+        weights,
+        x,
+      )
+    }
   }
 }
 
+// An output's weights, without any zeros at their end.
+inline fn used_weights(filter: Filter, output: Size) -> [u16] {
+  require output < filter.outputs()
+
+  spec start = filter.first + filter.offsets[output]
+  claim 1 <= result.size <= filter.taps and filter.axis.has_weights(output, start, result)
+
+  weights = filter.weights_of(output)
+  var taps = weights.size
+  while weights[taps - 1] == 0 {
+    invariant 1 <= taps <= weights.size and filter.axis.is_within(output, start, start + taps)
+
+    taps -= 1
+  }
+
+  weights[..taps]
+}
+
 inline fn blend_short_rows(rows: [u8], stride: Size, weights: [u16], edit out: [i8]) {
+  proved require weights.size >= 1, (weights.size - 1) * stride + out.size <= rows.size
+
+  claim every x, sample in out {
+    sample == kept(column_total(rows, stride, weights, x, weights.size))
+  }
+
   for x, edit sample in out {
     var sum = down_start
-    for tap, weight in weights { sum = sum -% u16(rows[tap * stride + x]) *% weight }
+    for tap, weight in weights {
+      invariant sum == u16.wrap(down_start - column_total(rows, stride, weights, x, tap))
+
+      sum = sum -% u16(rows[tap * stride + x]) *% weight
+    }
+
     sample = i8.wrap(sum >> 8)
   }
 }
@@ -132,21 +217,33 @@ inline fn blend_rows(
   require taps >= 1, weights.size == taps
   require out.size >= run, rows.size == (taps - 1) * stride + out.size
 
+  claim every x, sample in out { sample == kept(column_total(rows, stride, weights, x, taps)) }
+
   var cursor = first_cursor
   for next in 0..out.size by run {
+    invariant every done in 0..min(next, out.size) {
+      out[done] == kept(column_total(rows, stride, weights, done, taps))
+    }
+
     x = min(next, out.size - run)  // The last run overlaps the one before it.
     var even = [down_start +% (down_start <<% 8); run / 2], odd = [down_start; run / 2]
     for tap in 0..taps {
+      invariant every k in 0..run / 2 {
+        odd[k] == u16.wrap(down_start - column_total(rows, stride, weights, x + 2 * k + 1, tap))
+          and u16.wrap(even[k] - 256 * odd[k])
+            == u16.wrap(down_start - column_total(rows, stride, weights, x + 2 * k, tap))
+      }
+
       (at, weight) = (tap * stride + x, weights[tap])
       samples = rows[at..at + run]
-      rows.prefetch(cursor + tap * run)
+      rows.prefetch(cursor +% (tap * run))
       var pairs = [u16(0); run / 2]
       for k in 0..run / 2 { pairs[k] = samples.load_le16(2 * k) }
       for k in 0..run / 2 { even[k] = even[k] -% pairs[k] *% weight }
       for k in 0..run / 2 { odd[k] = odd[k] -% (pairs[k] >> 8) *% weight }
     }
 
-    cursor += pace
+    cursor = cursor +% pace
     for k in 0..run / 2 { even[k] = even[k] -% (odd[k] <<% 8) }
     var means = [u8(0); run]
     for k in 0..run / 2 {

@@ -33,6 +33,15 @@ proof fn weights_start_and_end(axis: Axis, output: Int, start: Int, taps: Int) {
   prove (start + taps) * unit >= axis.high(output)
 }
 
+pub proof fn whole_range_has_all_weight(axis: Axis, output: Int) {
+  require 0 <= output < axis.outputs
+
+  claim axis.is_within(output, axis.first_sample(), axis.end_sample())
+
+  footprint_is_inside(axis, output)
+  weights_start_and_end(axis, output, axis.first_sample(), axis.end_sample() - axis.first_sample())
+}
+
 pub proof fn weights_grow(axis: Axis, output: Int, earlier: Int, later: Int) {
   require earlier <= later
 
