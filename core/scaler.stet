@@ -5,11 +5,11 @@ part proofs/scaler
 
 import ./buffer { Buffer }
 import ./canvas { band_height }
-import ./filter { Axis, Filter, weights_grow }
+import ./filter { Axis, Filter, weights_grow, whole_range_has_all_weight }
 import ./geometry { Side, Stride }
-import ./means { column, mean, mean_within, means_down, scaled, weighed }
+import ./means { column, mean, mean_within, means_down, scaled, weighed, weighed_grows }
 import ./picture { Plane }
-import ./shuffle { Pairs, Shuffle, max_group_size, window_size }
+import ./shuffle { Group, Pairs, Shuffle, max_group_size, output_of, window_size }
 
 // How many samples of a row are blended at once.
 const run = 64
@@ -41,6 +41,16 @@ pub fn Scaler.scale_band(
   require first_row + height <= band_height, across.outputs + max_group_size <= out_stride
   require across.first + across.length <= source.width, down.first + down.length <= source.height
   require height >= 1, top + height <= down.outputs()
+  require (band_height - 1) * out_stride + across.outputs + max_group_size <= out.size
+
+  claim never panics
+
+  // So nothing that an earlier band left in the scratch space is in these.
+  claim every y in first_row..first_row + height {
+    every x in 0..across.outputs {
+      out[y * out_stride + x] == scaled(source, across.axis, down.axis, x, top + y - first_row)
+    }
+  }
 
   stride = stride_for(across.length)
   edit blended = @blended.items(band_height * stride)
@@ -54,6 +64,11 @@ pub fn Scaler.scale_band(
     edit blended[first_row * stride..],
     stride,
   )
+  prove every y in first_row..first_row + height {
+    line_of(blended, y * stride, across.length)
+      == means_down(source, across.axis, down.axis, top + y - first_row)
+  }
+
   blend_across(blended, stride, across, edit out, out_stride)
 }
 
@@ -80,7 +95,6 @@ simd fn blend_down(
   proved require height >= 1, top + height <= filter.outputs()
   proved require max(width, run) <= band_stride, height * band_stride <= band.size
 
-  claim never panics
   claim every y in 0..height {
     every x in 0..width {
       band[y * band_stride + x]
@@ -264,17 +278,87 @@ simd fn blend_across(
   edit out: [u8],
   out_stride: Stride,
 ) {
+  proved require shuffle.length + window_size <= stride, band.size == band_height * stride
+  proved require shuffle.outputs + max_group_size <= out_stride
+  proved require (band_height - 1) * out_stride + shuffle.outputs + max_group_size <= out.size
+
+  claim every y in 0..band_height {
+    every x in 0..shuffle.outputs {
+      out[y * out_stride + x] == mean(shuffle.axis, x, line_of(band, y * stride, shuffle.length))
+    }
+  }
+
   for number, group in shuffle.groups {
+    invariant every y in 0..band_height {
+      every x in 0..output_of(shuffle.groups, number, shuffle.outputs) {
+        out[y * out_stride + x] == mean(shuffle.axis, x, line_of(band, y * stride, shuffle.length))
+      }
+    }
+
+    spec end = output_of(shuffle.groups, number + 1, shuffle.outputs)
+    spec all_weights = shuffle.weights[number * shuffle.passes..][..shuffle.passes]
     var sums = [[across_start; max_group_size]; band_height], picks = [u8(0); window_size]
     for k in 0..window_size { picks[k] = group.picks[k] }
     for pass, weights in shuffle.weights.chunk(number, shuffle.passes) {
+      invariant every y in 0..band_height {
+        every k in 0..max_group_size {
+          sums[y][k]
+            == u16.wrap(across_start - lane_total(band, y * stride, group, all_weights, k, pass))
+        }
+      }
+
       windows = band[Int(group.start) + 2 * pass..][..(band_height - 1) * stride + window_size]
       for y in 0..band_height {
+        invariant every row in 0..band_height {
+          every k in 0..max_group_size {
+            sums[row][k] == u16.wrap(
+              across_start - lane_total(
+                band,
+                row * stride,
+                group,
+                all_weights,
+                k,
+                if row < y { pass + 1 } else { pass },
+              )
+            )
+          }
+        }
+
         var window = [i8(0); window_size], picked = [i8(0); window_size]
         for k in 0..window_size { window[k] = windows[y * stride + k] }
         for k in 0..window_size { picked[k] = window[Int(picks[k] & (window_size - 1))] }
-        for k in 0..max_group_size { sums[y][k] = sums[y][k] -% weigh_pair(weights, picked, k) }
+        prove every k in 0..window_size {
+          picked[k]
+            == stored(band, y * stride + group.start + 2 * pass + group.picks[k] % window_size)
+        }
+
+        spec before = sums
+        for k in 0..max_group_size {
+          invariant every row in 0..band_height {
+            every lane in 0..max_group_size {
+              sums[row][lane]
+                == if row == y and lane < k {
+                  u16.wrap(
+                    across_start - lane_total(band, y * stride, group, all_weights, lane, pass + 1)
+                  )
+                } else {
+                  before[row][lane]
+                }
+            }
+          }
+
+          sums[y][k] = sums[y][k] -% weigh_pair(weights, picked, k)
+        }
       }
+    }
+
+    prove every y in 0..band_height {
+      every k in 0..end - group.output {
+        sums[y][k] / 256
+          == mean(shuffle.axis, group.output + k, line_of(band, y * stride, shuffle.length))
+      }
+    } by {
+      lane_total_is_mean(band, y * stride, shuffle.axis, group, end, all_weights, k)
     }
 
     edit target = out[Int(group.output)..][..(band_height - 1) * out_stride + max_group_size]
