@@ -1,6 +1,8 @@
 // The mute badge: a white microphone, struck through, on a red disc.
 
-import ./geometry { Coordinate, EvenSide, Rect }
+must not panic
+
+import ./geometry { Coordinate, EvenSide, Rect, Side, max_side }
 import ./picture { Channel, Color }
 
 pub const disc_color = Color { luma: 98, blue: 105, red: 206 }
@@ -10,6 +12,7 @@ pub const icon_color = Color { luma: 235, blue: 128, red: 128 }
 // shorter side, within sizes that are easy to read, and never more than half unless that's under 2.
 pub fn area_in(window: Rect) -> Rect {
   require window.is_even(), window.width >= 2, window.height >= 2
+  require window.right() <= max_side, window.bottom() <= max_side
 
   claim result.is_even() and window.contains(result)
   claim result.width == result.height and result.width >= 2
@@ -26,7 +29,7 @@ const points = 4
 const points_per_sample: u16 = points * points
 
 // How many of a sample's points the badge covers, and the sum of its values at those.
-pub data Ink { covered: u16, total: u16 }
+data Ink { covered: u16, total: u16 }
 
 // The inks of as many samples as are blended at once. Those past the badge's edge are clear.
 const run = 32
@@ -34,31 +37,102 @@ type Run { covered: [u16; run] = [0; run], total: [u16; run] = [0; run] }
 
 // The badge at one size, with a square of inks for each channel.
 pub type Badge { pub readonly side: EvenSide, runs: List<List<Run>> }
+  claim @runs.size == Channel.all.size
+  claim every channel: Channel {
+    is_square(@runs[Int(channel)], @side / channel.step, channel)
+  }
+
+// The ink of a sample in a row that's been padded to whole runs.
+spec fn padded_ink(x: Int, y: Int, width: Int, channel: Channel) -> Ink {
+  if 0 <= x < width and 0 <= y < width <= max_side {
+    ink_at(x, y, width, channel)
+  } else {
+    Ink { covered: 0, total: 0 }
+  }
+}
+
+spec fn Run.holds(self, number: Int, y: Int, width: Int, channel: Channel) -> Bool {
+  every k in 0..run {
+    Ink { covered: @covered[k], total: @total[k] }
+      == padded_ink(number * run + k, y, width, channel)
+  }
+}
+
+spec fn is_square(runs: [Run], width: Int, channel: Channel) -> Bool {
+  per_row = (width + run - 1) / run
+  runs.size == width * per_row and every y in 0..width {
+    every number in 0..per_row { runs[y * per_row + number].holds(number, y, width, channel) }
+  }
+}
+
+// A sample at a position in a badge that's `width` samples wide, once the badge is laid over it.
+// Outside the badge, it stays as it is.
+pub spec fn with_badge(behind: u8, x: Int, y: Int, width: Int, channel: Channel) -> u8 {
+  opaque
+
+  claim if not (0 <= x < width and 0 <= y < width) { result == behind }
+
+  ink = padded_ink(x, y, width, channel)
+  u8.wrap((behind * (16 - ink.covered) + ink.total + 8) / 16)
+}
 
 pub fn Badge.new(side: EvenSide) -> Badge {
-  runs = Channel.all.map(channel => {
-    width = side / channel.step
-    runs_per_row = width.ceil_div(run)
-    var square = List.filled(width * runs_per_row, Run {})
-    for y in 0..width {
-      for x in 0..width {
-        ink = ink_at(x, y, width, channel)
-        edit inks = square[y * runs_per_row + x / run]
-        (inks.covered[x % run], inks.total[x % run]) = (ink.covered, ink.total)
-      }
+  claim result.side == side
+
+  Badge { side, runs: Channel.all.map(channel => square_of(side / channel.step, channel)) }
+}
+
+fn square_of(width: Side, channel: Channel) -> List<Run> {
+  claim is_square(result, width, channel)
+
+  per_row = width.ceil_div(run)
+  square = List.filled_by(width * per_row, at => run_at(at % per_row, at / per_row, width, channel))
+  prove every y in 0..width {
+    every number in 0..per_row {
+      square[y * per_row + number].holds(number, y, width, channel)
     }
+  } by {
+    prove (y * per_row + number) / per_row == y and (y * per_row + number) % per_row == number
+  }
 
-    square
-  })
+  square
+}
 
-  Badge { side, runs }
+fn run_at(number: Coordinate, y: Coordinate, width: Side, channel: Channel) -> Run {
+  require y < width
+
+  claim result.holds(number, y, width, channel)
+
+  var inks = Run {}
+  for k in 0..run {
+    x = number * run + k
+    ink = if x < width { ink_at(x, y, width, channel) } else { Ink { covered: 0, total: 0 } }
+    (inks.covered[k], inks.total[k]) = (ink.covered, ink.total)
+  }
+
+  inks
 }
 
 // Lays one of the badge's rows over the samples that are behind it. They have to go on to a
 // multiple of 32, and those past the badge stay as they are.
 pub simd fn Badge.blend_row(self, channel: Channel, y: Coordinate, edit behind: [u8]) {
+  spec width = @side / channel.step
+  proved require y < width, width + run <= behind.size
+
+  claim every x, sample in behind { sample == with_badge((old behind)[x], x, y, width, channel) }
+
   runs_per_row = (@side / channel.step).ceil_div(run)
   for number, inks in @runs[Int(channel)].chunk(y, runs_per_row) {
+    invariant every x, sample in behind {
+      sample
+        == if x < number * run {
+          with_badge((old behind)[x], x, y, width, channel)
+        } else {
+          (old behind)[x]
+        }
+    }
+
+    prove inks.holds(number, y, width, channel)
     edit samples = behind.chunk(number, run)
     for k in 0..run {
       clear = u16(samples[k]) * (points_per_sample - inks.covered[k])
@@ -68,11 +142,19 @@ pub simd fn Badge.blend_row(self, channel: Channel, y: Coordinate, edit behind: 
 }
 
 // The ink of one sample, in a badge that's `width` samples wide.
-fn ink_at(x: Int, y: Int, width: Int, channel: Channel) -> Ink {
+fn ink_at(x: Coordinate, y: Coordinate, width: Side, channel: Channel) -> Ink {
+  claim never panics
+  claim result.covered <= points_per_sample and result.total <= 255 * result.covered
+
   var ink = Ink { covered: 0, total: 0 }
   radius = F64(width * points) / 2.0
   for down in y * points..(y + 1) * points {
+    invariant ink.covered <= (down - y * points) * points and ink.total <= 255 * ink.covered
+
     for across in x * points..(x + 1) * points {
+      invariant ink.covered <= (down - y * points) * points + across - x * points
+      invariant ink.total <= 255 * ink.covered
+
       if color_at((F64(across) + 0.5) / radius - 1.0, (F64(down) + 0.5) / radius - 1.0)
           is some(color) {
         ink.covered += 1
