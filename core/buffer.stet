@@ -18,3 +18,9 @@ pub fn Buffer.items(edit self, size: Size) -> edit [T] {
   @large.grow_to(size, @zero)
   @large[..size]
 }
+
+// What `items` would lend.
+pub spec fn Buffer.view(self, size: Int) -> [T] {
+  range_list(0, size)
+    .map(at => if size <= inline_size { @small[at] } else { @large.get(at) else @zero })
+}

@@ -50,3 +50,8 @@ pub fn even_margin(outer: Int, inner: Int) -> Coordinate {
 
   (outer - inner) / 4 * 2
 }
+
+// A byte of a buffer whose rows start `stride` bytes apart.
+pub spec fn cell(bytes: [u8], stride: Int, x: Int, y: Int) -> u8 {
+  bytes.get(y * stride + x) else 0
+}

@@ -2,9 +2,10 @@
 
 import ./badge { Badge }
 import ./buffer { Buffer }
-import ./canvas { Canvas, Cores, Pen, band_height, each_band }
+import ./canvas { Canvas, Cores, each_band }
 import ./filter { Axis, Filter }
 import ./geometry { Coordinate, EvenSide, Rect, Stride }
+import ./pen { Pen, band_height }
 import ./picture { Channel, Color, Picture }
 import ./placement { Content, Placement, place }
 import ./scaler { Scaler, stride_for }

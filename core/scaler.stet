@@ -4,10 +4,10 @@
 part proofs/scaler
 
 import ./buffer { Buffer }
-import ./canvas { band_height }
 import ./filter { Axis, Filter, weights_grow, whole_range_has_all_weight }
 import ./geometry { Side, Stride }
 import ./means { column, mean, mean_within, means_down, scaled, weighed, weighed_grows }
+import ./pen { band_height }
 import ./picture { Plane }
 import ./shuffle { Group, Pairs, Shuffle, max_group_size, output_of, window_size }
 
