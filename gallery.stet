@@ -8,9 +8,11 @@ pub module
 import ./core/canvas { Canvas }
 import ./core/geometry
 import ./core/grid { Stage }
-import ./core/painter { Job, Painter, Plan, Scene }
+import ./core/painter { Job, Layout, Painter, Plan, Scene }
 import ./core/picture
 import ./core/placement { Placement }
+
+pub type Spot = picture.Spot
 
 pub type Coordinate = geometry.Coordinate
 pub type Side = geometry.Side
@@ -59,9 +61,6 @@ type Caller { frame: Frame? = none, is_muted: Bool = false }
 // All that decides a tile's pixels. The timestamp stands for the frame, since no two that are kept
 // share one.
 type Look { layout: Layout, timestamp: Int? }
-
-// All that decides the pixels around a tile's frame.
-type Layout { area: Rect, placement: Placement?, is_muted: Bool }
 
 // A tile that has to be repainted. If its layout is as it was, only its frame has to be.
 type Change { caller: CallerId, layout: Layout, has_same_layout: Bool }

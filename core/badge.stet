@@ -1,7 +1,5 @@
 // The mute badge: a white microphone, struck through, on a red disc.
 
-must not panic
-
 import ./geometry { Coordinate, EvenSide, Rect, Side, max_side }
 import ./picture { Channel, Color }
 

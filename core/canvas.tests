@@ -25,16 +25,29 @@ test "writing what's already there changes no block" {
   expect canvas.take_changed_blocks() == []
 }
 
+// One sample, which is set to 7.
+data Dot { channel: Channel, x: Coordinate, y: Coordinate }
+
+Dot is Brush {
+  spec fn fits(self, width: Int) -> Bool { @x * @channel.step < width }
+
+  spec fn sample(self, spot: Spot) -> u8? {
+    if spot == Spot { channel: @channel, x: @x, y: @y } { 7 } else { none }
+  }
+
+  fn paint(self, edit pen: Pen, edit samples: [u8]) {
+    if pen.channel == @channel {
+      pen.write(edit samples, Rect { x: @x, y: @y, width: 1, height: 1 }, [7], 0)
+    }
+  }
+}
+
 test "any one sample changes just the block that it's in" {
   channel = each(Channel.all)
   var canvas = seen_canvas()
   for y in 0..18 by channel.step {
     for x in 0..38 by channel.step {
-      sample = Rect { x: x / channel.step, y: y / channel.step, width: 1, height: 1 }
-      canvas.draw(y, y + 1, :one, (edit pen, edit samples) => {
-        if pen.channel == channel { pen.write(edit samples, sample, [7], 0) }
-      })
-
+      canvas.draw(y, y + 1, :one, Dot { channel, x: x / channel.step, y: y / channel.step })
       blocks = canvas.take_changed_blocks()
       expect blocks.size == 1 and blocks[0].contains(Rect { x, y, width: 1, height: 1 })
       expect canvas.picture.color_at(x, y).sample(channel) == 7
@@ -54,11 +67,7 @@ test "a write lands in its own stripe and block, on one core or on several" {
   }
 
   color = Color { luma: 1, blue: 2, red: 3 }
-  canvas.draw(area.y, area.bottom(), cores, (edit pen, edit samples) => {
-    (stripe, part) = (pen.area, area.in_samples(pen.channel.step))
-    row = List.filled(part.width, color.sample(pen.channel))
-    each_band(stripe, part, band => pen.write(edit samples, band, row, 0))
-  })
+  canvas.draw(area.y, area.bottom(), cores, Fill { area, color })
 
   var blocks = List<(Coordinate, Coordinate)>()
   for y in 0..canvas.picture.height() {

@@ -5,8 +5,6 @@
 
 part proofs/filter
 
-must not panic
-
 import ./geometry { Coordinate, Side, max_side }
 
 // Each output's weights add up to exactly this, so a flat color stays the same, and a weighted sum

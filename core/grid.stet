@@ -1,7 +1,5 @@
 // Chooses the grid, and says where each tile goes.
 
-must not panic
-
 import ./geometry { Coordinate, EvenSide, Rect, Side, even_margin }
 
 // The proportions of a tile, such as 16 by 9.

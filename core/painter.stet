@@ -1,12 +1,15 @@
 // Paints a tile: its border, and inside that the frame, any padding and the mute badge.
 
-import ./badge { Badge }
+part appearance
+
+import ./badge { Badge, with_badge }
 import ./buffer { Buffer }
-import ./canvas { Canvas, Cores, each_band }
+import ./canvas { Canvas, Cores }
 import ./filter { Axis, Filter }
-import ./geometry { Coordinate, EvenSide, Rect, Stride }
-import ./pen { Pen, band_height }
-import ./picture { Channel, Color, Picture }
+import ./geometry { Coordinate, EvenSide, Rect, Stride, cell, max_side }
+import ./means { scaled }
+import ./pen { Brush, Pen, band_height }
+import ./picture { Channel, Color, Picture, Spot }
 import ./placement { Content, Placement, place }
 import ./scaler { Scaler, stride_for }
 import ./shuffle { Shuffle }
@@ -63,6 +66,9 @@ pub fn Plan.new(placement: Placement) -> Plan {
 // A picture, and how to scale it. If it `has_surround`, the rest of its tile is already painted.
 pub data Scene { picture: read Picture, plan: read Plan, has_surround: Bool }
 
+// All that decides the pixels around a tile's frame.
+pub data Layout { area: Rect, placement: Placement?, is_muted: Bool }
+
 pub data Job { tile: Rect, scene: Scene?, is_muted: Bool }
 
 pub type Painter { style: Style, badge: Badge }
@@ -86,24 +92,45 @@ pub fn Painter.paint(edit self, edit canvas: Canvas, jobs: [Job]) {
     @badge = Badge(badge_area.width)
   }
 
-  canvas.draw(first.y, last.bottom(), cores_for(jobs), (edit pen, edit samples) => {
+  canvas.draw(first.y, last.bottom(), cores_for(jobs), Tiles {
+    painter: self,
+    jobs,
+    window,
+    badge_area,
+  })
+}
+
+// The window and the badge's area are those of every tile, measured from its corner.
+type Tiles { painter: read Painter, jobs: [Job], window: Rect, badge_area: Rect }
+
+Tiles is Brush {
+  spec fn fits(self, width: Int) -> Bool {
+    are_in_order(@jobs, @painter.style, width) and every job in @jobs {
+      @window == @painter.style.window(job.tile.width, job.tile.height)
+        and @badge_area == badge.area_in(@window)
+        and (not job.is_muted or @painter.badge.side == @badge_area.width)
+    }
+  }
+
+  spec fn sample(self, spot: Spot) -> u8? { sample_of(@jobs, @painter.style, spot, @jobs.size) }
+
+  fn paint(self, edit pen: Pen, edit samples: [u8]) {
     step = pen.channel.step
-    start = jobs.partition_point(job => job.tile.bottom() <= pen.area.y * step)
-    end = jobs.partition_point(job => job.tile.y < pen.area.bottom() * step)
+    start = @jobs.partition_point(job => job.tile.bottom() <= pen.area.y * step)
+    end = @jobs.partition_point(job => job.tile.y < pen.area.bottom() * step)
     if start == end { return }
 
-    stride = stride_for(first.width / step)
     var draft = Draft {
       channel: pen.channel,
-      window: window.in_samples(step),
-      badge_area: badge_area.in_samples(step),
+      window: @window.in_samples(step),
+      badge_area: @badge_area.in_samples(step),
       rows: Buffer<u8>.new(0),
-      stride,
+      stride: stride_for(@jobs[0].tile.width / step),
       scaler: Scaler(),
     }
 
-    for job in jobs[start..end] { @paint_tile(job, edit draft, edit pen, edit samples) }
-  })
+    for job in @jobs[start..end] { @painter.paint_tile(job, edit draft, edit pen, edit samples) }
+  }
 }
 
 // Waking the other cores takes about as long as one core needs for this many pixels.
@@ -145,8 +172,9 @@ fn Painter.paint_tile(self, job: Job, edit draft: Draft, edit pen: Pen, edit sam
     tile
   }
 
-  stripe = pen.area
-  each_band(stripe, area, band => {
+  var y = max(area.y, pen.area.y)
+  while y < min(area.bottom(), pen.area.bottom()) {
+    band = pen.band_at(area, y)
     top = band.y - tile.y
     pen.prefetch(samples, band)
     if job.scene is some(scene) { draft.add_scene(scene, top, band.height) }
@@ -155,7 +183,8 @@ fn Painter.paint_tile(self, job: Job, edit draft: Draft, edit pen: Pen, edit sam
     stride = draft.stride
     edit rows = draft.rows_from(0)
     pen.write(edit samples, band, rows[band.x - tile.x..], stride)
-  })
+    y = band.bottom()
+  }
 }
 
 // This leaves junk around the frame, so it has to come first.

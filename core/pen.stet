@@ -4,7 +4,7 @@ part proofs/pen
 
 import ./buffer { Buffer }
 import ./geometry { Coordinate, Rect, Stride, cell, max_side }
-import ./picture { Channel, Plane }
+import ./picture { Channel, Spot }
 
 // The side of a video encoder's macroblock.
 pub const block_size = 16
@@ -20,8 +20,8 @@ pub const band_height = 8
 pub type Pen {
   pub readonly channel: Channel,
   pub readonly area: Rect,
-  // The whole plane, as it was before this pen wrote to it.
-  pub readonly original: ProofOnly<Plane>,
+  // The stripe's samples, as they were before this pen wrote to them.
+  pub readonly original: ProofOnly<List<u8>>,
   // For each row of blocks, a byte for each column of samples, which isn't 0 if any of those has
   // changed. That keeps blocks, and any branch, out of the loop that writes.
   changes: Buffer<u8>,
@@ -31,10 +31,31 @@ pub type Pen {
   claim @area.y * @channel.step % stripe_height == 0
     and @area.height * @channel.step <= stripe_height
 
+// Something that can be drawn on a picture, a stripe and a channel at a time.
+pub trait Brush {
+  // Whether it can be drawn on a picture of this width.
+  spec fits(self, width: Int) -> Bool
+
+  // What it puts in a sample, if anything.
+  spec sample(self, spot: Spot) -> u8?
+
+  // It's given the stripe's samples, which it has to pass to the pen.
+  pure paint(self, edit pen: Pen, edit samples: [u8])
+    proved require @fits(pen.area.width * pen.channel.step), pen.is_fresh(samples)
+    claim pen.follows(old pen) and pen.has_noted(samples)
+    claim every y in pen.area.y..pen.area.bottom() {
+      every x in 0..pen.area.width {
+        pen.at(samples, x, y) == (@sample(Spot { channel: pen.channel, x, y }) else pen.was(x, y))
+      }
+    }
+}
+
 // A sample of the stripe, by its position in the whole plane.
 pub spec fn Pen.at(self, samples: [u8], x: Int, y: Int) -> u8 {
   cell(samples, @area.width, x, y - @area.y)
 }
+
+pub spec fn Pen.was(self, x: Int, y: Int) -> u8 { @at(@original, x, y) }
 
 // Whether the pen has noted every sample that's not as it originally was, and no other.
 pub spec fn Pen.has_noted(self, samples: [u8]) -> Bool {
@@ -42,14 +63,14 @@ pub spec fn Pen.has_noted(self, samples: [u8]) -> Bool {
 
   (every y in @area.y..@area.bottom() {
     every x in 0..@area.width {
-      @at(samples, x, y) == @original.at(x, y) or @has_mark(x, @block_row(y))
+      @at(samples, x, y) == @was(x, y) or @has_mark(x, @block_row(y))
     }
   })
     and every row in 0..stripe_blocks {
       every x in 0..@changes_stride {
         if @has_mark(x, row) {
           x < @area.width and any y in @area.y..@area.bottom() {
-            @block_row(y) == row and @at(samples, x, y) != @original.at(x, y)
+            @block_row(y) == row and @at(samples, x, y) != @was(x, y)
           }
         }
       }
@@ -74,14 +95,7 @@ pub spec fn Pen.follows(self, earlier: Pen) -> Bool {
 
 // Whether the pen has written nothing yet.
 pub spec fn Pen.is_fresh(self, samples: [u8]) -> Bool {
-  @has_noted(samples) and is_stripe_of(@original, @area, samples)
-}
-
-// Whether these are the samples of a plane's rows in an area that's as wide as the plane.
-pub spec fn is_stripe_of(plane: Plane, area: Rect, samples: [u8]) -> Bool {
-  samples.size == area.width * area.height and every y in area.y..area.bottom() {
-    every x in 0..area.width { cell(samples, area.width, x, y - area.y) == plane.at(x, y) }
-  }
+  @has_noted(samples) and samples == @original and samples.size == @area.width * @area.height
 }
 
 // A row of blocks is padded to this many `columns`.
@@ -89,7 +103,7 @@ pub inline fn Pen.new(
   channel: Channel,
   area: Rect,
   columns: Stride,
-  original: ProofOnly<Plane>,
+  original: ProofOnly<List<u8>>,
 ) -> Pen {
   proved require area.x == 0, 1 <= area.width * channel.step <= columns * block_size <= max_side
   proved require area.y * channel.step % stripe_height == 0,
@@ -108,7 +122,9 @@ pub spec fn Pen.has_no_marks(self) -> Bool {
 }
 
 pub proof fn new_pen_is_fresh(pen: Pen, samples: [u8]) {
-  require pen.has_no_marks(), is_stripe_of(pen.original, pen.area, samples)
+  require pen.has_no_marks(),
+    samples == pen.original,
+    samples.size == pen.area.width * pen.area.height
 
   claim pen.is_fresh(samples)
 }
@@ -119,7 +135,7 @@ pub spec fn Pen.has_changed(self, samples: [u8], column: Int, row: Int) -> Bool 
     any x in 0..@area.width {
       @block_row(y) == row
         and x * @channel.step / block_size == column
-        and @at(samples, x, y) != @original.at(x, y)
+        and @at(samples, x, y) != @was(x, y)
     }
   }
 }
@@ -167,6 +183,14 @@ simd fn note_changes(channel: Channel, changes: [u8], edit changed: [u8]) {
   }
 }
 
+// The highest band of an area that starts at row `y`, and can be written at once.
+pub fn Pen.band_at(self, area: Rect, y: Coordinate) -> Rect {
+  require y < min(area.bottom(), @area.bottom())
+
+  end = min(min(area.bottom(), @area.bottom()), y.round_down(band_height) + band_height)
+  Rect { ..area, y, height: end - y }
+}
+
 // A band's rows are too short and far apart for the processor to see them coming.
 pub fn Pen.prefetch(self, samples: [u8], band: Rect) {
   start = (band.y - @area.y) * @area.width + band.x
@@ -186,7 +210,7 @@ pub fn Pen.write(edit self, edit samples: [u8], band: Rect, rows: [u8], stride: 
   // A sample that was changed and then changed back would still count, so none is written twice.
   proved require @has_noted(samples)
   proved require every y in band.y..band.bottom() {
-    every x in band.x..band.right() { @at(samples, x, y) == @original.at(x, y) }
+    every x in band.x..band.right() { @at(samples, x, y) == @was(x, y) }
   }
 
   claim never panics

@@ -1,8 +1,6 @@
 // Pictures with full-resolution brightness and half-resolution color, a layout known as I420.
 
-must not panic
-
-import ./geometry { Side }
+import ./geometry { Rect, Side }
 
 // The step is how many pixels one sample covers, both across and down.
 pub table Channel | step: Int {
@@ -135,6 +133,25 @@ pub fn Picture.plane(self, channel: Channel) -> read Plane {
     :red => @red
   }
 }
+
+// The position of a sample, in the plane of its channel.
+pub spec data Spot { channel: Channel, x: Int, y: Int }
+
+// Whether a sample's first pixel is in an area. In an even area, all of its pixels then are.
+pub spec fn Spot.is_in(self, area: Rect) -> Bool {
+  area.has(@x * @channel.step, @y * @channel.step)
+}
+
+// The same position, measured from the corner of an even area.
+pub spec fn Spot.measured_from(self, area: Rect) -> Spot {
+  Spot { ..self, x: @x - area.x / @channel.step, y: @y - area.y / @channel.step }
+}
+
+pub spec fn Picture.has(self, spot: Spot) -> Bool {
+  0 <= spot.x < @plane(spot.channel).width and 0 <= spot.y < @plane(spot.channel).height
+}
+
+pub spec fn Picture.at(self, spot: Spot) -> u8 { @plane(spot.channel).at(spot.x, spot.y) }
 
 // Whether no row is padded.
 pub spec fn Picture.is_packed(self) -> Bool {

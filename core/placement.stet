@@ -6,6 +6,13 @@ pub type Content = camera | screen
 
 // The source is a part of the frame, which is scaled to cover the target, a part of the picture.
 pub data Placement { source: Rect, target: Rect }
+  where source.width >= 1
+    and source.right() <= max_side
+    and source.height >= 1
+    and source.bottom() <= max_side
+    and target.is_even()
+    and target.width >= 2
+    and target.height >= 2
 
 // A screen is always shown whole. A camera is cropped to fill the window, unless that would cut off
 // more than half of its frame, and probably part of a face, as it would for an upright phone.

@@ -4,8 +4,6 @@
 // is then computed in passes, each of which shuffles two samples for every output out of the
 // window, weighs them, and slides the window on by two.
 
-must not panic
-
 import ./filter { Axis, Filter, weights_grow }
 import ./geometry { Coordinate, Side }
 

@@ -168,8 +168,7 @@ proof fn notes_stay_exact(earlier: Pen, pen: Pen, before: [u8], after: [u8], ban
   require 1 <= band.height <= band_height - band.y % band_height
   require every y in pen.area.y..pen.area.bottom() {
     every x in 0..pen.area.width {
-      pen.at(before, x, y)
-        == if band.has(x, y) { pen.original.at(x, y) } else { pen.at(after, x, y) }
+      pen.at(before, x, y) == if band.has(x, y) { pen.was(x, y) } else { pen.at(after, x, y) }
     }
   }
 
