@@ -36,6 +36,26 @@ pub spec fn Block.is_in(self, picture: Picture) -> Bool {
   0 <= 16 * @column < picture.width() and 0 <= 16 * @row < picture.height()
 }
 
+// The block's pixels. At the right and the bottom, it's cut off where the picture ends.
+pub spec fn Block.area_in(self, picture: Picture) -> Rect? {
+  if not @is_in(picture) { return none }
+  (x, y) = (16 * @column, 16 * @row)
+  Rect { x, y, width: min(16, picture.width() - x), height: min(16, picture.height() - y) }
+}
+
+// The block that an area starts in.
+pub spec fn block_of(area: Rect) -> Block { Block { column: area.x / 16, row: area.y / 16 } }
+
+pub spec fn is_in_reading_order(areas: [Rect]) -> Bool {
+  every later in 0..areas.size {
+    every earlier in 0..later { comes_before(areas[earlier], areas[later].x, areas[later].y) }
+  }
+}
+
+spec fn comes_before(area: Rect, x: Int, y: Int) -> Bool {
+  area.y < y or (area.y == y and area.x < x)
+}
+
 // Whether two pictures of one size differ in any of a block's samples.
 pub spec fn Block.differs(self, before: Picture, after: Picture) -> Bool {
   opaque
@@ -343,20 +363,62 @@ pub fn Canvas.fill(edit self, area: Rect, color: Color) {
 // Returns the blocks that have changed since the last call, in reading order. Those at the right
 // and the bottom are cut off where the picture ends.
 pub simd fn Canvas.take_changed_blocks(edit self) -> List<Rect> {
+  claim identical(@picture, old @picture)
+  claim every block: Block {
+    if block.is_in(@picture) { not @is_flagged(block) }
+  }
+
+  claim is_in_reading_order(result)
+  claim every area in result {
+    block_of(area).area_in(@picture) == area and (old self).is_flagged(block_of(area))
+  }
+
+  claim every block: Block {
+    if block.is_in(@picture) and (old self).is_flagged(block) {
+      any area in result { block_of(area) == block }
+    }
+  }
+
   (width, height) = (@picture.width(), @picture.height())
   var count = 0
-  for flag in @changed { count += flag }
+  for at, flag in @changed {
+    invariant 0 <= count <= 255 * at
+      and (count > 0 or every earlier in 0..at { @changed[earlier] == 0 })
+
+    count += flag
+  }
+
   var blocks = List<Rect>()
   if count == 0 { return blocks }
 
   blocks.reserve_exact(count)
   for row in 0..height.ceil_div(block_size) {
+    invariant @has_listed(blocks, 0, row)
+
     y = row * block_size
     flags = @changed.chunk(row, padded_blocks(width))
-    for first in 0..flags.size by blocks_per_mask {
+    for number in 0..flags.size / blocks_per_mask {
+      invariant @has_listed(blocks, number * blocks_per_mask, row)
+
+      first = number * blocks_per_mask
+
       some_flags = flags[first..first + blocks_per_mask]
       var mask = u64(masks.bitmask_x16(k => some_flags[k] != 0))
+      prove every k in 0..16 {
+        (some_flags[k] != 0) == @is_flagged(Block { column: first + k, row })
+      }
+
+      spec var next = 0
       while mask != 0 {
+        invariant 0 <= next <= blocks_per_mask and @has_listed(blocks, first + next, row)
+        invariant every k in 0..64 {
+          has_bit(mask, k) == (next <= k < blocks_per_mask and some_flags[k] != 0)
+        }
+
+        spec before = blocks
+        spec found = masks.first_set_bit(mask)
+        proof skip_blocks(self, blocks, first + next, first + found, row)
+        prove @is_flagged(Block { column: first + found, row })
         x = (first + masks.first_set_bit(mask)) * block_size
         blocks.push(Rect {
           x,
@@ -365,9 +427,15 @@ pub simd fn Canvas.take_changed_blocks(edit self) -> List<Rect> {
           height: min(block_size, height - y),
         })
 
+        proof one_more_block(self, before, blocks, Block { column: first + found, row })
+        spec next = found + 1
         mask = masks.clear_first_set_bit(mask)
       }
+
+      proof skip_blocks(self, blocks, first + next, first + blocks_per_mask, row)
     }
+
+    proof next_row(self, blocks, row)
   }
 
   @changed.fill(0)

@@ -504,3 +504,44 @@ proof fn altered_block_differs<B: Brush>(
     if alters(brush, original, channel, block) { block.differs(original, drawn) }
   }
 }
+
+// Whether these are the flagged blocks that come before a column of a row.
+spec fn Canvas.has_listed(self, areas: [Rect], column: Int, row: Int) -> Bool {
+  opaque
+
+  is_in_reading_order(areas)
+    and (every area in areas {
+      block_of(area).area_in(@picture) == area
+        and @is_flagged(block_of(area))
+        and comes_before(area, 16 * column, 16 * row)
+    })
+    and every block: Block {
+      if block.is_in(@picture)
+          and @is_flagged(block)
+          and (block.row < row or (block.row == row and block.column < column)) {
+        any area in areas { block_of(area) == block }
+      }
+    }
+}
+
+proof fn skip_blocks(canvas: Canvas, areas: [Rect], from: Int, to: Int, row: Int) {
+  require canvas.has_listed(areas, from, row), from <= to
+  require every column in from..to { not canvas.is_flagged(Block { column, row }) }
+
+  claim canvas.has_listed(areas, to, row)
+}
+
+proof fn one_more_block(canvas: Canvas, before: [Rect], after: [Rect], block: Block) {
+  require canvas.has_listed(before, block.column, block.row), canvas.is_flagged(block)
+  require block.area_in(canvas.picture) is some(area) and after == before + [area]
+
+  claim canvas.has_listed(after, block.column + 1, block.row)
+
+  prove block_of(after[before.size]) == block
+}
+
+proof fn next_row(canvas: Canvas, areas: [Rect], row: Int) {
+  require canvas.has_listed(areas, padded_blocks(canvas.picture.width()), row)
+
+  claim canvas.has_listed(areas, 0, row + 1)
+}
