@@ -1,6 +1,6 @@
 // Paints a tile: its border, and inside that the frame, any padding and the mute badge.
 
-part appearance
+part appearance, proofs/painter
 
 import ./badge { Badge, with_badge }
 import ./buffer { Buffer }
@@ -34,6 +34,7 @@ pub data Style {
 fn Style.window(self, width: EvenSide, height: EvenSide) -> Rect {
   claim result.is_even() and Rect { x: 0, y: 0, width, height }.contains(result)
   claim 2 * result.width >= width and 2 * result.height >= height
+  claim result.right() + result.x == width
 
   border = min(@border_width, min(width, height) / 8 * 2)
   Rect { x: border, y: border, width: width - 2 * border, height: height - 2 * border }
@@ -41,7 +42,17 @@ fn Style.window(self, width: EvenSide, height: EvenSide) -> Rect {
 
 type Filters { across: Shuffle, down: Filter }
 
+spec fn Filters.are_for(self, placement: Placement, step: Int) -> Bool {
+  1 <= step <= 2
+    and @across.axis == across_of(placement, step)
+    and @down.axis == down_of(placement, step)
+}
+
 fn Filters.new(placement: Placement, step: Int) -> Filters {
+  require 1 <= step <= 2
+
+  claim result.are_for(placement, step)
+
   source = placement.source
   target = placement.target.in_samples(step)
   Filters {
@@ -58,8 +69,11 @@ fn Filters.new(placement: Placement, step: Int) -> Filters {
 // How to scale frames that have one placement. It's kept from one frame to the next, as their size
 // seldom changes.
 pub type Plan { pub readonly placement: Placement, luma: Filters, color: Filters }
+  claim @luma.are_for(@placement, 1) and @color.are_for(@placement, 2)
 
 pub fn Plan.new(placement: Placement) -> Plan {
+  claim result.placement == placement
+
   Plan { placement, luma: Filters(placement, 1), color: Filters(placement, 2) }
 }
 
@@ -71,7 +85,7 @@ pub data Layout { area: Rect, placement: Placement?, is_muted: Bool }
 
 pub data Job { tile: Rect, scene: Scene?, is_muted: Bool }
 
-pub type Painter { style: Style, badge: Badge }
+pub type Painter { pub readonly style: Style, badge: Badge }
 
 pub fn Painter.new(style: Style) -> Painter { Painter { style, badge: Badge(2) } }
 
@@ -83,6 +97,22 @@ pub fn Painter.place(self, frame: Frame, tile: Rect) -> Placement {
 
 // Paints tiles that are all the same size, and in reading order.
 pub fn Painter.paint(edit self, edit canvas: Canvas, jobs: [Job]) {
+  proved require are_in_order(jobs, @style, canvas.picture.width())
+  proved require every job in jobs { job.tile.bottom() <= canvas.picture.height() }
+
+  claim @style == old @style and canvas.has_noted_since(old canvas)
+  claim every job in jobs {
+    every spot: Spot {
+      if job.covers(spot) { canvas.picture.at(spot) == job.sample(@style, spot) }
+    }
+  }
+
+  claim every spot: Spot {
+    if canvas.picture.has(spot) and every job in jobs { not job.covers(spot) } {
+      canvas.picture.at(spot) == (old canvas).picture.at(spot)
+    }
+  }
+
   if jobs.is_empty() { return }
 
   (first, last) = (jobs[0].tile, jobs[jobs.size - 1].tile)
@@ -90,6 +120,25 @@ pub fn Painter.paint(edit self, edit canvas: Canvas, jobs: [Job]) {
   badge_area = badge.area_in(window)
   if @badge.side != badge_area.width and jobs.any(job => job.is_muted) {
     @badge = Badge(badge_area.width)
+  }
+
+  prove every spot: Spot {
+    if every job in jobs { not job.covers(spot) } {
+      sample_of(jobs, @style, spot, jobs.size) is none
+    }
+  } by {
+    skip_jobs(jobs, @style, spot, 0, jobs.size)
+  }
+
+  prove every at, job in jobs {
+    every spot: Spot {
+      if job.covers(spot) {
+        canvas.picture.has(spot)
+          and sample_of(jobs, @style, spot, jobs.size) == job.sample(@style, spot)
+      }
+    }
+  } by {
+    only_one_job_covers(jobs, @style, canvas.picture.width(), spot, at)
   }
 
   canvas.draw(first.y, last.bottom(), cores_for(jobs), Tiles {
@@ -118,6 +167,21 @@ Tiles is Brush {
     step = pen.channel.step
     start = @jobs.partition_point(job => job.tile.bottom() <= pen.area.y * step)
     end = @jobs.partition_point(job => job.tile.y < pen.area.bottom() * step)
+
+    // No other job reaches this stripe.
+    spec (style, channel) = (@painter.style, pen.channel)
+    prove start <= end
+    prove every y in pen.area.y..pen.area.bottom() {
+      every x in 0..pen.area.width {
+        sample_of(@jobs, style, Spot { channel, x, y }, start) is none
+          and sample_of(@jobs, style, Spot { channel, x, y }, end)
+            == sample_of(@jobs, style, Spot { channel, x, y }, @jobs.size)
+      }
+    } by {
+      skip_jobs(@jobs, style, Spot { channel, x, y }, 0, start)
+      skip_jobs(@jobs, style, Spot { channel, x, y }, end, @jobs.size)
+    }
+
     if start == end { return }
 
     var draft = Draft {
@@ -129,7 +193,24 @@ Tiles is Brush {
       scaler: Scaler(),
     }
 
-    for job in @jobs[start..end] { @painter.paint_tile(job, edit draft, edit pen, edit samples) }
+    spec fresh = draft
+    for at in start..end {
+      invariant draft.follows(fresh) and pen.follows(old pen) and pen.has_noted(samples)
+      invariant every y in pen.area.y..pen.area.bottom() {
+        every x in 0..pen.area.width {
+          pen.at(samples, x, y)
+            == (sample_of(@jobs, style, Spot { channel, x, y }, at) else pen.was(x, y))
+        }
+      }
+
+      prove every spot: Spot {
+        if @jobs[at].covers(spot) { sample_of(@jobs, style, spot, at) is none }
+      } by {
+        only_one_job_covers(@jobs, style, pen.area.width * step, spot, at)
+      }
+
+      @painter.paint_tile(@jobs[at], edit draft, edit pen, edit samples)
+    }
   }
 }
 
@@ -137,12 +218,17 @@ Tiles is Brush {
 const pixels_worth_sharing = 1_000_000
 
 fn cores_for(jobs: [Job]) -> Cores {
-  pixels = jobs.sum(job => {
-    source = job.scene?.plan.placement.source
-    job.tile.width * job.tile.height + (source.map(part => part.width * part.height) else 0)
-  })
+  var pixels = 0
+  for job in jobs {
+    invariant 0 <= pixels < pixels_worth_sharing
 
-  if pixels >= pixels_worth_sharing { :several } else { :one }
+    source = job.scene?.plan.placement.source
+    pixels += job.tile.width * job.tile.height
+      + (source.map(part => part.width * part.height) else 0)
+    if pixels >= pixels_worth_sharing { return :several }
+  }
+
+  :one
 }
 
 // One channel of a band of a tile. It's put together before it's written, since the canvas would
@@ -155,6 +241,7 @@ type Draft {
   stride: Stride,
   scaler: Scaler,
 }
+  claim @window.contains(@badge_area) and @window.right() + @window.x + 64 <= @stride
 
 // The band, from the start of one of its rows on.
 fn Draft.rows_from(edit self, row: Int) -> edit [u8] {
@@ -163,37 +250,137 @@ fn Draft.rows_from(edit self, row: Int) -> edit [u8] {
 
 // Paints the part of a tile that's in the pen's stripe.
 fn Painter.paint_tile(self, job: Job, edit draft: Draft, edit pen: Pen, edit samples: [u8]) {
-  tile = job.tile.in_samples(draft.channel.step)
-  target = job.scene?.plan.placement.target.in_samples(draft.channel.step)
-  has_surround = job.scene?.has_surround else false
-  area = if has_surround and target is some(part) {
-    Rect { ..part, x: tile.x + part.x, y: tile.y + part.y }
-  } else {
-    tile
+  spec channel = (old pen).channel
+  proved require job.is_sound(@style), job.tile.right() <= pen.area.width * pen.channel.step
+  proved require draft.channel == pen.channel, draft.is_for(@style, job.tile)
+  proved require not job.is_muted or @badge.side / draft.channel.step == draft.badge_area.width
+  proved require pen.has_noted(samples), samples.size == pen.area.width * pen.area.height
+  proved require every y in pen.area.y..pen.area.bottom() {
+    every x in 0..pen.area.width {
+      if job.covers(Spot { channel: pen.channel, x, y }) { pen.at(samples, x, y) == pen.was(x, y) }
+    }
   }
 
-  var y = max(area.y, pen.area.y)
-  while y < min(area.bottom(), pen.area.bottom()) {
-    band = pen.band_at(area, y)
-    top = band.y - tile.y
-    pen.prefetch(samples, band)
-    if job.scene is some(scene) { draft.add_scene(scene, top, band.height) }
-    if not has_surround { draft.add_surround(@style, target, top, band.height) }
-    if job.is_muted { draft.add_badge(@badge, top, band.height) }
-    stride = draft.stride
-    edit rows = draft.rows_from(0)
-    pen.write(edit samples, band, rows[band.x - tile.x..], stride)
-    y = band.bottom()
+  claim draft.follows(old draft) and pen.follows(old pen) and pen.has_noted(samples)
+  claim every y in pen.area.y..pen.area.bottom() {
+    every x in 0..pen.area.width {
+      spot = Spot { channel, x, y }
+      pen.at(samples, x, y)
+        == if job.covers(spot) { job.sample(@style, spot) } else { pen.at(old samples, x, y) }
+    }
   }
+
+  tile = job.tile.in_samples(draft.channel.step)
+  part = if job.scene is some(scene) and scene.has_surround {
+    scene.plan.placement.target.in_samples(draft.channel.step)
+  } else {
+    Rect { ..tile, x: 0, y: 0 }
+  }
+
+  prove part == job.part_in(channel) and part.width >= 1 by { cases channel }
+  prove part.right() <= tile.width
+      and part.bottom() <= tile.height
+      and tile.right() <= pen.area.width by {
+    cases channel
+  }
+
+  area = Rect { ..part, x: tile.x + part.x, y: tile.y + part.y }
+  prove every y in pen.area.y..pen.area.bottom() {
+    every x in 0..pen.area.width {
+      spot = Spot { channel, x, y }
+      job.covers(spot) == area.has(x, y)
+        and job.sample(@style, spot) == (old draft).layered(@style, job, x - tile.x, y - tile.y)
+    }
+  } by {
+    layers_are_tile(draft, @style, job, x, y)
+  }
+
+  var top = max(area.y, pen.area.y)
+  while top < min(area.bottom(), pen.area.bottom()) {
+    invariant draft.follows(old draft) and pen.follows(old pen) and pen.has_noted(samples)
+    invariant top >= max(area.y, pen.area.y)
+    invariant every y in pen.area.y..pen.area.bottom() {
+      every x in 0..pen.area.width {
+        pen.at(samples, x, y)
+          == if y < top and area.has(x, y) {
+            job.sample(@style, Spot { channel, x, y })
+          } else {
+            pen.at(old samples, x, y)
+          }
+      }
+    }
+
+    band = pen.band_at(area, top)
+    pen.prefetch(samples, band)
+    @draft_band(job, edit draft, top - tile.y, band.height)
+    stride = draft.stride
+    spec drafted = draft
+    edit rows = draft.rows_from(0)
+    prove every y in band.y..band.bottom() {
+      every x in band.x..band.right() {
+        cell(rows[part.x..], stride, x - band.x, y - band.y)
+          == job.sample(@style, Spot { channel, x, y })
+      }
+    } by {
+      prove drafted.at(x - tile.x, y - band.y)
+        == drafted.layered(@style, job, x - tile.x, y - tile.y)
+      layers_are_tile(drafted, @style, job, x, y)
+    }
+
+    pen.write(edit samples, band, rows[part.x..], stride)
+    top = band.bottom()
+  }
+}
+
+// Puts together `height` rows of a tile, from `top` on. What the job doesn't paint is left as junk.
+inline fn Painter.draft_band(
+  self,
+  job: Job,
+  edit draft: Draft,
+  top: Coordinate,
+  height: Coordinate,
+) {
+  spec part = job.part_in((old draft).channel)
+  proved require job.is_sound(@style), draft.is_for(@style, job.tile), height <= band_height
+  proved require not job.is_muted or @badge.side / draft.channel.step == draft.badge_area.width
+
+  claim draft.follows(old draft)
+  claim every row in 0..height {
+    every x in 0..draft.width() {
+      if part.has(x, top + row) { draft.at(x, row) == draft.layered(@style, job, x, top + row) }
+    }
+  }
+
+  target = job.scene?.plan.placement.target.in_samples(draft.channel.step)
+  prove if target is some(shown) { draft.window.contains(shown) } by { cases draft.channel }
+  if job.scene is some(scene) { draft.add_scene(scene, top, height) }
+  if not (job.scene?.has_surround else false) { draft.add_surround(@style, target, top, height) }
+  if job.is_muted { draft.add_badge(@badge, top, height) }
 }
 
 // This leaves junk around the frame, so it has to come first.
 fn Draft.add_scene(edit self, scene: Scene, top: Coordinate, height: Coordinate) {
+  spec placed = scene.plan.placement
+  proved require height <= band_height, @window.contains(placed.target.in_samples(@channel.step))
+  proved require placed.source.right() <= scene.picture.width(),
+    placed.source.bottom() <= scene.picture.height()
+
+  claim @follows(old self)
+  claim every row in 0..height {
+    every x in 0..@width() {
+      if placed.target.in_samples(@channel.step).has(x, top + row) {
+        @at(x, row)
+          == frame_sample(scene.picture, placed, Spot { channel: @channel, x, y: top + row })
+      }
+    }
+  }
+
   target = scene.plan.placement.target.in_samples(@channel.step)
   (start, end) = (max(top, target.y), min(top + height, target.bottom()))
   if start >= end { return }
 
   filters = if @channel == :luma { scene.plan.luma } else { scene.plan.color }
+  edit out = @rows.items(band_height * @stride)[target.x..]
   @scaler.scale_band(
     scene.picture.plane(@channel),
     filters.across,
@@ -201,17 +388,44 @@ fn Draft.add_scene(edit self, scene: Scene, top: Coordinate, height: Coordinate)
     start - target.y,
     end - start,
     start - top,
-    edit @rows.items(band_height * @stride)[target.x..],
+    edit out,
     @stride,
   )
 }
 
 // Fills in the border, and the padding around the frame's target.
 fn Draft.add_surround(edit self, style: Style, target: Rect?, top: Coordinate, height: Coordinate) {
+  proved require height <= band_height, if target is some(shown) { @window.contains(shown) }
+
+  claim @follows(old self)
+  claim every row in 0..height {
+    every x in 0..@width() {
+      @at(x, row)
+        == if target is some(shown) and shown.has(x, top + row) {
+          (old self).at(x, row)
+        } else {
+          @surround_at(style, x, top + row)
+        }
+    }
+  }
+
   (border, padding) = (style.border.sample(@channel), style.padding.sample(@channel))
   window = @window
-  for y in top..top + height {
-    edit row = @rows_from(y - top)[..window.right() + window.x]
+  for number in 0..height {
+    invariant @follows(old self)
+    invariant every row in 0..height {
+      every x in 0..@width() {
+        @at(x, row)
+          == if row >= number or (target is some(shown) and shown.has(x, top + row)) {
+            (old self).at(x, row)
+          } else {
+            @surround_at(style, x, top + row)
+          }
+      }
+    }
+
+    y = top + number
+    edit row = @rows_from(number)[..window.right() + window.x]
     if not window.has_row(y) {
       row.fill(border)
       continue
@@ -229,8 +443,28 @@ fn Draft.add_surround(edit self, style: Style, target: Rect?, top: Coordinate, h
 }
 
 fn Draft.add_badge(edit self, artwork: Badge, top: Coordinate, height: Coordinate) {
+  proved require height <= band_height, artwork.side / @channel.step == @badge_area.width
+  proved require @badge_area.height == @badge_area.width
+
+  claim @follows(old self)
+  claim every row in 0..height {
+    every x in 0..@width() { @at(x, row) == @badged((old self).at(x, row), x, top + row) }
+  }
+
   (channel, area) = (@channel, @badge_area)
   for y in max(top, area.y)..min(top + height, area.bottom()) {
+    invariant @follows(old self)
+    invariant every row in 0..height {
+      every x in 0..@width() {
+        @at(x, row)
+          == if top + row < y {
+            @badged((old self).at(x, row), x, top + row)
+          } else {
+            (old self).at(x, row)
+          }
+      }
+    }
+
     artwork.blend_row(channel, y - area.y, edit @rows_from(y - top)[area.x..])
   }
 }
