@@ -5,10 +5,12 @@
 
 pub module
 
+part display
+
 import ./core/canvas { Canvas }
 import ./core/geometry
 import ./core/grid { Stage }
-import ./core/painter { Job, Layout, Painter, Plan, Scene }
+import ./core/painter { Job, Layout, Painter, Plan, Scene, placement_in }
 import ./core/picture
 import ./core/placement { Placement }
 
@@ -58,27 +60,8 @@ pub data Update {
 
 type Caller { frame: Frame? = none, is_muted: Bool = false }
 
-// All that decides a tile's pixels. The timestamp stands for the frame, since no two that are kept
-// share one.
-type Look { layout: Layout, timestamp: Int? }
-
-// A tile that has to be repainted. If its layout is as it was, only its frame has to be.
-type Change { caller: CallerId, layout: Layout, has_same_layout: Bool }
-
 // The callers are in the order in which they joined, which is the order of their tiles.
-pub type Gallery {
-  stage: Stage,
-  callers: Map<CallerId, Caller>,
-  // What the canvas shows of each caller.
-  looks: Map<CallerId, Look>,
-  // Callers whose frames are placed alike share a plan.
-  plans: Map<Placement, Plan>,
-  canvas: Canvas,
-  painter: Painter,
-  background: Color,
-  // How many tiles the background was last painted around.
-  painted_count: Size,
-}
+pub type Gallery { stage: Stage, callers: Map<CallerId, Caller>, display: Display }
   claim @callers.size <= @stage.capacity()
   claim every pub method { @stage == old @stage }
 
@@ -101,16 +84,8 @@ pub fn Gallery.new(
 ) -> Gallery {
   claim result.size() == 0 and result.stage == Stage { width, height, shape: tile_shape }
 
-  Gallery {
-    stage: Stage { width, height, shape: tile_shape },
-    callers: Map(),
-    looks: Map(),
-    plans: Map(),
-    canvas: Canvas(width, height, style.background),
-    painter: Painter(style),
-    background: style.background,
-    painted_count: 0,
-  }
+  stage = Stage { width, height, shape: tile_shape }
+  Gallery { stage, callers: Map(), display: Display(stage, style) }
 }
 
 // How many callers there are.
@@ -152,7 +127,7 @@ pub fn Gallery.leave(edit self, id: CallerId) fails Refusal {
 
   if not @has(id) { fail :unknown_caller(id) }
   @callers.retain((other, _) => other != id)
-  _ = @looks.swap_remove(id)
+  _ = @display.looks.swap_remove(id)
 }
 
 // Takes over a frame without copying it, and keeps it until a newer one comes. No scaling is done
@@ -204,61 +179,12 @@ pub fn Gallery.tiles(self) -> List<Tile> {
 pub fn Gallery.compose(edit self) -> Update {
   claim identical(@callers, old @callers)
 
-  has_new_grid = @painted_count != @size()
-  if has_new_grid {
-    gaps = if @size() == 0 { [@stage.area()] } else { grid.choose(@stage, @size()).gaps() }
-    for gap in gaps { @canvas.fill(gap, @background) }
-    @painted_count = @size()
-  }
-
-  changes = @update_looks()
-  if has_new_grid or changes.any(change => not change.has_same_layout) { @update_plans() }
-
-  var jobs = List<Job>()
-  for change in changes {
-    layout = change.layout
-    scene = if @callers[change.caller].frame is some(frame) and layout.placement is some(placed) {
-      Scene { picture: frame.picture, plan: @plans[placed], has_surround: change.has_same_layout }
-    } else {
-      none
-    }
-
-    jobs.push(Job { tile: layout.area, scene, is_muted: layout.is_muted })
-  }
-
-  @painter.paint(edit @canvas, jobs)
-  repainted = changes.map(change => change.caller)
-  Update { changed_blocks: @canvas.take_changed_blocks(), repainted }
-}
-
-// Records how every tile is about to look, and returns those for which that's new.
-fn Gallery.update_looks(edit self) -> List<Change> {
-  var changes = List<Change>()
-  for tile in @tiles() {
-    caller = @callers[tile.caller]
-    placed = if caller.frame is some(frame) { @painter.place(frame, tile.area) } else { none }
-    layout = Layout { area: tile.area, placement: placed, is_muted: caller.is_muted }
-    look = Look { layout, timestamp: caller.frame?.timestamp }
-    last = @looks.put(tile.caller, look)
-    if last != look {
-      changes.push(Change { caller: tile.caller, layout, has_same_layout: last?.layout == layout })
-    }
-  }
-
-  changes
-}
-
-// Keeps a plan for each placement that's in use, and for no other.
-fn Gallery.update_plans(edit self) {
-  in_use = Set.of(@looks.filter_map((_, look) => look.layout.placement))
-  @plans.retain((placed, _) => in_use.has(placed))
-  for placed in in_use {
-    if not @plans.has(placed) { @plans[placed] = Plan(placed) }
-  }
+  tiles = @tiles()
+  @display.update(@stage, @callers, tiles)
 }
 
 // The picture as `compose` last left it. It's lent, and not copied, and its rows aren't padded.
-pub fn Gallery.picture(self) -> read Picture { @canvas.picture }
+pub fn Gallery.picture(self) -> read Picture { @display.canvas.picture }
 
 // The callers, in the order of their tiles.
 spec fn Gallery.order(self) -> [CallerId] { @callers.keys() }

@@ -166,16 +166,16 @@ test "callers share a plan, which is dropped once nobody uses it" {
   var gallery = gallery_of([ann, bo, cy])
   for id in [ann, bo, cy] { gallery.send(id, flat(gray(10), 0)) }
   _ = gallery.compose()
-  expect gallery.plans.size == 1
+  expect gallery.display.plans.size == 1
 
   for side in 1..20 {
     gallery.send(bo, Frame { picture: Picture.filled(side, side, gray(20)), timestamp: side })
-    expect gallery.color_of(bo) == gray(20) and gallery.plans.size == 2
+    expect gallery.color_of(bo) == gray(20) and gallery.display.plans.size == 2
   }
 
   for id in [ann, bo, cy] { gallery.leave(id) }
   _ = gallery.compose()
-  expect gallery.plans.is_empty()
+  expect gallery.display.plans.is_empty()
 }
 
 test "a frame of one row may have any stride" {

@@ -90,8 +90,8 @@ pub type Painter { pub readonly style: Style, badge: Badge }
 pub fn Painter.new(style: Style) -> Painter { Painter { style, badge: Badge(2) } }
 
 // Where a frame goes in a tile, measured from the tile's corner.
-pub fn Painter.place(self, frame: Frame, tile: Rect) -> Placement {
-  window = @style.window(tile.width, tile.height)
+pub fn placement_in(tile: Rect, frame: Frame, style: Style) -> Placement {
+  window = style.window(tile.width, tile.height)
   place(frame.content, frame.picture.width(), frame.picture.height(), window)
 }
 
