@@ -20,7 +20,56 @@ type Display {
   painted_count: Size,
 }
 
+// Whether no picture has been composed yet.
+spec fn Display.is_unseen(self) -> Bool { @canvas.is_flagged(Block { column: 0, row: 0 }) }
+
+spec fn frame_in(callers: Map<CallerId, Caller>, id: CallerId) -> Frame? {
+  if callers.get(id) is some(caller) { caller.frame } else { none }
+}
+
+spec fn placement_of(style: Style, frame: Frame?, area: Rect) -> Placement? {
+  if frame is some(newest) and is_tile(area) { placement_in(area, newest, style) } else { none }
+}
+
+// How a tile should look now.
+spec fn look_of(style: Style, callers: Map<CallerId, Caller>, tile: Tile) -> Look {
+  frame = frame_in(callers, tile.caller)
+  is_muted = callers.get(tile.caller) is some(caller) and caller.is_muted
+  layout = Layout { area: tile.area, placement: placement_of(style, frame, tile.area), is_muted }
+  Look { layout, timestamp: frame?.timestamp }
+}
+
+spec fn sample_in(style: Style, callers: Map<CallerId, Caller>, tile: Tile, spot: Spot) -> u8 {
+  tile_sample(
+    style,
+    look_of(style, callers, tile).layout,
+    frame_in(callers, tile.caller)?.picture,
+    spot,
+  )
+}
+
+// Whether every sample of a picture is right for these tiles.
+spec fn shows(tiles: [Tile], style: Style, callers: Map<CallerId, Caller>, shown: Picture) -> Bool {
+  (every tile in tiles {
+    every spot: Spot {
+      if spot.is_in(tile.area) { shown.at(spot) == sample_in(style, callers, tile, spot) }
+    }
+  })
+    and every spot: Spot {
+      if shown.has(spot) and every tile in tiles { not spot.is_in(tile.area) } {
+        shown.at(spot) == style.background.sample(spot.channel)
+      }
+    }
+}
+
 fn Display.new(stage: Stage, style: Style) -> Display {
+  claim result.painter.style == style and result.is_unseen() and result.looks.is_empty()
+  claim result.canvas.area() == stage.area() and result.plans.is_empty()
+  claim has_background(result.canvas.picture, stage, result.painted_count, style.background)
+  claim every block: Block {
+    if block.is_in(result.canvas.picture) { result.canvas.is_flagged(block) }
+  }
+
   canvas = Canvas(stage.width, stage.height, style.background)
   Display { looks: Map(), plans: Map(), canvas, painter: Painter(style), painted_count: 0 }
 }
@@ -31,27 +80,122 @@ fn Display.update(
   callers: Map<CallerId, Caller>,
   tiles: [Tile],
 ) -> Update {
+  proved require @is_sound(stage, callers), are_tiles_of(tiles, stage, callers)
+
+  spec style = (old self).painter.style
+  claim @is_sound(stage, callers) and @painter.style == style
+  claim shows(tiles, style, callers, @canvas.picture)
+
+  proof tiles_are_laid_out(tiles, stage, callers)
   has_new_grid = @painted_count != tiles.size
   if has_new_grid {
     paint_background(edit @canvas, stage, tiles.size, @painter.style.background)
     @painted_count = tiles.size
   }
 
+  spec filled = @canvas
   changes = update_looks(edit @looks, @painter.style, callers, tiles)
-  if has_new_grid or changes.any(change => not change.has_same_layout) {
-    update_plans(edit @plans, @looks)
+  prove every id, look in @looks {
+    any tile in tiles { tile.caller == id and look == look_of(style, callers, tile) }
   }
 
+  if has_new_grid or changes.any(change => not change.has_same_layout) {
+    update_plans(edit @plans, @looks)
+  } else {
+    prove every tile in tiles {
+      (old @looks).get(tile.caller)?.layout == look_of(style, callers, tile).layout
+    }
+  }
+
+  prove are_plans_for(@plans, @looks)
   jobs = jobs_for(changes, callers, tiles, @plans)
+  proof jobs_are_in_order(jobs, changes, old @looks, style, stage, callers, tiles)
   @painter.paint(edit @canvas, jobs)
+  prove are_painted(jobs, style, filled.picture, @canvas.picture)
+  prove every at, tile in tiles {
+    every spot: Spot {
+      if spot.is_in(tile.area) {
+        @canvas.picture.at(spot) == sample_in(style, callers, tile, spot)
+      }
+    }
+  } by {
+    prove is_tiled(stage, tiles.size, spot) and @canvas.picture.has(spot)
+    sample_is_right(
+      old self,
+      filled.picture,
+      @canvas.picture,
+      jobs,
+      changes,
+      stage,
+      callers,
+      tiles,
+      at,
+      spot,
+    )
+  }
+
+  prove every spot: Spot {
+    if filled.picture.has(spot) and not is_tiled(stage, tiles.size, spot) {
+      @canvas.picture.at(spot) == filled.picture.at(spot)
+    }
+  } by {
+    prove every job in jobs { not job.covers(spot) }
+  }
+
+  prove every tile in tiles {
+    still_shows(
+      @canvas.picture,
+      style,
+      look_of(style, callers, tile),
+      frame_in(callers, tile.caller),
+    )
+  }
+
   repainted = changes.map(change => tiles[change.tile].caller)
   Update { changed_blocks: @canvas.take_changed_blocks(), repainted }
 }
 
 // Paints all that's around `count` tiles.
 fn paint_background(edit canvas: Canvas, stage: Stage, count: Size, color: Color) {
+  proved require count <= stage.capacity(), canvas.area() == stage.area()
+
+  claim canvas.has_noted_since(old canvas) and has_background(canvas.picture, stage, count, color)
+  claim every spot: Spot {
+    if canvas.picture.has(spot) and is_tiled(stage, count, spot) {
+      canvas.picture.at(spot) == (old canvas).picture.at(spot)
+    }
+  }
+
   gaps = if count == 0 { [stage.area()] } else { grid.choose(stage, count).gaps() }
-  for gap in gaps { canvas.fill(gap, color) }
+  prove every spot: Spot {
+    if canvas.picture.has(spot) and not is_tiled(stage, count, spot) {
+      any gap in gaps { spot.is_in(gap) }
+    }
+  }
+
+  prove every gap in gaps {
+    every spot: Spot {
+      if spot.is_in(gap) { not is_tiled(stage, count, spot) }
+    }
+  }
+
+  for at, gap in gaps {
+    invariant canvas.has_noted_since(old canvas)
+    invariant every spot: Spot {
+      if canvas.picture.has(spot) {
+        canvas.picture.at(spot)
+          == if any done in 0..at { spot.is_in(gaps[done]) } {
+            color.sample(spot.channel)
+          } else {
+            (old canvas).picture.at(spot)
+          }
+      }
+    }
+
+    spec before = canvas
+    canvas.fill(gap, color)
+    proof notes_add_up(old canvas, before, canvas)
+  }
 }
 
 // Records how every tile is about to look, and returns those for which that's new.
@@ -61,12 +205,33 @@ fn update_looks(
   callers: Map<CallerId, Caller>,
   tiles: [Tile],
 ) -> List<Change> {
+  proved require every tile in tiles { callers.has(tile.caller) and is_tile(tile.area) }
+  proved require every later in 0..tiles.size {
+    every earlier in 0..later { tiles[earlier].caller != tiles[later].caller }
+  }
+
+  claim are_changes(result, old looks, style, callers, tiles, tiles.size)
+  claim every tile in tiles { looks.get(tile.caller) == look_of(style, callers, tile) }
+  claim every id, _ in looks { (old looks).has(id) or callers.has(id) }
+
   var changes = List<Change>()
   for at, tile in tiles {
+    invariant are_changes(changes, old looks, style, callers, tiles, at)
+    invariant every done in 0..at {
+      looks.get(tiles[done].caller) == look_of(style, callers, tiles[done])
+    }
+
+    invariant every later in at..tiles.size {
+      looks.get(tiles[later].caller) == (old looks).get(tiles[later].caller)
+    }
+
+    invariant every id, _ in looks { (old looks).has(id) or callers.has(id) }
+
     caller = callers[tile.caller]
     placed = if caller.frame is some(frame) { placement_in(tile.area, frame, style) } else { none }
     layout = Layout { area: tile.area, placement: placed, is_muted: caller.is_muted }
     look = Look { layout, timestamp: caller.frame?.timestamp }
+    prove look == look_of(style, callers, tile)
     last = looks.put(tile.caller, look)
     if last != look {
       changes.push(Change { tile: at, layout, has_same_layout: last?.layout == layout })
@@ -78,6 +243,10 @@ fn update_looks(
 
 // Keeps a plan for each placement that's in use, and for no other.
 fn update_plans(edit plans: Map<Placement, Plan>, looks: Map<CallerId, Look>) {
+  proved require every placed, plan in plans { plan.placement == placed }
+
+  claim are_plans_for(plans, looks)
+
   in_use = Set.of(looks.filter_map((_, look) => look.layout.placement))
   plans.retain((placed, _) => in_use.has(placed))
   for placed in in_use {
@@ -91,8 +260,23 @@ fn jobs_for(
   tiles: [Tile],
   plans: Map<Placement, Plan>,
 ) -> List<Job> {
+  proved require every placed, plan in plans { plan.placement == placed }
+  proved require every change in changes {
+    change.tile < tiles.size
+      and callers.has(tiles[change.tile].caller)
+      and if change.layout.placement is some(placed) {
+        plans.has(placed) and frame_in(callers, tiles[change.tile].caller) is not none
+      } else {
+        frame_in(callers, tiles[change.tile].caller) is none
+      }
+  }
+
+  claim are_jobs_for(result, changes, callers, tiles)
+
   var jobs = List<Job>()
-  for change in changes {
+  for at, change in changes {
+    invariant are_jobs_for(jobs, changes[..at], callers, tiles)
+
     layout = change.layout
     scene = if callers[tiles[change.tile].caller].frame is some(frame)
         and layout.placement is some(placed) {

@@ -5,12 +5,15 @@
 
 pub module
 
-part display
+part display, proofs/display
 
-import ./core/canvas { Canvas }
+import ./core/canvas { Block, Canvas, block_of, is_in_reading_order, notes_add_up }
 import ./core/geometry
 import ./core/grid { Stage }
-import ./core/painter { Job, Layout, Painter, Plan, Scene, placement_in }
+import ./core/painter {
+  Job, Layout, Painter, Plan, Scene, are_in_order, is_tile, placement_in, surround_is_same,
+  tile_sample,
+}
 import ./core/picture
 import ./core/placement { Placement }
 
@@ -63,6 +66,7 @@ type Caller { frame: Frame? = none, is_muted: Bool = false }
 // The callers are in the order in which they joined, which is the order of their tiles.
 pub type Gallery { stage: Stage, callers: Map<CallerId, Caller>, display: Display }
   claim @callers.size <= @stage.capacity()
+  claim @display.is_sound(@stage, @callers)
   claim every pub method { @stage == old @stage }
 
   // For as long as a caller stays, their frame is only ever replaced by a newer one.
@@ -147,6 +151,14 @@ pub fn Gallery.submit(edit self, id: CallerId, take frame: Frame) -> Receipt fai
 
   edit caller = @callers.get(id) else fail :unknown_caller(id)
   if caller.frame is some(last) and frame.timestamp <= last.timestamp { return :stale }
+  prove if (old self).display.looks.get(id) is some(look) {
+    still_shows((old self).picture(), (old self).style(), look, frame)
+  } by {
+    if (old self).display.looks.get(id) is some(look) {
+      newer_frame_keeps_look((old self).picture(), (old self).style(), look, caller.frame, frame)
+    }
+  }
+
   caller.frame = frame
   :kept
 }
@@ -179,12 +191,17 @@ pub fn Gallery.tiles(self) -> List<Tile> {
 pub fn Gallery.compose(edit self) -> Update {
   claim identical(@callers, old @callers)
 
-  tiles = @tiles()
-  @display.update(@stage, @callers, tiles)
+  // Each sample of a tile depends on nothing but the tile's area, the style, and its own caller's
+  // frame and mute. Every other sample is background.
+  claim shows((old self).tiles(), @style(), @callers, @picture())
+
+  @display.update(@stage, @callers, @tiles())
 }
 
 // The picture as `compose` last left it. It's lent, and not copied, and its rows aren't padded.
 pub fn Gallery.picture(self) -> read Picture { @display.canvas.picture }
+
+spec fn Gallery.style(self) -> Style { @display.painter.style }
 
 // The callers, in the order of their tiles.
 spec fn Gallery.order(self) -> [CallerId] { @callers.keys() }

@@ -72,6 +72,12 @@ pub spec fn Layout.has_frame_at(self, spot: Spot) -> Bool {
   @placement is some(placed) and spot.measured_from(@area).is_in(placed.target)
 }
 
+pub proof fn surround_is_same(style: Style, layout: Layout, picture: Picture?, spot: Spot) {
+  claim if not layout.has_frame_at(spot) {
+    tile_sample(style, layout, picture, spot) == tile_sample(style, layout, none, spot)
+  }
+}
+
 pub spec fn Job.layout(self) -> Layout {
   Layout { area: @tile, placement: @scene?.plan.placement, is_muted: @is_muted }
 }

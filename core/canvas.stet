@@ -79,6 +79,25 @@ pub spec fn Canvas.has_noted_since(self, earlier: Canvas) -> Bool {
   }
 }
 
+// Two drawings in a row flag just the blocks that differ, as long as no sample is changed by both.
+pub proof fn notes_add_up(first: Canvas, second: Canvas, third: Canvas) {
+  require second.has_noted_since(first), third.has_noted_since(second)
+  require every spot: Spot {
+    if first.picture.has(spot) {
+      first.picture.at(spot) == second.picture.at(spot)
+        or second.picture.at(spot) == third.picture.at(spot)
+    }
+  }
+
+  claim third.has_noted_since(first)
+
+  prove every block: Block {
+    block.differs(first.picture, third.picture)
+      == (block.differs(first.picture, second.picture)
+        or block.differs(second.picture, third.picture))
+  }
+}
+
 // How many blocks are looked at together. A row of blocks is padded to a multiple of this.
 const blocks_per_mask = 16
 

@@ -91,6 +91,15 @@ pub fn Painter.new(style: Style) -> Painter { Painter { style, badge: Badge(2) }
 
 // Where a frame goes in a tile, measured from the tile's corner.
 pub fn placement_in(tile: Rect, frame: Frame, style: Style) -> Placement {
+  proved require is_tile(tile)
+
+  spec whole = Rect { x: 0, y: 0, width: frame.picture.width(), height: frame.picture.height() }
+  claim never panics
+  claim whole.contains(result.source)
+    and style.window(tile.width, tile.height).contains(result.target)
+  claim if frame.content == :screen { result.source == whole }
+  claim 2 * result.source.width * result.source.height >= whole.width * whole.height
+
   window = style.window(tile.width, tile.height)
   place(frame.content, frame.picture.width(), frame.picture.height(), window)
 }

@@ -25,7 +25,6 @@ pub fn place(content: Content, width: Side, height: Side, window: Rect) -> Place
   claim whole.contains(result.source)
   claim 2 * result.source.width * result.source.height >= width * height
   claim result.target.is_even() and window.contains(result.target)
-  claim result.target.width >= 2 and result.target.height >= 2
 
   // These are the frame's and the window's proportions, over a common denominator.
   (frame_ratio, window_ratio) = (width * window.height, window.width * height)

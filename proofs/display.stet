@@ -1,0 +1,279 @@
+// Why painting only what's new leaves the whole picture right.
+
+part of gallery
+
+// What's true of a display between any two calls.
+spec fn Display.is_sound(self, stage: Stage, callers: Map<CallerId, Caller>) -> Bool {
+  @canvas.area() == stage.area()
+    and has_background(@canvas.picture, stage, @painted_count, @painter.style.background)
+    and are_plans_for(@plans, @looks)
+    and (every id, look in @looks {
+      callers.get(id) is some(caller)
+        and still_shows(@canvas.picture, @painter.style, look, caller.frame)
+    })
+    and every block: Block {
+      if block.is_in(@canvas.picture) { @canvas.is_flagged(block) == @is_unseen() }
+    }
+}
+
+// Whether a sample is in one of the tiles of a call of `count`.
+spec fn is_tiled(stage: Stage, count: Size, spot: Spot) -> Bool {
+  opaque
+
+  1 <= count <= stage.capacity()
+    and grid.choose(stage, count).covers(spot.x * spot.channel.step, spot.y * spot.channel.step)
+}
+
+spec fn has_background(canvas: Picture, stage: Stage, count: Size, color: Color) -> Bool {
+  every spot: Spot {
+    if canvas.has(spot) and not is_tiled(stage, count, spot) {
+      canvas.at(spot) == color.sample(spot.channel)
+    }
+  }
+}
+
+spec fn are_plans_for(plans: Map<Placement, Plan>, looks: Map<CallerId, Look>) -> Bool {
+  (every placed, plan in plans { plan.placement == placed }) and every _, look in looks {
+    if look.layout.placement is some(placed) { plans.has(placed) }
+  }
+}
+
+// Whether the canvas still has a look that was painted, given the caller's newest frame. If that
+// has come since, only what's around the frame is known.
+spec fn still_shows(canvas: Picture, style: Style, look: Look, frame: Frame?) -> Bool {
+  opaque
+
+  is_current = look.timestamp == frame?.timestamp
+  (if look.timestamp is some(painted) {
+    frame is some(newest) and painted <= newest.timestamp
+  } else {
+    true
+  })
+    and (not is_current or look.layout.placement == placement_of(style, frame, look.layout.area))
+    and every spot: Spot {
+      if spot.is_in(look.layout.area) and (is_current or not look.layout.has_frame_at(spot)) {
+        canvas.at(spot)
+          == tile_sample(style, look.layout, if is_current { frame?.picture } else { none }, spot)
+      }
+    }
+}
+
+proof fn newer_frame_keeps_look(
+  canvas: Picture,
+  style: Style,
+  look: Look,
+  last: Frame?,
+  frame: Frame,
+) {
+  require still_shows(canvas, style, look, last)
+  require if last is some(older) { older.timestamp < frame.timestamp }
+
+  claim still_shows(canvas, style, look, frame)
+
+  prove every spot: Spot {
+    if not look.layout.has_frame_at(spot) {
+      tile_sample(style, look.layout, last?.picture, spot)
+        == tile_sample(style, look.layout, none, spot)
+    }
+  } by {
+    surround_is_same(style, look.layout, last?.picture, spot)
+  }
+}
+
+// Whether the tiles are those of the chosen grid, with one for each caller.
+spec fn are_tiles_of(tiles: [Tile], stage: Stage, callers: Map<CallerId, Caller>) -> Bool {
+  tiles.size == callers.size and callers.size <= stage.capacity() and every index, tile in tiles {
+    tile.caller == callers.keys()[index]
+      and tile.area == grid.choose(stage, callers.size).tile(index)
+  }
+}
+
+// All that the rest of the proof needs to know about those.
+spec fn are_laid_out(tiles: [Tile], stage: Stage, callers: Map<CallerId, Caller>) -> Bool {
+  (every tile in tiles {
+    callers.has(tile.caller)
+      and is_tile(tile.area)
+      and stage.area().contains(tile.area)
+      and tile.area.width == tiles[0].area.width
+      and tile.area.height == tiles[0].area.height
+  })
+    and (every later in 0..tiles.size {
+      every earlier in 0..later {
+        tiles[earlier].caller != tiles[later].caller
+          and tiles[earlier].area.y <= tiles[later].area.y
+          and not tiles[earlier].area.overlaps(tiles[later].area)
+      }
+    })
+    and (every id, _ in callers {
+      any tile in tiles { tile.caller == id }
+    })
+    and every spot: Spot {
+      is_tiled(stage, tiles.size, spot) == any tile in tiles { spot.is_in(tile.area) }
+    }
+}
+
+proof fn tiles_are_laid_out(tiles: [Tile], stage: Stage, callers: Map<CallerId, Caller>) {
+  require are_tiles_of(tiles, stage, callers)
+
+  claim are_laid_out(tiles, stage, callers)
+
+  prove every later in 0..tiles.size {
+    every earlier in 0..later {
+      tiles[earlier].area.y <= tiles[later].area.y
+        and not tiles[earlier].area.overlaps(tiles[later].area)
+    }
+  } by {
+    grid.tiles_never_overlap(grid.choose(stage, callers.size), earlier, later)
+  }
+
+  prove every index, id in callers.keys() { tiles[index].caller == id }
+  prove every spot: Spot {
+    if is_tiled(stage, tiles.size, spot) {
+      any tile in tiles { spot.is_in(tile.area) }
+    }
+  }
+
+  prove every tile in tiles {
+    every spot: Spot {
+      if spot.is_in(tile.area) { is_tiled(stage, tiles.size, spot) }
+    }
+  }
+}
+
+// Whether these are the changes for the first `count` tiles, given their last looks.
+spec fn are_changes(
+  changes: [Change],
+  looks: Map<CallerId, Look>,
+  style: Style,
+  callers: Map<CallerId, Caller>,
+  tiles: [Tile],
+  count: Int,
+) -> Bool {
+  0 <= count <= tiles.size
+    and (every change in changes {
+      change.tile < count and {
+        tile = tiles[change.tile]
+        look = look_of(style, callers, tile)
+        looks.get(tile.caller) != look
+          and change.layout == look.layout
+          and change.has_same_layout == (looks.get(tile.caller)?.layout == look.layout)
+      }
+    })
+    and (every later in 0..changes.size {
+      every earlier in 0..later { changes[earlier].tile < changes[later].tile }
+    })
+    and every at in 0..count {
+      looks.get(tiles[at].caller) == look_of(style, callers, tiles[at])
+        or any change in changes { change.tile == at }
+    }
+}
+
+spec fn is_job_for(job: Job, change: Change, frame: Frame?) -> Bool {
+  job.layout() == change.layout
+    and if job.scene is some(scene) {
+      frame is some(newest)
+        and identical(scene.picture, newest.picture)
+        and scene.has_surround == change.has_same_layout
+    } else {
+      frame is none
+    }
+}
+
+spec fn are_jobs_for(
+  jobs: [Job],
+  changes: [Change],
+  callers: Map<CallerId, Caller>,
+  tiles: [Tile],
+) -> Bool {
+  jobs.size == changes.size and every at, change in changes {
+    change.tile < tiles.size
+      and is_job_for(jobs[at], change, frame_in(callers, tiles[change.tile].caller))
+  }
+}
+
+proof fn jobs_are_in_order(
+  jobs: [Job],
+  changes: [Change],
+  looks: Map<CallerId, Look>,
+  style: Style,
+  stage: Stage,
+  callers: Map<CallerId, Caller>,
+  tiles: [Tile],
+) {
+  require are_laid_out(tiles, stage, callers), are_jobs_for(jobs, changes, callers, tiles)
+  require are_changes(changes, looks, style, callers, tiles, tiles.size)
+
+  claim are_in_order(jobs, style, stage.width)
+  claim every at, job in jobs { job.tile == tiles[changes[at].tile].area }
+
+  prove every at, job in jobs {
+    job.tile == tiles[changes[at].tile].area and job.is_sound(style)
+  }
+}
+
+// Whether the jobs have been painted over a picture, and nothing else has.
+spec fn are_painted(jobs: [Job], style: Style, before: Picture, after: Picture) -> Bool {
+  (every job in jobs {
+    every spot: Spot {
+      if job.covers(spot) { after.at(spot) == job.sample(style, spot) }
+    }
+  })
+    and every spot: Spot {
+      if after.has(spot) and every job in jobs { not job.covers(spot) } {
+        after.at(spot) == before.at(spot)
+      }
+    }
+}
+
+// A tile's sample is right, whether its tile was painted whole, just in its frame or not at all.
+proof fn sample_is_right(
+  last: Display,
+  filled: Picture,
+  painted: Picture,
+  jobs: [Job],
+  changes: [Change],
+  stage: Stage,
+  callers: Map<CallerId, Caller>,
+  tiles: [Tile],
+  at: Int,
+  spot: Spot,
+) {
+  spec style = last.painter.style
+
+  require last.is_sound(stage, callers), are_laid_out(tiles, stage, callers)
+  require are_changes(changes, last.looks, style, callers, tiles, tiles.size)
+  require are_jobs_for(jobs, changes, callers, tiles), are_painted(jobs, style, filled, painted)
+  require 0 <= at < tiles.size,
+    spot.is_in(tiles[at].area),
+    painted.has(spot),
+    filled.at(spot) == last.canvas.picture.at(spot)
+
+  claim painted.at(spot) == sample_in(style, callers, tiles[at], spot)
+
+  (tile, frame) = (tiles[at], frame_in(callers, tiles[at].caller))
+  look = look_of(style, callers, tile)
+  prove every number, job in jobs {
+    if job.covers(spot) { changes[number].tile == at }
+  } by {
+    prove job.tile == tiles[changes[number].tile].area
+  }
+
+  if last.looks.get(tile.caller) is some(earlier) {
+    prove still_shows(last.canvas.picture, style, earlier, frame)
+  }
+
+  if changes.find_where(change => change.tile == at) is some(number) {
+    prove is_job_for(jobs[number], changes[number], frame)
+    if jobs[number].covers(spot) {
+      prove painted.at(spot) == jobs[number].sample(style, spot)
+    } else {
+      prove every job in jobs { not job.covers(spot) }
+      prove last.looks.get(tile.caller)?.layout == look.layout
+        and not look.layout.has_frame_at(spot)
+      surround_is_same(style, look.layout, frame?.picture, spot)
+    }
+  } else {
+    prove every job in jobs { not job.covers(spot) }
+    prove last.looks.get(tile.caller) == look
+  }
+}
