@@ -62,6 +62,28 @@ spec fn shows(tiles: [Tile], style: Style, callers: Map<CallerId, Caller>, shown
     }
 }
 
+// Whether a list has each block that differs between two pictures, once, and no other. If the
+// first was never seen, it has them all.
+spec fn lists_changes(areas: [Rect], is_first: Bool, before: Picture, after: Picture) -> Bool {
+  is_in_reading_order(areas)
+    and (every area in areas {
+      block_of(area).area_in(after) == area and (is_first or block_of(area).differs(before, after))
+    })
+    and every block: Block {
+      if block.is_in(after) and (is_first or block.differs(before, after)) {
+        any area in areas { block_of(area) == block }
+      }
+    }
+}
+
+// Whether a tile has something to show that its caller's last look didn't.
+spec fn is_new(tile: Tile, last: Look?, callers: Map<CallerId, Caller>) -> Bool {
+  look = last else return true
+  look.layout.area != tile.area
+    or look.layout.is_muted != (callers.get(tile.caller)?.is_muted else false)
+    or look.timestamp != frame_in(callers, tile.caller)?.timestamp
+}
+
 fn Display.new(stage: Stage, style: Style) -> Display {
   claim result.painter.style == style and result.is_unseen() and result.looks.is_empty()
   claim result.canvas.area() == stage.area() and result.plans.is_empty()
@@ -85,6 +107,18 @@ fn Display.update(
   spec style = (old self).painter.style
   claim @is_sound(stage, callers) and @painter.style == style
   claim shows(tiles, style, callers, @canvas.picture)
+  claim not @is_unseen()
+  claim lists_changes(
+    result.changed_blocks,
+    (old self).is_unseen(),
+    (old self).canvas.picture,
+    @canvas.picture,
+  )
+  claim result.repainted
+    == tiles
+      .filter(tile => is_new(tile, (old @looks).get(tile.caller), callers))
+      .map(tile => tile.caller)
+  claim every tile in tiles { @looks.get(tile.caller) == look_of(style, callers, tile) }
 
   proof tiles_are_laid_out(tiles, stage, callers)
   has_new_grid = @painted_count != tiles.size
@@ -151,6 +185,8 @@ fn Display.update(
     )
   }
 
+  proof notes_add_up(old @canvas, filled, @canvas)
+  proof changes_are_what_is_new(old self, changes, stage, callers, tiles, tiles.size, changes.size)
   repainted = changes.map(change => tiles[change.tile].caller)
   Update { changed_blocks: @canvas.take_changed_blocks(), repainted }
 }

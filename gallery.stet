@@ -67,7 +67,14 @@ type Caller { frame: Frame? = none, is_muted: Bool = false }
 pub type Gallery { stage: Stage, callers: Map<CallerId, Caller>, display: Display }
   claim @callers.size <= @stage.capacity()
   claim @display.is_sound(@stage, @callers)
-  claim every pub method { @stage == old @stage }
+  claim every pub method { @stage == old @stage and @style() == (old self).style() }
+
+  // Only `compose` changes the picture, or what's remembered of the tiles of callers who stay.
+  claim every pub method except [compose] {
+    identical(@display.canvas, old @display.canvas) and every id: CallerId {
+      @last_look(id) == if @has(id) { (old self).last_look(id) } else { none }
+    }
+  }
 
   // For as long as a caller stays, their frame is only ever replaced by a newer one.
   claim every pub method {
@@ -87,6 +94,7 @@ pub fn Gallery.new(
   style: Style = Style {},
 ) -> Gallery {
   claim result.size() == 0 and result.stage == Stage { width, height, shape: tile_shape }
+  claim result.style() == style and result.display.is_unseen()
 
   stage = Stage { width, height, shape: tile_shape }
   Gallery { stage, callers: Map(), display: Display(stage, style) }
@@ -195,6 +203,23 @@ pub fn Gallery.compose(edit self) -> Update {
   // frame and mute. Every other sample is background.
   claim shows((old self).tiles(), @style(), @callers, @picture())
 
+  claim not @display.is_unseen()
+  claim lists_changes(
+    result.changed_blocks,
+    (old self).display.is_unseen(),
+    (old self).picture(),
+    @picture(),
+  )
+
+  // A tile is repainted if it's new, has moved, or has a newer frame or another mute. Only then.
+  claim result.repainted
+    == (old self).tiles()
+      .filter(tile => is_new(tile, (old self).last_look(tile.caller), @callers))
+      .map(tile => tile.caller)
+  claim every tile in (old self).tiles() {
+    @last_look(tile.caller) == look_of(@style(), @callers, tile)
+  }
+
   @display.update(@stage, @callers, @tiles())
 }
 
@@ -202,6 +227,9 @@ pub fn Gallery.compose(edit self) -> Update {
 pub fn Gallery.picture(self) -> read Picture { @display.canvas.picture }
 
 spec fn Gallery.style(self) -> Style { @display.painter.style }
+
+// How a caller's tile looked in the last picture, if they've been in one since they joined.
+spec fn Gallery.last_look(self, id: CallerId) -> Look? { @display.looks.get(id) }
 
 // The callers, in the order of their tiles.
 spec fn Gallery.order(self) -> [CallerId] { @callers.keys() }

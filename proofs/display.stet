@@ -277,3 +277,51 @@ proof fn sample_is_right(
     prove last.looks.get(tile.caller) == look
   }
 }
+
+// Says it of the first `count` tiles, which have the first `changed` changes.
+proof fn changes_are_what_is_new(
+  last: Display,
+  changes: [Change],
+  stage: Stage,
+  callers: Map<CallerId, Caller>,
+  tiles: [Tile],
+  count: Int,
+  changed: Int,
+) {
+  require last.is_sound(stage, callers)
+  require are_changes(changes, last.looks, last.painter.style, callers, tiles, tiles.size)
+  require 0 <= count <= tiles.size, 0 <= changed <= changes.size
+  require every number, change in changes { (change.tile < count) == (number < changed) }
+  decreases count
+
+  claim changes[..changed].map(change => tiles[change.tile].caller)
+    == tiles[..count]
+      .filter(tile => is_new(tile, last.looks.get(tile.caller), callers))
+      .map(tile => tile.caller)
+
+  if count > 0 {
+    tile = tiles[count - 1]
+    is_changed = changed > 0 and changes[changed - 1].tile == count - 1
+    if last.looks.get(tile.caller) is some(look) {
+      prove still_shows(
+        last.canvas.picture,
+        last.painter.style,
+        look,
+        frame_in(callers, tile.caller),
+      )
+    }
+
+    prove is_changed == is_new(tile, last.looks.get(tile.caller), callers)
+    changes_are_what_is_new(
+      last,
+      changes,
+      stage,
+      callers,
+      tiles,
+      count - 1,
+      if is_changed { changed - 1 } else { changed },
+    )
+  } else {
+    prove changed == 0 or changes[0].tile >= 0
+  }
+}
