@@ -7,6 +7,9 @@ pub module
 
 part display, proofs/display
 
+// One panic would end every call that a service holds.
+must not panic
+
 import ./core/canvas { Block, Canvas, block_of, is_in_reading_order, notes_add_up }
 import ./core/geometry
 import ./core/grid { Stage }
@@ -197,6 +200,8 @@ pub fn Gallery.tiles(self) -> List<Tile> {
 
 // Brings the picture up to date, and says what has changed since the last call.
 pub fn Gallery.compose(edit self) -> Update {
+  claim never panics
+  claim terminates
   claim identical(@callers, old @callers)
 
   // Each sample of a tile depends on nothing but the tile's area, the style, and its own caller's

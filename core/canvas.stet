@@ -7,7 +7,7 @@ part proofs/canvas
 
 import masks
 import parallel
-import ./geometry { Coordinate, EvenSide, Rect, Stride, cell }
+import ./geometry { Coordinate, EvenSide, Rect, Stride, cell, max_side }
 import ./pen { Brush, Pen, block_size, new_pen_is_fresh, stripe_blocks, stripe_height }
 import ./picture { Channel, Color, Picture, Spot }
 
@@ -157,7 +157,7 @@ internal fn Canvas.draw<B: Brush>(
   (first, end) = (top / stripe_height, bottom.ceil_div(stripe_height))
   original: ProofOnly<Picture> = proof_only(@picture)
   edit flags = @changed[first * stripe_blocks * padded_blocks(width)..]
-  @picture.edit_samples(first * stripe_height, (edit luma, edit blue, edit red) => {
+  @picture.edit_samples((edit luma, edit blue, edit red) => {
     draw_stripes(
       first,
       end - first,
@@ -179,31 +179,43 @@ internal fn Canvas.draw<B: Brush>(
   proof flags_are_exact(brush, original, @picture, old @changed, @changed, first, end - first)
 }
 
-// The samples and the flags start with those of the `first` stripe.
+// The samples are the whole picture's, and the flags start with those of the `first` stripe.
 fn draw_stripes<B: Brush>(
   first: Coordinate,
   count: Coordinate,
   width: Coordinate,
   height: Coordinate,
   cores: Cores,
-  edit luma: [u8],
-  edit blue: [u8],
-  edit red: [u8],
+  edit all_luma: [u8],
+  edit all_blue: [u8],
+  edit all_red: [u8],
   edit flags: [u8],
   original: ProofOnly<Picture>,
   brush: B,
 ) {
   proved require width == original.width(), height == original.height(), brush.fits(width)
   proved require has_stripes(original, first, count)
-  proved require luma == samples_from(original, :luma, first)
-  proved require blue == samples_from(original, :blue, first)
-  proved require red == samples_from(original, :red, first)
+  proved require all_luma == original.luma.samples
+  proved require all_blue == original.blue.samples and all_red == original.red.samples
   proved require flags.size
     == (height.ceil_div(block_size) - first * stripe_blocks) * padded_blocks(width)
 
-  claim has_drawn(brush, original, first, count, old flags, Buffers { luma, blue, red, flags })
+  spec luma_start = first * stripe_size(original, :luma)
+  spec color_start = first * stripe_size(original, :blue)
+  claim is_same_up_to(old all_luma, all_luma, luma_start)
+  claim is_same_up_to(old all_blue, all_blue, color_start)
+    and is_same_up_to(old all_red, all_red, color_start)
+  claim has_drawn(brush, original, first, count, old flags, Buffers {
+    luma: rest_of(all_luma, luma_start),
+    blue: rest_of(all_blue, color_start),
+    red: rest_of(all_red, color_start),
+    flags,
+  })
 
   (luma_size, color_size) = (stripe_height * width, stripe_height / 2 * (width / 2))
+  edit luma = all_luma[first * luma_size..]
+  edit blue = all_blue[first * color_size..]
+  edit red = all_red[first * color_size..]
   flag_count = stripe_blocks * padded_blocks(width)
 
   if cores == :several {
@@ -333,7 +345,7 @@ data Fill { area: Rect, color: Color }
 
 Fill is Brush {
   spec fn fits(self, width: Int) -> Bool {
-    @area.is_even() and @area.width >= 2 and @area.right() <= width
+    @area.is_even() and @area.width >= 2 and @area.right() <= width and @area.bottom() <= max_side
   }
 
   spec fn sample(self, spot: Spot) -> u8? {

@@ -254,6 +254,8 @@ type Draft {
 
 // The band, from the start of one of its rows on.
 fn Draft.rows_from(edit self, row: Int) -> edit [u8] {
+  require 0 <= row < band_height
+
   @rows.items(band_height * @stride)[row * @stride..]
 }
 

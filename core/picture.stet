@@ -160,20 +160,9 @@ pub spec fn Picture.is_packed(self) -> Bool {
 
 spec fn Plane.is_packed(self) -> Bool { @stride == @width and @samples.size == @width * @height }
 
-// Lends the samples of the luma, blue and red planes, from an even row of pixels on.
-internal inline fn Picture.edit_samples(
-  edit self,
-  top: Int,
-  change: fn(edit [u8], edit [u8], edit [u8]),
-) {
-  require 0 <= top < @height(), top % 2 == 0
-
-  (luma_start, color_start) = (top * @luma.stride, top / 2 * @blue.stride)
-  change(
-    edit @luma.samples[luma_start..],
-    edit @blue.samples[color_start..],
-    edit @red.samples[color_start..],
-  )
+// Lends the samples of the luma, blue and red planes.
+internal inline fn Picture.edit_samples(edit self, change: fn(edit [u8], edit [u8], edit [u8])) {
+  change(edit @luma.samples[..], edit @blue.samples[..], edit @red.samples[..])
 }
 
 pub fn Picture.color_at(self, x: Int, y: Int) -> Color {

@@ -38,6 +38,8 @@ pub fn place(content: Content, width: Side, height: Side, window: Rect) -> Place
 
 // The middle of the frame, in the window's proportions.
 fn cropped(width: Side, height: Side, window: Rect) -> Rect {
+  require window.width > 0, window.height > 0
+
   kept_width = min(width, (height * window.width).ceil_div(window.height))
   kept_height = min(height, (width * window.height).ceil_div(window.width))
   Rect {
@@ -50,6 +52,8 @@ fn cropped(width: Side, height: Side, window: Rect) -> Rect {
 
 // The middle of the window, in the frame's proportions.
 fn padded(width: Side, height: Side, window: Rect) -> Rect {
+  require window.right() <= max_side, window.bottom() <= max_side
+
   shown_width = min(window.width, nearest_even_side(window.height * width, height))
   shown_height = min(window.height, nearest_even_side(window.width * height, width))
   Rect {

@@ -54,6 +54,8 @@ fn any_shot(edit rng: Rng, kind: Kind) -> Shot {
 
 // Most callers keep their frames' size, so that only their frames are repainted.
 fn any_rounds(edit rng: Rng, kind: Kind) -> List<List<Step>> {
+  require kind.callers >= 0, kind.callers > 0
+
   var shots = List.filled_by(kind.callers, _ => any_shot(edit rng, kind))
   List.filled_by(4, round => {
     var steps = List<Step>()

@@ -115,13 +115,14 @@ spec fn slice_of(bytes: [u8], start: Int, end: Int) -> [u8] {
   bytes[max(0, min(start, bytes.size))..max(0, min(max(start, end), bytes.size))]
 }
 
+spec fn rest_of(bytes: [u8], start: Int) -> [u8] { slice_of(bytes, start, bytes.size) }
+
 spec fn chunk_of(bytes: [u8], at: Int, size: Int) -> [u8] {
   slice_of(bytes, at * size, at * size + size)
 }
 
 spec fn samples_from(picture: Picture, channel: Channel, first: Int) -> [u8] {
-  samples = picture.plane(channel).samples
-  slice_of(samples, first * stripe_size(picture, channel), samples.size)
+  rest_of(picture.plane(channel).samples, first * stripe_size(picture, channel))
 }
 
 // Whether a stripe's chunks are there, and have the original's samples.
@@ -203,7 +204,7 @@ proof fn rows_are_cells(
   require width >= 1, rows >= 1, start >= 0, at >= 0, 0 <= top < height
   require bytes.size == height * width, size == rows * width, start + at * size == top * width
 
-  spec chunk = chunk_of(slice_of(bytes, start, bytes.size), at, size)
+  spec chunk = chunk_of(rest_of(bytes, start), at, size)
   claim at <= at * size and start + at * size < bytes.size
   claim chunk.size == min(rows, height - top) * width
   claim every y in top..min(top + rows, height) {
@@ -438,8 +439,8 @@ proof fn flags_are_exact<B: Brush>(
     original,
     first,
     count,
-    slice_of(before, start, before.size),
-    slice_of(after, start, after.size),
+    rest_of(before, start),
+    rest_of(after, start),
   )
   require every spot: Spot {
     if original.has(spot) {
@@ -462,8 +463,7 @@ proof fn flags_are_exact<B: Brush>(
       prove not Block { column, row }.differs(original, drawn)
     } else if at >= count {
       prove index >= start + count * size
-      prove slice_of(before, start, before.size)[index - start]
-        == slice_of(after, start, after.size)[index - start]
+      prove rest_of(before, start)[index - start] == rest_of(after, start)[index - start]
       prove not Block { column, row }.differs(original, drawn)
     } else {
       top = (first + at) * stripe_blocks
