@@ -108,6 +108,10 @@ fn Display.update(
   claim @is_sound(stage, callers) and @painter.style == style
   claim shows(tiles, style, callers, @canvas.picture)
   claim not @is_unseen()
+
+  // The painter is given no other work.
+  claim every Painter.paint(_, _, jobs) returned _ { jobs.size == result.repainted.size }
+  claim Painter.paint.calls.size == 1
   claim lists_changes(
     result.changed_blocks,
     (old self).is_unseen(),

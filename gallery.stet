@@ -97,7 +97,7 @@ pub fn Gallery.new(
   style: Style = Style {},
 ) -> Gallery {
   claim result.size() == 0 and result.stage == Stage { width, height, shape: tile_shape }
-  claim result.style() == style and result.display.is_unseen()
+  claim result.style() == style and not result.has_composed()
 
   stage = Stage { width, height, shape: tile_shape }
   Gallery { stage, callers: Map(), display: Display(stage, style) }
@@ -208,10 +208,10 @@ pub fn Gallery.compose(edit self) -> Update {
   // frame and mute. Every other sample is background.
   claim shows((old self).tiles(), @style(), @callers, @picture())
 
-  claim not @display.is_unseen()
+  claim @has_composed()
   claim lists_changes(
     result.changed_blocks,
-    (old self).display.is_unseen(),
+    not (old self).has_composed(),
     (old self).picture(),
     @picture(),
   )
@@ -231,7 +231,8 @@ pub fn Gallery.compose(edit self) -> Update {
 // The picture as `compose` last left it. It's lent, and not copied, and its rows aren't padded.
 pub fn Gallery.picture(self) -> read Picture { @display.canvas.picture }
 
-spec fn Gallery.style(self) -> Style { @display.painter.style }
+pub spec fn Gallery.style(self) -> Style { @display.painter.style }
+pub spec fn Gallery.has_composed(self) -> Bool { not @display.is_unseen() }
 
 // How a caller's tile looked in the last picture, if they've been in one since they joined.
 spec fn Gallery.last_look(self, id: CallerId) -> Look? { @display.looks.get(id) }

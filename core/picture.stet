@@ -75,6 +75,15 @@ pub fn Picture.new(
   color_stride: Int? = none,
 ) -> Picture fails BadPlane {
   claim if succeeds { result.width() == width and result.height() == height }
+  claim if succeeds {
+    result.luma.samples == old luma and result.luma.stride == (luma_stride else width)
+  }
+
+  claim if succeeds {
+    result.blue.samples == old blue and result.red.samples == old red
+  }
+
+  claim if succeeds { result.blue.stride == (color_stride else (width + 1) / 2) }
 
   Picture {
     luma: checked_plane(:luma, width, height, luma_stride, luma),

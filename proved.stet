@@ -1,0 +1,73 @@
+// The harms that must never happen, in the words of someone who uses the package. These say nothing
+// of how a tile is drawn, so they don't share a mistake in that.
+
+must not panic
+
+import ./core/canvas { Block }
+import ./gallery { Gallery, Spot, Tile, Update }
+
+// Nobody's color leaks into my tile. Take any two calls of one style in which I have the same tile,
+// frame and mute. Whoever else is in them, and whatever anyone has sent before, my tile is the
+// same.
+pub fn compose_both(edit one: Gallery, edit other: Gallery, mine: Tile) {
+  spec me = mine.caller
+  claim if (old one).style() == (old other).style()
+      and (old one).tiles().has(mine)
+      and (old other).tiles().has(mine)
+      and identical((old one).frame_of(me), (old other).frame_of(me))
+      and (old one).is_muted(me) == (old other).is_muted(me) {
+    every spot: Spot {
+      if spot.is_in(mine.area) { one.picture().at(spot) == other.picture().at(spot) }
+    }
+  }
+
+  _ = one.compose()
+  _ = other.compose()
+}
+
+// A device that copies just the changed blocks has the whole picture, and is sent no block that it
+// already has.
+pub fn send(edit call: Gallery) -> Update {
+  spec seen = (old call).picture()
+  claim every spot: Spot {
+    if call.picture().has(spot) {
+      (any area in result.changed_blocks { spot.is_in(area) })
+        or ((old call).has_composed() and call.picture().at(spot) == seen.at(spot))
+    }
+  }
+
+  claim not (old call).has_composed() or every area in result.changed_blocks {
+    any spot: Spot {
+      spot.is_in(area) and call.picture().at(spot) != seen.at(spot)
+    }
+  }
+
+  update = call.compose()
+  prove every spot: Spot {
+    if call.picture().has(spot)
+        and (not (old call).has_composed() or call.picture().at(spot) != seen.at(spot)) {
+      any area in update.changed_blocks { spot.is_in(area) }
+    }
+  } by {
+    block = Block { column: spot.x * spot.channel.step / 16, row: spot.y * spot.channel.step / 16 }
+    prove block.is_in(call.picture()) and block.has(spot)
+    prove not (old call).has_composed() or block.differs(seen, call.picture())
+  }
+
+  update
+}
+
+// While everyone's frames are late, the picture stays, and nothing is repainted.
+pub fn compose_twice(edit call: Gallery) -> Update {
+  claim result.repainted.is_empty() and result.changed_blocks.is_empty()
+
+  _ = call.compose()
+  spec first = call
+  update = call.compose()
+  prove every spot: Spot {
+    if call.picture().has(spot) { call.picture().at(spot) == first.picture().at(spot) }
+  }
+
+  prove every block: Block { not block.differs(first.picture(), call.picture()) }
+  update
+}
