@@ -5,7 +5,7 @@
 
 pub module
 
-part display, proofs/display
+part display, promises, proofs/display
 
 // One panic would end every call that a service holds.
 must not panic
@@ -19,8 +19,6 @@ import ./core/painter {
 }
 import ./core/picture
 import ./core/placement { Placement }
-
-pub type Spot = picture.Spot
 
 pub type Coordinate = geometry.Coordinate
 pub type Side = geometry.Side
@@ -36,6 +34,9 @@ pub type Content = placement.Content
 pub type Frame = painter.Frame
 pub type Style = painter.Style
 pub type BorderWidth = painter.BorderWidth
+
+// The position of one sample. It's only for claims.
+pub type Spot = picture.Spot
 
 // Any number that you choose for a caller, such as their stream's id.
 pub type CallerId = Int

@@ -1,0 +1,65 @@
+// The terms that `compose`'s claims are written in. None of this is built. What one tile looks like
+// is in core/appearance.stet.
+
+part of gallery
+
+spec fn frame_in(callers: Map<CallerId, Caller>, id: CallerId) -> Frame? {
+  if callers.get(id) is some(caller) { caller.frame } else { none }
+}
+
+spec fn placement_of(style: Style, frame: Frame?, area: Rect) -> Placement? {
+  if frame is some(newest) and is_tile(area) { placement_in(area, newest, style) } else { none }
+}
+
+// How a tile should look now.
+spec fn look_of(style: Style, callers: Map<CallerId, Caller>, tile: Tile) -> Look {
+  frame = frame_in(callers, tile.caller)
+  is_muted = callers.get(tile.caller) is some(caller) and caller.is_muted
+  layout = Layout { area: tile.area, placement: placement_of(style, frame, tile.area), is_muted }
+  Look { layout, timestamp: frame?.timestamp }
+}
+
+spec fn sample_in(style: Style, callers: Map<CallerId, Caller>, tile: Tile, spot: Spot) -> u8 {
+  tile_sample(
+    style,
+    look_of(style, callers, tile).layout,
+    frame_in(callers, tile.caller)?.picture,
+    spot,
+  )
+}
+
+// Whether every sample of a picture is right for these tiles.
+spec fn shows(tiles: [Tile], style: Style, callers: Map<CallerId, Caller>, shown: Picture) -> Bool {
+  (every tile in tiles {
+    every spot: Spot {
+      if spot.is_in(tile.area) { shown.at(spot) == sample_in(style, callers, tile, spot) }
+    }
+  })
+    and every spot: Spot {
+      if shown.has(spot) and every tile in tiles { not spot.is_in(tile.area) } {
+        shown.at(spot) == style.background.sample(spot.channel)
+      }
+    }
+}
+
+// Whether a list has each block that differs between two pictures, once, and no other. If the
+// first was never seen, it has them all.
+spec fn lists_changes(areas: [Rect], is_first: Bool, before: Picture, after: Picture) -> Bool {
+  is_in_reading_order(areas)
+    and (every area in areas {
+      block_of(area).area_in(after) == area and (is_first or block_of(area).differs(before, after))
+    })
+    and every block: Block {
+      if block.is_in(after) and (is_first or block.differs(before, after)) {
+        any area in areas { block_of(area) == block }
+      }
+    }
+}
+
+// Whether a tile has something to show that its caller's last look didn't.
+spec fn is_new(tile: Tile, last: Look?, callers: Map<CallerId, Caller>) -> Bool {
+  look = last else return true
+  look.layout.area != tile.area
+    or look.layout.is_muted != (callers.get(tile.caller)?.is_muted else false)
+    or look.timestamp != frame_in(callers, tile.caller)?.timestamp
+}
