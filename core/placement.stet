@@ -26,6 +26,14 @@ pub fn place(content: Content, width: Side, height: Side, window: Rect) -> Place
   claim 2 * result.source.width * result.source.height >= width * height
   claim result.target.is_even() and window.contains(result.target)
 
+  // A frame is shown as large as it can be, and only rounding stretches it: a side may be off by
+  // one pixel of the source, or two of the target.
+  spec source = result.source
+  spec target = result.target
+  claim target.width == window.width or target.height == window.height
+  claim (source.width * target.height - target.width * source.height).abs()
+    <= max(target.width, max(target.height, 2 * max(source.width, source.height)))
+
   // These are the frame's and the window's proportions, over a common denominator.
   (frame_ratio, window_ratio) = (width * window.height, window.width * height)
   keeps_half = 2 * min(frame_ratio, window_ratio) >= max(frame_ratio, window_ratio)
