@@ -152,14 +152,7 @@ fn paint_background(edit canvas: Canvas, stage: Stage, count: Size, color: Color
     }
   }
 
-  prove every gap in gaps {
-    every spot: Spot {
-      if spot.is_in(gap) { not is_tiled(stage, count, spot) }
-    }
-  }
-
   for at, gap in gaps {
-    invariant canvas.has_noted_since(old canvas)
     invariant every spot: Spot {
       if canvas.picture.has(spot) {
         canvas.picture.at(spot)
@@ -195,7 +188,6 @@ fn update_looks(
 
   var changes = List<Change>()
   for at, tile in tiles {
-    invariant are_changes(changes, old looks, style, callers, tiles, at)
     invariant every done in 0..at {
       looks.get(tiles[done].caller) == look_of(style, callers, tiles[done])
     }
@@ -204,13 +196,10 @@ fn update_looks(
       looks.get(tiles[later].caller) == (old looks).get(tiles[later].caller)
     }
 
-    invariant every id, _ in looks { (old looks).has(id) or callers.has(id) }
-
     caller = callers[tile.caller]
     placed = if caller.frame is some(frame) { placement_in(tile.area, frame, style) } else { none }
     layout = Layout { area: tile.area, placement: placed, is_muted: caller.is_muted }
     look = Look { layout, timestamp: caller.frame?.timestamp }
-    prove look == look_of(style, callers, tile)
     last = looks.put(tile.caller, look)
     if last != look {
       changes.push(Change { tile: at, layout, has_same_layout: last?.layout == layout })

@@ -84,16 +84,7 @@ fn square_of(width: Side, channel: Channel) -> List<Run> {
   claim is_square(result, width, channel)
 
   per_row = width.ceil_div(run)
-  square = List.filled_by(width * per_row, at => run_at(at % per_row, at / per_row, width, channel))
-  prove every y in 0..width {
-    every number in 0..per_row {
-      square[y * per_row + number].holds(number, y, width, channel)
-    }
-  } by {
-    prove (y * per_row + number) / per_row == y and (y * per_row + number) % per_row == number
-  }
-
-  square
+  List.filled_by(width * per_row, at => run_at(at % per_row, at / per_row, width, channel))
 }
 
 fn run_at(number: Coordinate, y: Coordinate, width: Side, channel: Channel) -> Run {
@@ -150,9 +141,6 @@ fn ink_at(x: Coordinate, y: Coordinate, width: Side, channel: Channel) -> Ink {
     invariant ink.covered <= (down - y * points) * points and ink.total <= 255 * ink.covered
 
     for across in x * points..(x + 1) * points {
-      invariant ink.covered <= (down - y * points) * points + across - x * points
-      invariant ink.total <= 255 * ink.covered
-
       if color_at((F64(across) + 0.5) / radius - 1.0, (F64(down) + 0.5) / radius - 1.0)
           is some(color) {
         ink.covered += 1

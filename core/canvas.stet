@@ -122,8 +122,6 @@ pub fn Canvas.new(width: EvenSide, height: EvenSide, color: Color) -> Canvas {
     every column in 0..columns {
       (cell(changed, columns, column, row) != 0) == (column * block_size < width)
     }
-  } by {
-    prove (row * columns + column) % columns == column
   }
 
   Canvas { picture: Picture.filled(width, height, color), changed }
@@ -412,32 +410,22 @@ pub simd fn Canvas.take_changed_blocks(edit self) -> List<Rect> {
 
   (width, height) = (@picture.width(), @picture.height())
   var count = 0
-  for at, flag in @changed {
-    invariant 0 <= count <= 255 * at
-      and (count > 0 or every earlier in 0..at { @changed[earlier] == 0 })
-
-    count += flag
-  }
+  for flag in @changed { count += flag }
 
   var blocks = List<Rect>()
   if count == 0 { return blocks }
 
   blocks.reserve_exact(count)
   for row in 0..height.ceil_div(block_size) {
+    // The flagged blocks of the rows above have been listed.
     invariant @has_listed(blocks, 0, row)
 
     y = row * block_size
     flags = @changed.chunk(row, padded_blocks(width))
     for number in 0..flags.size / blocks_per_mask {
-      invariant @has_listed(blocks, number * blocks_per_mask, row)
-
       first = number * blocks_per_mask
-
       some_flags = flags[first..first + blocks_per_mask]
       var mask = u64(masks.bitmask_x16(k => some_flags[k] != 0))
-      prove every k in 0..16 {
-        (some_flags[k] != 0) == @is_flagged(Block { column: first + k, row })
-      }
 
       spec var next = 0
       while mask != 0 {

@@ -62,6 +62,7 @@ pub fn Filter.new(axis: Axis) -> Filter {
       first + offset == min(axis.start_of(done), end - taps)
     }
 
+    // Each earlier output has all of its weights, and so they add up.
     invariant every done, offset in offsets {
       axis.has_weights(done, first + offset, weights[done * taps..][..taps])
     }
@@ -92,8 +93,6 @@ pub fn Filter.new(axis: Axis) -> Filter {
 
   prove every earlier in 0..axis.outputs {
     every later in earlier..axis.outputs { axis.start_of(earlier) <= axis.start_of(later) }
-  } by {
-    footprints_move_on(axis, earlier, later)
   }
 
   Filter { axis, first, length: end - first, taps, offsets, weights }

@@ -182,9 +182,7 @@ proof fn row_is_covered(grid: Grid, row: Int, x: Int, y: Int) {
 
   column = (x - grid.row_area(row).x) / grid.tile_width
   index = row * grid.columns + column
-  prove 0 <= column < grid.columns and index < grid.count
   prove index / grid.columns == row and index % grid.columns == column
-  prove grid.tile(index).has(x, y)
 }
 
 pub proof fn tiles_never_overlap(grid: Grid, first: Int, second: Int) {

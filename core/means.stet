@@ -75,7 +75,6 @@ pub proof fn mean_is_between(axis: Axis, output: Int, line: [u8], least: u8, mos
   claim least <= mean(axis, output, line) <= most
 
   whole_range_has_all_weight(axis, output)
-  mean_within(axis, output, line, 0, line.size)
   weighed_is_between(axis, output, line, least, most, line.size)
 }
 
@@ -90,8 +89,6 @@ proof fn weighed_is_between(axis: Axis, output: Int, line: [u8], least: u8, most
   if count > 0 {
     weighed_is_between(axis, output, line, least, most, count - 1)
     weights_grow(axis, output, axis.first_sample() + count - 1, axis.first_sample() + count)
-    last = axis.weight(output, axis.first_sample() + count - 1)
-    prove least * last <= last * line[count - 1] <= most * last
   }
 }
 

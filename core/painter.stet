@@ -229,8 +229,6 @@ const pixels_worth_sharing = 1_000_000
 fn cores_for(jobs: [Job]) -> Cores {
   var pixels = 0
   for job in jobs {
-    invariant 0 <= pixels < pixels_worth_sharing
-
     source = job.scene?.plan.placement.source
     pixels += job.tile.width * job.tile.height
       + (source.map(part => part.width * part.height) else 0)
@@ -363,7 +361,6 @@ inline fn Painter.draft_band(
   }
 
   target = job.scene?.plan.placement.target.in_samples(draft.channel.step)
-  prove if target is some(shown) { draft.window.contains(shown) } by { cases draft.channel }
   if job.scene is some(scene) { draft.add_scene(scene, top, height) }
   if not (job.scene?.has_surround else false) { draft.add_surround(@style, target, top, height) }
   if job.is_muted { draft.add_badge(@badge, top, height) }
@@ -423,7 +420,6 @@ fn Draft.add_surround(edit self, style: Style, target: Rect?, top: Coordinate, h
   (border, padding) = (style.border.sample(@channel), style.padding.sample(@channel))
   window = @window
   for number in 0..height {
-    invariant @follows(old self)
     invariant every row in 0..height {
       every x in 0..@width() {
         @at(x, row)

@@ -171,15 +171,10 @@ simd fn note_changes(channel: Channel, changes: [u8], edit changed: [u8]) {
 
   if channel == :luma {
     for at, edit flag in changed {
-      proof word_has_any(changes, 16 * at)
-      proof word_has_any(changes, 16 * at + 8)
       flag |= u8(Int((changes.load_le64(16 * at) | changes.load_le64(16 * at + 8)) != 0))
     }
   } else {
-    for at, edit flag in changed {
-      proof word_has_any(changes, 8 * at)
-      flag |= u8(Int(changes.load_le64(8 * at) != 0))
-    }
+    for at, edit flag in changed { flag |= u8(Int(changes.load_le64(8 * at) != 0)) }
   }
 }
 
@@ -323,12 +318,6 @@ simd fn store<run>(
       for k in 0..run { differences[k] |= row[k] ^ samples[k] }
       prove every k in 0..run {
         (differences[k] != 0) == (so_far[k] != 0 or row[k] != samples[k])
-      }
-
-      prove every k in 0..run {
-        (row[k] != samples[k])
-          == (x + k >= next
-            and cell(source, source_stride, x + k, y) != cell(old target, target_stride, x + k, y))
       }
 
       for k in 0..run { row[k] = samples[k] }

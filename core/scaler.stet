@@ -110,6 +110,7 @@ simd fn blend_down(
   pace = stride * filter.length / (filter.outputs() * runs)
   unread = (filter.first + filter.offsets[top] + filter.taps) * stride
   for y in 0..height {
+    // A later row never writes over an earlier one.
     invariant every done in 0..y {
       every x in 0..width {
         band[done * band_stride + x]
@@ -121,7 +122,6 @@ simd fn blend_down(
     taps = weights.size
     start = (filter.first + filter.offsets[top + y]) * stride + left
     rest = source.samples[start..]
-    prove (taps - 1) * stride + width <= rest.size
 
     // A narrow frame is read a whole run wide, with junk to its right, until the plane ends.
     read_width = max(width, run)
@@ -300,13 +300,6 @@ simd fn blend_across(
     var sums = [[across_start; max_group_size]; band_height], picks = [u8(0); window_size]
     for k in 0..window_size { picks[k] = group.picks[k] }
     for pass, weights in shuffle.weights.chunk(number, shuffle.passes) {
-      invariant every y in 0..band_height {
-        every k in 0..max_group_size {
-          sums[y][k]
-            == u16.wrap(across_start - lane_total(band, y * stride, group, all_weights, k, pass))
-        }
-      }
-
       windows = band[Int(group.start) + 2 * pass..][..(band_height - 1) * stride + window_size]
       for y in 0..band_height {
         invariant every row in 0..band_height {

@@ -111,7 +111,7 @@ fn next_group(filter: Filter, first: Size, edit weights: [Pairs]) -> (Group, Siz
   var group = Group { start: filter.offsets[first], output: u16(first), picks: [0; window_size] }
   end = min(first + max_group_size, filter.outputs())
   for output in first..end {
-    invariant group.start == filter.offsets[first] and group.output == first
+    // The earlier lanes are complete, and the later ones still have no weight.
     invariant every lane in 0..output - first { group.has_lane(filter.axis, lane, weights) }
     invariant every pairs in weights {
       every k in 2 * (output - first)..window_size { pairs[k] == 0 }

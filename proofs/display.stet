@@ -69,15 +69,6 @@ proof fn newer_frame_keeps_look(
   require if last is some(older) { older.timestamp < frame.timestamp }
 
   claim still_shows(canvas, style, look, frame)
-
-  prove every spot: Spot {
-    if not look.layout.has_frame_at(spot) {
-      tile_sample(style, look.layout, last?.picture, spot)
-        == tile_sample(style, look.layout, none, spot)
-    }
-  } by {
-    surround_is_same(style, look.layout, last?.picture, spot)
-  }
 }
 
 // Whether the tiles are those of the chosen grid, with one for each caller.
@@ -254,8 +245,6 @@ proof fn sample_is_right(
   look = look_of(style, callers, tile)
   prove every number, job in jobs {
     if job.covers(spot) { changes[number].tile == at }
-  } by {
-    prove job.tile == tiles[changes[number].tile].area
   }
 
   if last.looks.get(tile.caller) is some(earlier) {
@@ -274,7 +263,6 @@ proof fn sample_is_right(
     }
   } else {
     prove every job in jobs { not job.covers(spot) }
-    prove last.looks.get(tile.caller) == look
   }
 }
 
@@ -311,7 +299,6 @@ proof fn changes_are_what_is_new(
       )
     }
 
-    prove is_changed == is_new(tile, last.looks.get(tile.caller), callers)
     changes_are_what_is_new(
       last,
       changes,

@@ -152,14 +152,12 @@ proof fn stripe_is_ready(original: Picture, first: Int, count: Int, at: Int, fla
 
   claim is_ready(original, first, at, flag_count)
 
-  chunk_is_untouched(original, :luma, first, at)
   chunk_is_untouched(original, :blue, first, at)
   chunk_is_untouched(original, :red, first, at)
   (columns, rows) = (
     padded_blocks(original.width()),
     original.height().ceil_div(block_size) - (first + at) * stripe_blocks,
   )
-  prove stripe_of(original, first + at).height.ceil_div(block_size) == min(stripe_blocks, rows)
   prove min(stripe_blocks * columns, rows * columns) == min(stripe_blocks, rows) * columns
 }
 
@@ -172,21 +170,12 @@ proof fn chunk_is_untouched(picture: Picture, channel: Channel, first: Int, at: 
   (plane, area) = (picture.plane(channel), stripe_of(picture, first + at).in_samples(channel.step))
   (samples, size) = (samples_from(picture, channel, first), stripe_size(picture, channel))
   rows = if channel == :luma { stripe_height } else { stripe_height / 2 }
-  prove size == rows * plane.width
-      and area.y == (first + at) * rows
-      and area.width == plane.width by {
-    cases channel
-  }
+  prove size == rows * plane.width and area.y == (first + at) * rows and area.width == plane.width
 
-  prove plane.stride == plane.width and plane.samples.size == plane.height * plane.width by {
-    cases channel
-  }
+  prove plane.stride == plane.width and plane.samples.size == plane.height * plane.width
 
-  prove area.y < plane.height and area.height == min(rows, plane.height - area.y) by {
-    cases channel
-  }
+  prove area.y < plane.height and area.height == min(rows, plane.height - area.y)
 
-  prove (first + at) * size == area.y * plane.width by { cases channel }
   rows_are_cells(plane.samples, plane.width, plane.height, first * size, at, size, rows, area.y)
 }
 
@@ -394,12 +383,10 @@ proof fn sample_is_drawn<B: Brush>(
   (size, at) = (stripe_size(original, channel), y * channel.step / stripe_height - first)
   index = y * before.width + x
   prove before.stride == before.width
-      and after.stride == before.width
-      and index < before.samples.size by {
-    cases channel
-  }
+    and after.stride == before.width
+    and index < before.samples.size
 
-  prove (first + at) * size <= index < (first + at + 1) * size by { cases channel }
+  prove (first + at) * size <= index < (first + at + 1) * size
   if at < 0 {
     prove index < first * size
   } else if at >= count {
@@ -409,7 +396,7 @@ proof fn sample_is_drawn<B: Brush>(
   } else {
     chunk_is_untouched(drawn, channel, first, at)
     area = stripe_of(original, first + at)
-    prove area.in_samples(channel.step).has(x, y) by { cases channel }
+    prove area.in_samples(channel.step).has(x, y)
     prove is_drawn(
       brush,
       original,
@@ -493,16 +480,6 @@ proof fn altered_block_differs<B: Brush>(
   }
 
   claim alters_any(brush, original, block) == block.differs(original, drawn)
-
-  prove every spot: Spot {
-    if original.has(spot) and block.has(spot) and original.at(spot) != drawn.at(spot) {
-      alters(brush, original, spot.channel, block)
-    }
-  }
-
-  prove every channel: Channel {
-    if alters(brush, original, channel, block) { block.differs(original, drawn) }
-  }
 }
 
 // Whether these are the flagged blocks that come before a column of a row.
@@ -536,8 +513,6 @@ proof fn one_more_block(canvas: Canvas, before: [Rect], after: [Rect], block: Bl
   require block.area_in(canvas.picture) is some(area) and after == before + [area]
 
   claim canvas.has_listed(after, block.column + 1, block.row)
-
-  prove block_of(after[before.size]) == block
 }
 
 proof fn next_row(canvas: Canvas, areas: [Rect], row: Int) {

@@ -13,14 +13,6 @@ proof fn footprint_is_inside(axis: Axis, output: Int) {
   claim axis.first_sample() <= axis.start_of(output) < axis.end_of(output) <= axis.end_sample()
 }
 
-proof fn footprints_move_on(axis: Axis, earlier: Int, later: Int) {
-  require 0 <= earlier <= later
-
-  claim axis.start_of(earlier) <= axis.start_of(later)
-
-  prove 0 <= axis.low(earlier) <= axis.low(later)
-}
-
 proof fn weights_start_and_end(axis: Axis, output: Int, start: Int, taps: Int) {
   require 0 <= output < axis.outputs
   require start <= axis.start_of(output), axis.end_of(output) <= start + taps
@@ -46,9 +38,6 @@ pub proof fn weights_grow(axis: Axis, output: Int, earlier: Int, later: Int) {
   require earlier <= later
 
   claim 0 <= axis.weight_before(output, earlier) <= axis.weight_before(output, later) <= 256
-
-  unit = 2 * axis.outputs * axis.step
-  prove earlier * unit <= later * unit
 }
 
 proof fn weights_add_up(axis: Axis, output: Int, start: Int, weights: [u16]) {

@@ -61,13 +61,9 @@ proof fn layers_are_tile(draft: Draft, style: Style, job: Job, x: Int, y: Int) {
 
   spec spot = Spot { channel: draft.channel, x, y }
   spec inner = spot.measured_from(job.tile)
-  claim job.covers(spot) == job.part_in(draft.channel).has(inner.x, inner.y) by {
-    cases draft.channel
-  }
+  claim job.covers(spot) == job.part_in(draft.channel).has(inner.x, inner.y)
 
-  claim job.sample(style, spot) == draft.layered(style, job, inner.x, inner.y) by {
-    cases draft.channel
-  }
+  claim job.sample(style, spot) == draft.layered(style, job, inner.x, inner.y)
 }
 
 // Jobs that miss a sample add nothing to it.
@@ -86,6 +82,5 @@ proof fn only_one_job_covers(jobs: [Job], style: Style, width: Int, spot: Spot, 
   claim sample_of(jobs, style, spot, at) is none
   claim sample_of(jobs, style, spot, jobs.size) == jobs[at].sample(style, spot)
 
-  skip_jobs(jobs, style, spot, 0, at)
   skip_jobs(jobs, style, spot, at + 1, jobs.size)
 }

@@ -89,15 +89,7 @@ proof fn patch_lands(
         (x - band.x + width, y - band.y - 1)
       }
 
-      prove 0 <= down < band.height
       prove cell(after, width, x, y) == cell(new_part, width, across, down)
-      prove cell(before, width, x, y) == cell(old_part, width, across, down)
-      prove if across < band.width {
-        cell(rows, stride, across, down)
-          == cell(rows[..(band.height - 1) * stride + band.width], stride, across, down)
-      }
-    } else {
-      prove not band.has(x, y)
     }
   }
 }
@@ -144,21 +136,8 @@ proof fn marks_land(
           }))
     }
   } by {
-    (source, target) = (rows[..(band.height - 1) * stride + band.width], samples[start..][..size])
     if row == block_row and band.x <= x < band.right() {
       prove cell(after, marks_stride, x, row) == after[first..][..band.width][x - band.x]
-      prove cell(before, marks_stride, x, row) == before[first..][..band.width][x - band.x]
-      prove every y in 0..band.height {
-        cell(source, stride, x - band.x, y) == cell(rows, stride, x - band.x, y)
-          and cell(target, width, x - band.x, y) == cell(samples, width, x, band.y + y)
-      }
-
-      prove every y in band.y..band.bottom() {
-        cell(source, stride, x - band.x, y - band.y) == cell(rows, stride, x - band.x, y - band.y)
-          and cell(target, width, x - band.x, y - band.y) == cell(samples, width, x, y)
-      }
-    } else {
-      prove not (first <= row * marks_stride + x < first + band.width)
     }
   }
 }
@@ -199,12 +178,6 @@ spec fn has_any(marks: [u8], channel: Channel, block: Int) -> Bool {
 
 spec fn has_any_in(marks: [u8], start: Int, end: Int) -> Bool {
   any at in start..end { (marks.get(at) else 0) != 0 }
-}
-
-proof fn word_has_any(marks: [u8], at: Int) {
-  require 0 <= at, at + 8 <= marks.size
-
-  claim (marks.load_le64(at) != 0) == has_any_in(marks, at, at + 8)
 }
 
 proof fn block_has_marks(pen: Pen, samples: [u8], columns: Int, column: Int, row: Int) {

@@ -129,7 +129,6 @@ proof fn lane_total_is_exact(
 
     // The clamp changes nothing.
     prove -32_768 <= left + right <= 32_767
-    prove lane_total(band, start, group, weights, lane, passes) == before + left + right
     one_more_sample(band, start, axis, output, at - 2, before)
     one_more_sample(band, start, axis, output, at - 1, before + left)
   }
