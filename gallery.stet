@@ -108,7 +108,12 @@ pub fn Gallery.new(
 pub fn Gallery.size(self) -> Size { @callers.size }
 
 // How many callers the picture has room for, if each has only 2 by 2 pixels.
-pub fn Gallery.capacity(self) -> Size { @stage.capacity() }
+pub fn Gallery.capacity(self) -> Size {
+  // `grid.no_grid_holds_more` is about this number.
+  claim result == @stage.capacity()
+
+  @stage.capacity()
+}
 
 pub fn Gallery.has(self, id: CallerId) -> Bool { @callers.has(id) }
 
