@@ -19,6 +19,7 @@
 5. A device that copies just the changed blocks has the whole picture, and is sent no block that it
    already has.
 6. A tile is repainted when it has something new to show, and only then.
+7. Nothing that a caller sends or does makes the package panic, which would end everyone's call.
 
 ## Other rules
 - A camera is cropped around its middle to fill its tile. If that would cut off more than half of

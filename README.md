@@ -85,21 +85,59 @@ A service with many calls does best to run them on its own threads. With the eig
 loop, the whole run takes 2.5 s, and peaks at about 250 MB.
 
 ## What's proved
+These hold for every size of picture and frame, and every order of calls. Start at the claims on
+`compose` in gallery.stet, and at proved.stet.
+
+**The picture**
+- After `compose`, every sample is right, however little was repainted. Inside a tile it's the
+  border, the padding or the caller's kept frame, under the badge if they're muted. Everywhere else
+  it's the background.
+- No color leaks. Two calls of one style in which a caller has the same tile, frame and mute show
+  the same samples there, whatever anyone else has sent and whatever was in the scratch space.
+- A scaled sample is exactly a weighted mean down the frame and then across it, each rounded to the
+  nearest level. An output's weights add up to 256, and a frame of one color keeps that color.
+- The changed blocks are exactly those that differ from the last picture, once each and in reading
+  order. The first picture lists them all.
+- The tiles that are repainted are exactly those that are new, have moved, or have a newer frame or
+  another mute. Only `compose` changes the picture.
+
+**The layout**
 - Tiles are all the same size, begin and end on even pixels, lie inside the picture and never
-  overlap.
+  overlap. They keep the order of joining.
 - No column count gives tiles with more pixels than the chosen one. Nor does any grid hold a larger
   even tile of exactly the wanted shape.
-- The part of a screen that's chosen to be shown is all of it, and of a camera at least half. The
-  areas chosen for the frame and the badge are even, and inside the tile's border.
+- A newcomer is refused only when no grid has room for them, even at the smallest size of that
+  shape that's 2 pixels each way.
+- The part of a screen that's scaled into its tile is all of it, and of a camera at least half. It
+  reaches across or down the space inside the border, and only rounding stretches it.
+
+**The callers**
 - While a caller stays, no call replaces their frame with one that isn't newer, or drops it. A newer
   frame is always kept. Nothing that's done to one caller changes another's frame or mute.
+- No call of the package panics, apart from the checks below, and `compose` always ends.
+
+### Where the proofs stop
+- They take it as given that memory doesn't run out, that std keeps its claims, and that a parallel
+  loop and vector code give a plain loop's result.
+- The claims on the picture ask the package's own code how wide a border is, where a frame and the
+  badge go, and what the badge's artwork is. The frame and the badge are proved to be inside the
+  border, but their exact places are only tested.
+- "All of a screen" is about what's scaled. The badge can cover a corner of it, and beyond about 200
+  times a thin line can round away.
+
+## What's checked as it runs
+Your arguments have to fit their types, such as `EvenSide`, and `color_at` and `row` have to be
+given a position inside the picture. Otherwise the call panics. `Picture(…)` checks the planes'
+sizes, and fails with `BadPlane`.
 
 ## What's only tested
-The code that writes pixels isn't proved, and its indexes are checked as it runs.
-- That painting stays in those areas, so that no color leaks, and that it shows the kept frame.
-- That scaling gives exactly the answers of a slow, plain scaler, and that rounding is all that
-  stretches a frame or a tile.
-- That the changed blocks are exactly those that differ, and that only tiles with something new are
-  repainted. Generated calls are compared with a model that redraws every picture.
-- That painting on several cores puts every row in its place, even while other calls do the same.
-- That tiles keep the order of joining, and that a caller is refused only when no grid has room.
+Generated calls are compared with tests/model.stet, which lays out, scales and redraws every picture
+by itself. It shares only the badge's artwork with the real code, and a sketch pins that.
+- Which grid wins a tie, that grids and crops are centered, when a camera is padded, how a border is
+  thinned, and the badge's size, place and look.
+- That the formula for the weights, which the claims are written in, agrees with a slow, plain
+  scaler's count of what an output covers.
+- That the built package agrees with the model on real threads and vector instructions, even while
+  other calls compete for the cores, and with rows that are too wide for the stack.
+- That `Picture(…)` accepts every plane of the right size and none with spare bytes, and that
+  `Color.from_rgb` follows BT.601.
