@@ -6,7 +6,8 @@ lists the blocks that changed. Frames and the picture are 8-bit I420: full-resol
 two half-resolution color planes. It paints a large update on all idle cores, with the same result
 as on one, and uses no files, network or clock.
 
-Add it to your program with `stet add PATH/TO/THIS/FOLDER video/gallery`.
+Add it to your program with `stet add PATH/TO/THIS/FOLDER video/gallery`. Your first `stet prove`
+then takes about half a minute longer, since it proves again that the package can't panic.
 
 ```stet
 import video/gallery { Color, Frame, Gallery, Picture }
@@ -141,3 +142,5 @@ by itself. It shares only the badge's artwork with the real code, and a sketch p
   other calls compete for the cores, and with rows that are too wide for the stack.
 - That `Picture(…)` accepts every plane of the right size and none with spare bytes, and that
   `Color.from_rgb` follows BT.601.
+- That a program which adds the package can prove and run the example above. That's in
+  slow/importer.sh, which the gate doesn't run.

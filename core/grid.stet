@@ -97,10 +97,24 @@ proof fn widest_grid_fits(stage: Stage, count: Size) {
   columns = min(count, stage.max_columns())
   rows = count.ceil_div(columns)
   prove rows <= stage.max_rows()
-  prove 2 * rows <= stage.height * stage.shape.width / stage.shape.height
-  prove 2 * columns <= stage.width * stage.shape.height / stage.shape.width
+
+  // An importer proves this again without the saved proofs, so each division has a step of its own.
+  (across, down) = (stage.shape.width, stage.shape.height)
+  halves_fit(stage.width, 1, 1, columns)
+  halves_fit(stage.height, 1, 1, rows)
+  halves_fit(stage.width, down, across, columns)
+  halves_fit(stage.height, across, down, rows)
   prove stage.tile_width(columns, rows) >= 2
   prove stage.tile_height(columns, rows) >= 2
+}
+
+proof fn halves_fit(room: Side, share: Side, other_share: Side, repeats: Int) {
+  require 1 <= repeats <= room * share / (2 * other_share)
+
+  claim room * share / other_share / repeats >= 2
+
+  prove 2 * repeats * other_share <= room * share
+  prove 2 * repeats <= room * share / other_share
 }
 
 // The part of the picture that one row's tiles cover. The rows are centered, even a short last one.
