@@ -25,6 +25,18 @@ test "a stride that can't be right is refused" {
   expect Picture(4, 2, counting(8), counting(2), counting(2), stride) fails BadPlane { .. }
 }
 
+test "a size that can't be right is refused" {
+  side = each(Int.min_value(), -2, 0, 65_537, Int.max_value())
+  (width, height) = each((side, 2), (2, side))
+  expect Picture(width, height, [], [], []) fails BadPlane { channel: :luma, .. }
+}
+
+test "so is a side that's too long, even if the planes match it" {
+  (width, height) = each((65_538, 2), (2, 65_538))
+  (luma, color) = (List.filled(2 * 65_538, u8(0)), List.filled(65_538 / 2, u8(0)))
+  expect Picture(width, height, luma, color, color) fails BadPlane { channel: :luma, .. }
+}
+
 test "a refusal says what was expected" {
   problem = BadPlane { channel: :red, width: 2, height: 3, stride: 2, size: 8 }
   expect "{problem}" == "the red plane has 8 bytes, which isn't 3 rows of 2 samples, 2 bytes apart"
