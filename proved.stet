@@ -4,7 +4,7 @@
 must not panic
 
 import ./core/canvas { Block }
-import ./gallery { Gallery, Spot, Tile, Update }
+import ./gallery { CallerId, Content, Frame, Gallery, Picture, Spot, Tile, Update }
 
 // Nobody's color leaks into my tile. Take any two calls of one style in which I have the same tile,
 // frame and mute. Whoever else is in them, and whatever anyone has sent before, my tile is the
@@ -70,4 +70,28 @@ pub fn compose_twice(edit call: Gallery) -> Update {
 
   prove every block: Block { not block.differs(first.picture(), call.picture()) }
   update
+}
+
+// What a decoder makes of a caller's stream. Nothing in it has been checked.
+pub data Decoded {
+  width: Int,
+  height: Int,
+  luma: List<u8>,
+  blue: List<u8>,
+  red: List<u8>,
+  luma_stride: Int?,
+  color_stride: Int?,
+  timestamp: Int,
+  content: Content,
+}
+
+// Nothing that a caller sends can end the call. Their frame is either taken or refused.
+pub fn receive(edit call: Gallery, id: CallerId, sent: Decoded) -> Update {
+  claim never panics
+
+  picture = Picture(
+    sent.width, sent.height, sent.luma, sent.blue, sent.red, sent.luma_stride, sent.color_stride,
+  )
+  _ = call.submit(id, Frame { picture, timestamp: sent.timestamp, content: sent.content })
+  call.compose()
 }
