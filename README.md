@@ -47,7 +47,7 @@ fn main() {
 | `picture()` | Lends the picture that `compose` made, without copying it. |
 | `tiles()` | Says where each caller goes, as for labels or taps. |
 | `has(id)`, `is_muted(id)`, `frame_of(id)`, `size()`, `capacity()` | Read the call's state. |
-| `Picture(width, height, luma, blue, red, luma_stride, color_stride)` | Makes a picture of up to 65,536 pixels a side, odd or even. The strides are optional. It fails with `BadPlane` if a plane's size is wrong. |
+| `Picture(width, height, luma, blue, red, luma_stride, color_stride)` | Makes a picture of up to 65,536 pixels a side, odd or even. The strides are optional. It fails with `BadPlane` if a side is out of range or a plane's size is wrong, so a decoder's numbers need no check first. |
 
 `join`, `leave`, `submit` and `set_muted` fail with a `Refusal` for an unknown caller, a second join
 or a full picture. [NOTES.md](NOTES.md) has the finer rules.
@@ -115,7 +115,8 @@ These hold for every size of picture and frame, and every order of calls. Start 
 **The callers**
 - While a caller stays, no call replaces their frame with one that isn't newer, or drops it. A newer
   frame is always kept. Nothing that's done to one caller changes another's frame or mute.
-- No call of the package panics, apart from the checks below, and `compose` always ends.
+- No call of the package panics, apart from the checks below, and `compose` always ends. A frame
+  that's made by `Picture(…)`, submitted and composed can't cause a panic, whatever its numbers are.
 
 ### Where the proofs stop
 - They take it as given that memory doesn't run out, that std keeps its claims, and that a parallel
@@ -127,9 +128,9 @@ These hold for every size of picture and frame, and every order of calls. Start 
   times a thin line can round away.
 
 ## What's checked as it runs
-Your arguments have to fit their types, such as `EvenSide`, and `color_at` and `row` have to be
-given a position inside the picture. Otherwise the call panics. `Picture(…)` checks the planes'
-sizes, and fails with `BadPlane`.
+The numbers that you choose have to fit their types, as in `Gallery(…)`, `Shape`, `Style` and
+`Picture.filled`, and `color_at` and `row` have to be given a position inside the picture. Otherwise
+the call panics.
 
 ## What's only tested
 Generated calls are compared with tests/model.stet, which lays out, scales and redraws every picture

@@ -1,6 +1,6 @@
 // Pictures with full-resolution brightness and half-resolution color, a layout known as I420.
 
-import ./geometry { Rect, Side }
+import ./geometry { Rect, Side, max_side }
 
 // The step is how many pixels one sample covers, both across and down.
 pub table Channel | step: Int {
@@ -53,21 +53,27 @@ pub type Picture { pub readonly luma: Plane, pub readonly blue: Plane, pub reado
   claim @blue.width == (@luma.width + 1) / 2 and @blue.height == (@luma.height + 1) / 2
   claim @red.width == @blue.width and @red.height == @blue.height and @red.stride == @blue.stride
 
-// A plane whose bytes don't match the picture's size.
-pub data BadPlane { channel: Channel, width: Side, height: Side, stride: Int, size: Size }
+// A plane whose size is out of range, or whose bytes don't match it.
+pub data BadPlane { channel: Channel, width: Int, height: Int, stride: Int, size: Size }
 
 pub BadPlane is Shown {
   fn text(self) -> Text {
+    if Side.of(@width) is none or Side.of(@height) is none {
+      limits = "a side has to be from 1 to {max_side}"
+      return "the {@channel.name} plane is {@width} by {@height} samples, but {limits}"
+    }
+
     wanted = "{@height} rows of {@width} samples, {@stride} bytes apart"
     "the {@channel.name} plane has {@size} bytes, which isn't {wanted}"
   }
 }
 
 // Takes over three planes without copying them. The color planes of a picture with an odd side are
-// rounded up. Give the strides if the rows are padded, as a decoder's often are.
+// rounded up. Give the strides if the rows are padded, as a decoder's often are. The numbers may be
+// any at all, since they come from a caller's stream.
 pub fn Picture.new(
-  width: Side,
-  height: Side,
+  width: Int,
+  height: Int,
   take luma: List<u8>,
   take blue: List<u8>,
   take red: List<u8>,
@@ -84,6 +90,10 @@ pub fn Picture.new(
   }
 
   claim if succeeds { result.blue.stride == (color_stride else (width + 1) / 2) }
+
+  if Side.of(width) is none or Side.of(height) is none {
+    fail BadPlane { channel: :luma, width, height, stride: luma_stride else width, size: luma.size }
+  }
 
   Picture {
     luma: checked_plane(:luma, width, height, luma_stride, luma),

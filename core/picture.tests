@@ -40,6 +40,9 @@ test "so is a side that's too long, even if the planes match it" {
 test "a refusal says what was expected" {
   problem = BadPlane { channel: :red, width: 2, height: 3, stride: 2, size: 8 }
   expect "{problem}" == "the red plane has 8 bytes, which isn't 3 rows of 2 samples, 2 bytes apart"
+
+  empty = BadPlane { channel: :luma, width: 0, height: 3, stride: 0, size: 0 }
+  expect "{empty}" == "the luma plane is 0 by 3 samples, but a side has to be from 1 to 65536"
 }
 
 test "a filled picture has its color everywhere" (color: Color) {
