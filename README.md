@@ -115,6 +115,8 @@ These hold for every size of picture and frame, and every order of calls. Start 
 **The callers**
 - While a caller stays, no call replaces their frame with one that isn't newer, or drops it. A newer
   frame is always kept. Nothing that's done to one caller changes another's frame or mute.
+- `Picture(…)` accepts every frame whose sides are in range and whose planes are the right size, and
+  no other.
 - No call of the package panics, apart from the checks below, and `compose` always ends. A frame
   that's made by `Picture(…)`, submitted and composed can't cause a panic, whatever its numbers are.
 
@@ -141,7 +143,6 @@ by itself. It shares only the badge's artwork with the real code, and a sketch p
   scaler's count of what an output covers.
 - That the built package agrees with the model on real threads and vector instructions, even while
   other calls compete for the cores, and with rows that are too wide for the stack.
-- That `Picture(…)` accepts every plane of the right size and none with spare bytes, and that
-  `Color.from_rgb` follows BT.601.
+- Which reason a refusal gives, and that `Color.from_rgb` follows BT.601.
 - That a program which adds the package can prove and run the example above. That's in
   slow/importer.sh, which the gate doesn't run.

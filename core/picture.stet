@@ -80,6 +80,12 @@ pub fn Picture.new(
   luma_stride: Int? = none,
   color_stride: Int? = none,
 ) -> Picture fails BadPlane {
+  claim succeeds
+    == (1 <= width <= 65_536
+      and 1 <= height <= 65_536
+      and are_rows(old luma, width, height, luma_stride)
+      and are_rows(old blue, (width + 1) / 2, (height + 1) / 2, color_stride)
+      and are_rows(old red, (width + 1) / 2, (height + 1) / 2, color_stride))
   claim if succeeds { result.width() == width and result.height() == height }
   claim if succeeds {
     result.luma.samples == old luma and result.luma.stride == (luma_stride else width)
@@ -100,6 +106,13 @@ pub fn Picture.new(
     blue: checked_plane(:blue, width, height, color_stride, blue),
     red: checked_plane(:red, width, height, color_stride, red),
   }
+}
+
+// Whether some bytes are just these rows, with any part of the last one's padding.
+spec fn are_rows(bytes: [u8], width: Int, height: Int, given_stride: Int?) -> Bool {
+  stride = given_stride else width
+  last_row = bytes.size - (height - 1) * stride
+  Size.of(stride) is not none and width <= last_row <= stride
 }
 
 fn checked_plane(
