@@ -110,7 +110,9 @@ These hold for every size of picture and frame, and every order of calls. Start 
 - A newcomer is refused only when no grid has room for them, even at the smallest size of that
   shape that's 2 pixels each way.
 - The part of a screen that's scaled into its tile is all of it, and of a camera at least half. It
-  reaches across or down the space inside the border, and only rounding stretches it.
+  reaches across or down the space inside the border, is centered there and in its frame, and only
+  rounding stretches it. A camera fills that space whenever half of its frame is enough, and is
+  otherwise shown whole.
 
 **The callers**
 - While a caller stays, no call replaces their frame with one that isn't newer, or drops it. A newer
@@ -123,9 +125,9 @@ These hold for every size of picture and frame, and every order of calls. Start 
 ### Where the proofs stop
 - They take it as given that memory doesn't run out, that std keeps its claims, and that a parallel
   loop and vector code give a plain loop's result.
-- The claims on the picture ask the package's own code how wide a border is, where a frame and the
-  badge go, and what the badge's artwork is. The frame and the badge are proved to be inside the
-  border, but their exact places are only tested.
+- The claims on the picture ask the package's own code how wide a border is, where the badge goes,
+  and what its artwork is. The badge is proved to be inside the border, but its exact place is only
+  tested.
 - "All of a screen" is about what's scaled. The badge can cover a corner of it, and beyond about 200
   times a thin line can round away.
 
@@ -137,8 +139,8 @@ the call panics.
 ## What's only tested
 Generated calls are compared with tests/model.stet, which lays out, scales and redraws every picture
 by itself. It shares only the badge's artwork with the real code, and a sketch pins that.
-- Which grid wins a tie, that grids and crops are centered, when a camera is padded, how a border is
-  thinned, and the badge's size, place and look.
+- Which grid wins a tie, that grids are centered, which way a frame's size and place are rounded,
+  how a border is thinned, and the badge's size, place and look.
 - That the formula for the weights, which the claims are written in, agrees with a slow, plain
   scaler's count of what an output covers.
 - That the built package agrees with the model on real threads and vector instructions, even while

@@ -99,6 +99,12 @@ pub fn placement_in(tile: Rect, frame: Frame, style: Style) -> Placement {
     and style.window(tile.width, tile.height).contains(result.target)
   claim if frame.content == :screen { result.source == whole }
   claim 2 * result.source.width * result.source.height >= whole.width * whole.height
+  claim result.suits(
+    frame.content,
+    whole.width,
+    whole.height,
+    style.window(tile.width, tile.height),
+  )
 
   window = style.window(tile.width, tile.height)
   place(frame.content, frame.picture.width(), frame.picture.height(), window)

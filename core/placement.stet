@@ -14,6 +14,36 @@ pub data Placement { source: Rect, target: Rect }
     and target.width >= 2
     and target.height >= 2
 
+// Whether a frame is shown as it should be in a window.
+pub spec fn Placement.suits(self, content: Content, width: Int, height: Int, window: Rect) -> Bool {
+  opaque
+
+  (source, target) = (@source, @target)
+
+  // A camera fills the window if half of its frame is enough for that. Any other frame is whole.
+  fills = content == :camera
+    and 2 * width * window.height >= window.width * height
+    and 2 * window.width * height >= width * window.height
+  is_right_part = if fills {
+    target == window and (source.width == width or source.height == height)
+  } else {
+    source.width == width and source.height == height
+  }
+
+  is_largest = target.width == window.width or target.height == window.height
+
+  // Only rounding stretches it: a side may be off by one pixel of the source, or two of the target.
+  is_in_shape = (source.width * target.height - target.width * source.height).abs()
+    <= max(target.width, max(target.height, 2 * max(source.width, source.height)))
+
+  is_centered = (width - source.right() - source.x).abs() <= 1
+    and (height - source.bottom() - source.y).abs() <= 1
+    and (window.right() - target.right() - (target.x - window.x)).abs() <= 2
+    and (window.bottom() - target.bottom() - (target.y - window.y)).abs() <= 2
+
+  is_right_part and is_largest and is_in_shape and is_centered
+}
+
 // A screen is always shown whole. A camera is cropped to fill the window, unless that would cut off
 // more than half of its frame, and probably part of a face, as it would for an upright phone.
 pub fn place(content: Content, width: Side, height: Side, window: Rect) -> Placement {
@@ -25,14 +55,7 @@ pub fn place(content: Content, width: Side, height: Side, window: Rect) -> Place
   claim whole.contains(result.source)
   claim 2 * result.source.width * result.source.height >= width * height
   claim result.target.is_even() and window.contains(result.target)
-
-  // A frame is shown as large as it can be, and only rounding stretches it: a side may be off by
-  // one pixel of the source, or two of the target.
-  spec source = result.source
-  spec target = result.target
-  claim target.width == window.width or target.height == window.height
-  claim (source.width * target.height - target.width * source.height).abs()
-    <= max(target.width, max(target.height, 2 * max(source.width, source.height)))
+  claim result.suits(content, width, height, window)
 
   // These are the frame's and the window's proportions, over a common denominator.
   (frame_ratio, window_ratio) = (width * window.height, window.width * height)
