@@ -104,9 +104,10 @@ These hold for every size of picture and frame, and every order of calls. Start 
 
 **The layout**
 - Tiles are all the same size, begin and end on even pixels, lie inside the picture and never
-  overlap. They keep the order of joining.
+  overlap. They have the wanted shape, apart from rounding, and go from left to right and then down,
+  in the order of joining. The grid and each of its rows are centered.
 - No column count gives tiles with more pixels than the chosen one. Nor does any grid hold a larger
-  even tile of exactly the wanted shape.
+  even tile of exactly the wanted shape. A tie goes to the fewest rows, and then the fewest columns.
 - A newcomer is refused only when no grid has room for them, even at the smallest size of that
   shape that's 2 pixels each way.
 - The part of a screen that's scaled into its tile is all of it, and of a camera at least half. It
@@ -139,8 +140,8 @@ the call panics.
 ## What's only tested
 Generated calls are compared with tests/model.stet, which lays out, scales and redraws every picture
 by itself. It shares only the badge's artwork with the real code, and a sketch pins that.
-- Which grid wins a tie, that grids are centered, which way a frame's size and place are rounded,
-  how a border is thinned, and the badge's size, place and look.
+- Which way sizes and margins are rounded, how a border is thinned, and the badge's size, place and
+  look.
 - That the formula for the weights, which the claims are written in, agrees with a slow, plain
   scaler's count of what an output covers.
 - That the built package agrees with the model on real threads and vector instructions, even while

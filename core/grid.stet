@@ -43,6 +43,13 @@ fn Stage.tile_pixels(self, count: Size, columns: Int) -> Int {
   @tile_width(columns, rows) * @tile_height(columns, rows)
 }
 
+// The column count with the lowest rank is the best.
+spec fn Stage.rank(self, count: Size, columns: Int) -> (Int, Int, Int) {
+  require count >= 1, columns >= 1
+
+  (-@tile_pixels(count, columns), count.ceil_div(columns), columns)
+}
+
 pub type Grid {
   pub readonly stage: Stage,
   pub readonly count: Size,
@@ -65,12 +72,19 @@ pub fn choose(stage: Stage, count: Size) -> Grid {
     stage.tile_pixels(count, columns) <= result.tile_width * result.tile_height
   }
 
+  claim result.tile_width * result.tile_height == stage.tile_pixels(count, result.columns)
+  claim every columns in 1..=count {
+    stage.rank(count, result.columns) <= stage.rank(count, columns)
+  }
+
+  // Only rounding to even numbers keeps a tile from having exactly the stage's shape.
+  claim result.tile_width * stage.shape.height < (result.tile_height + 2) * stage.shape.width
+  claim result.tile_height * stage.shape.width < (result.tile_width + 2) * stage.shape.height
+
   var best = 1
   for columns in 1..count + 1 {
-    invariant 1 <= best <= count
-    invariant every tried in 1..columns {
-      stage.tile_pixels(count, tried) <= stage.tile_pixels(count, best)
-    }
+    invariant 1 <= best <= min(columns, count)
+    invariant every tried in 1..columns { stage.rank(count, best) <= stage.rank(count, tried) }
 
     gain = stage.tile_pixels(count, columns) - stage.tile_pixels(count, best)
     if gain > 0 or (gain == 0 and count.ceil_div(columns) < count.ceil_div(best)) { best = columns }
@@ -79,6 +93,7 @@ pub fn choose(stage: Stage, count: Size) -> Grid {
   proof widest_grid_fits(stage, count)
   rows = count.ceil_div(best)
   prove stage.tile_width(best, rows) > 0 and stage.tile_height(best, rows) > 0
+  proof tile_has_shape(stage, best, rows)
   Grid {
     stage,
     count,
@@ -87,6 +102,62 @@ pub fn choose(stage: Stage, count: Size) -> Grid {
     tile_width: stage.tile_width(best, rows),
     tile_height: stage.tile_height(best, rows),
   }
+}
+
+proof fn tile_has_shape(stage: Stage, columns: Int, rows: Int) {
+  require columns >= 1, rows >= 1
+
+  spec (width, height) = (stage.tile_width(columns, rows), stage.tile_height(columns, rows))
+  spec (across, down) = (stage.shape.width, stage.shape.height)
+  claim width * down < (height + 2) * across and height * across < (width + 2) * down
+
+  other_side_fits(width, columns, stage.width, rows, stage.height, across, down)
+  other_side_fits(height, rows, stage.height, columns, stage.width, down, across)
+  division_undoes(height + 2, across, width * down)
+  division_undoes(width + 2, down, height * across)
+}
+
+// If one side of a tile fits both ways, so does the other side that the shape gives it.
+proof fn other_side_fits(
+  side: Coordinate,
+  repeats: Int,
+  room: Side,
+  other_repeats: Int,
+  other_room: Side,
+  share: Side,
+  other_share: Side,
+) {
+  require repeats >= 1, other_repeats >= 1
+  require side <= room / repeats, side <= other_room * share / other_share / other_repeats
+
+  spec other_side = side * other_share / share
+  claim other_side <= other_room / other_repeats
+  claim other_side <= room * other_share / share / repeats
+
+  division_undoes(side, repeats, room)
+  division_undoes(side, other_repeats, other_room * share / other_share)
+  division_undoes(side * other_repeats, other_share, other_room * share)
+  division_undoes(other_side, share, side * other_share)
+  order_scales(other_side * share, side * other_share, other_repeats)
+  division_undoes(other_side * other_repeats, share, other_room * share)
+  division_undoes(other_side, other_repeats, other_room)
+
+  order_scales(other_side * share, side * other_share, repeats)
+  order_scales(side * repeats, room, other_share)
+  division_undoes(other_side * repeats, share, room * other_share)
+  division_undoes(other_side, repeats, room * other_share / share)
+}
+
+proof fn division_undoes(part: Int, times: Int, total: Int) {
+  require times >= 1, total >= 0
+
+  claim (part <= total / times) == (part * times <= total)
+}
+
+proof fn order_scales(smaller: Int, larger: Int, times: Int) {
+  require smaller <= larger, times >= 0
+
+  claim smaller * times <= larger * times
 }
 
 proof fn widest_grid_fits(stage: Stage, count: Size) {
@@ -206,6 +277,29 @@ pub proof fn tiles_never_overlap(grid: Grid, first: Int, second: Int) {
   claim grid.tile(first).y <= grid.tile(second).y
 }
 
+// Each tile is right after the one before it, or else starts the next row.
+pub proof fn tiles_are_in_reading_order(grid: Grid, index: Int) {
+  require 1 <= index < grid.count
+
+  spec (last, next) = (grid.tile(index - 1), grid.tile(index))
+  claim if index % grid.columns == 0 {
+    next.y == last.bottom()
+  } else {
+    next.y == last.y and next.x == last.right()
+  }
+}
+
+// The margins above and below the grid are as equal as even numbers can be, and so are those beside
+// each row.
+pub proof fn tiles_are_centered(grid: Grid, row: Int) {
+  require 0 <= row < grid.rows
+
+  spec first = grid.tile(row * grid.columns)
+  spec last = grid.tile(min((row + 1) * grid.columns, grid.count) - 1)
+  claim (grid.stage.width - last.right() - first.x).abs() <= 2
+  claim (grid.stage.height - grid.tile(grid.count - 1).bottom() - grid.tile(0).y).abs() <= 2
+}
+
 // A stage is only full if no grid has room for more, even with tiles of 2 by 2 pixels. Those stand
 // for an exact shape whose shorter side is 2.
 pub proof fn no_grid_holds_more(stage: Stage, columns: Side, rows: Side) {
@@ -247,6 +341,12 @@ pub proof fn no_larger_tile_fits(
   )
   prove width <= stage.tile_width(used_columns, used_rows)
   prove height <= stage.tile_height(used_columns, used_rows)
+  order_scales(width, stage.tile_width(used_columns, used_rows), height)
+  order_scales(
+    height,
+    stage.tile_height(used_columns, used_rows),
+    stage.tile_width(used_columns, used_rows),
+  )
   prove width * height <= stage.tile_pixels(count, used_columns)
 }
 
