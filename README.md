@@ -114,6 +114,10 @@ These hold for every size of picture and frame, and every order of calls. Start 
   reaches across or down the space inside the border, is centered there and in its frame, and only
   rounding stretches it. A camera fills that space whenever half of its frame is enough, and is
   otherwise shown whole.
+- A border is the same on all sides. It's as wide as the style says, unless that's more than a
+  quarter of the tile's shorter side, and then it's thinned no further than it has to be.
+- The badge is a square in the bottom left corner, inside the border. Its side is at most 64 pixels,
+  and half of that space's shorter side unless that's under 2. It's at least 16 if that allows.
 
 **The callers**
 - While a caller stays, no call replaces their frame with one that isn't newer, or drops it. A newer
@@ -126,9 +130,9 @@ These hold for every size of picture and frame, and every order of calls. Start 
 ### Where the proofs stop
 - They take it as given that memory doesn't run out, that std keeps its claims, and that a parallel
   loop and vector code give a plain loop's result.
-- The claims on the picture ask the package's own code how wide a border is, where the badge goes,
-  and what its artwork is. The badge is proved to be inside the border, but its exact place is only
-  tested.
+- The claims on the picture ask the package's own code where the tiles, frames and badges go. That
+  code is held to the claims on the layout, which leave some room for rounding. They also ask it for
+  the badge's artwork, which is only tested.
 - "All of a screen" is about what's scaled. The badge can cover a corner of it, and beyond about 200
   times a thin line can round away.
 
@@ -140,8 +144,7 @@ the call panics.
 ## What's only tested
 Generated calls are compared with tests/model.stet, which lays out, scales and redraws every picture
 by itself. It shares only the badge's artwork with the real code, and a sketch pins that.
-- Which way sizes and margins are rounded, how a border is thinned, and the badge's size, place and
-  look.
+- Which way sizes and margins are rounded, and the badge's exact size and its look.
 - That the formula for the weights, which the claims are written in, agrees with a slow, plain
   scaler's count of what an output covers.
 - That the built package agrees with the model on real threads and vector instructions, even while

@@ -15,6 +15,12 @@ pub fn area_in(window: Rect) -> Rect {
   claim result.is_even() and window.contains(result)
   claim result.width == result.height and result.width >= 2
 
+  // It hides little of anyone, is large enough to read if there's room, and keeps to its corner.
+  claim result.width <= 64 and 2 * result.width <= max(4, min(window.width, window.height))
+  claim result.width >= 16 or min(window.width, window.height) < 32
+  claim 4 * (result.x - window.x) <= result.width
+    and 4 * (window.bottom() - result.bottom()) <= result.width
+
   shorter = min(window.width, window.height)
   side = max(2, min((shorter / 6).clamp(16, 64), shorter / 2) / 2 * 2)
   margin = side / 8 * 2

@@ -34,7 +34,11 @@ pub data Style {
 fn Style.window(self, width: EvenSide, height: EvenSide) -> Rect {
   claim result.is_even() and Rect { x: 0, y: 0, width, height }.contains(result)
   claim 2 * result.width >= width and 2 * result.height >= height
-  claim result.right() + result.x == width
+  claim result.right() + result.x == width and result.bottom() + result.y == height
+
+  // The border is as wide as it was asked to be, or else as near to a quarter as it can be.
+  claim result.x == result.y and result.x <= @border_width
+  claim result.x == @border_width or 4 * (result.x + 2) > min(width, height)
 
   border = min(@border_width, min(width, height) / 8 * 2)
   Rect { x: border, y: border, width: width - 2 * border, height: height - 2 * border }
