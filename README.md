@@ -97,6 +97,8 @@ These hold for every size of picture and frame, and every order of calls. Start 
   the same samples there, whatever anyone else has sent and whatever was in the scratch space.
 - A scaled sample is exactly a weighted mean down the frame and then across it, each rounded to the
   nearest level. An output's weights add up to 256, and a frame of one color keeps that color.
+- No row or column is skipped, unless a frame is shrunk more than 128 times. Each has some weight in
+  the brightness of the pixels that it falls in.
 - The changed blocks are exactly those that differ from the last picture, once each and in reading
   order. The first picture lists them all.
 - The tiles that are repainted are exactly those that are new, have moved, or have a newer frame or
@@ -133,8 +135,8 @@ These hold for every size of picture and frame, and every order of calls. Start 
 - The claims on the picture ask the package's own code where the tiles, frames and badges go. That
   code is held to the claims on the layout, which leave some room for rounding. They also ask it for
   the badge's artwork, which is only tested.
-- "All of a screen" is about what's scaled. The badge can cover a corner of it, and beyond about 200
-  times a thin line can round away.
+- "All of a screen" is about what's scaled. The badge can cover a corner of it, and a line that's
+  thin and faint can round away.
 
 ## What's checked as it runs
 The numbers that you choose have to fit their types, as in `Gallery(…)`, `Shape`, `Style` and

@@ -40,6 +40,29 @@ pub proof fn weights_grow(axis: Axis, output: Int, earlier: Int, later: Int) {
   claim 0 <= axis.weight_before(output, earlier) <= axis.weight_before(output, later) <= 256
 }
 
+// No row or column of pixels is skipped, until they're shrunk more than 128 times. Each has a say
+// in the brightness of the output that its middle falls in.
+pub proof fn no_line_is_skipped(axis: Axis, line: Int) {
+  require axis.step == 1, 0 <= line < axis.length <= 128 * axis.outputs
+
+  spec output = (2 * line + 1) * axis.outputs / (2 * axis.length)
+  claim 0 <= output < axis.outputs and axis.weight(output, axis.start + line) >= 1
+
+  (low, high) = (axis.low(output), axis.high(output))
+  left = (axis.start + line) * (2 * axis.outputs)
+  prove low <= left + axis.outputs < high
+  before = max(left, low) - low
+  after = min(left + 2 * axis.outputs, high) - low
+  prove 256 * (after - before) >= high - low
+  quotient_grows(before * 256 + (high - low) / 2, after * 256 + (high - low) / 2, high - low)
+}
+
+proof fn quotient_grows(smaller: Int, larger: Int, divisor: Int) {
+  require smaller >= 0, divisor >= 1, smaller + divisor <= larger
+
+  claim smaller / divisor < larger / divisor
+}
+
 proof fn weights_add_up(axis: Axis, output: Int, start: Int, weights: [u16]) {
   require axis.has_weights(output, start, weights)
 
