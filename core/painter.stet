@@ -316,6 +316,7 @@ fn Painter.paint_tile(self, job: Job, edit draft: Draft, edit pen: Pen, edit sam
 
   var top = max(area.y, pen.area.y)
   while top < min(area.bottom(), pen.area.bottom()) {
+    decreases area.bottom() - top
     invariant draft.follows(old draft) and pen.follows(old pen) and pen.has_noted(samples)
     invariant top >= max(area.y, pen.area.y)
     invariant every y in pen.area.y..pen.area.bottom() {
