@@ -45,7 +45,7 @@ fn main() {
 | `set_muted(id, is_muted)` | Shows or hides the badge. |
 | `compose()` | Updates the picture. Returns the 16 by 16 blocks that differ from the last picture, and the callers that were repainted. |
 | `picture()` | Lends the picture that `compose` made, without copying it. |
-| `tiles()` | Says where each caller goes, as for labels or taps. |
+| `tiles()` | Says where each caller goes in the next picture, as for labels or taps. After a `join` or a `leave`, that differs from `picture()` until you call `compose`. |
 | `has(id)`, `is_muted(id)`, `frame_of(id)`, `size()`, `capacity()` | Read the call's state. |
 | `Picture(width, height, luma, blue, red, luma_stride, color_stride)` | Makes a picture of up to 65,536 pixels a side, odd or even. The strides are optional. It fails with `BadPlane` if a side is out of range or a plane's size is wrong, so a decoder's numbers need no check first. |
 
@@ -84,6 +84,9 @@ pictures.
 
 A service with many calls does best to run them on its own threads. With the eight in a parallel
 loop, the whole run takes 2.5 s, and peaks at about 250 MB.
+
+Each `leave` and `compose` visits every caller, so emptying a call one by one takes 4 ms for 1,000
+callers, and 6 s for 40,000. To end a call, just drop its Gallery.
 
 ## What's proved
 These hold for every size of picture and frame, and every order of calls. Start at the claims on

@@ -107,7 +107,7 @@ pub fn Gallery.new(
 // How many callers there are.
 pub fn Gallery.size(self) -> Size { @callers.size }
 
-// How many callers the picture has room for, if each has only 2 by 2 pixels.
+// How many callers the picture has room for, if a tile's shorter side is only 2 pixels.
 pub fn Gallery.capacity(self) -> Size {
   // `grid.no_grid_holds_more` is about this number.
   claim result == @stage.capacity()
