@@ -134,6 +134,7 @@ proof fn other_side_fits(
   claim other_side <= other_room / other_repeats
   claim other_side <= room * other_share / share / repeats
 
+  // An importer has no saved proofs, so each division and product has a step of its own.
   division_undoes(side, repeats, room)
   division_undoes(side, other_repeats, other_room * share / other_share)
   division_undoes(side * other_repeats, other_share, other_room * share)

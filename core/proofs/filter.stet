@@ -50,9 +50,10 @@ pub proof fn no_line_is_skipped(axis: Axis, line: Int) {
 
   (low, high) = (axis.low(output), axis.high(output))
   left = (axis.start + line) * (2 * axis.outputs)
-  prove low <= left + axis.outputs < high
   before = max(left, low) - low
   after = min(left + 2 * axis.outputs, high) - low
+
+  // At least half of the line is in the footprint, and that's at least a 256th of the footprint.
   prove 256 * (after - before) >= high - low
   quotient_grows(before * 256 + (high - low) / 2, after * 256 + (high - low) / 2, high - low)
 }
