@@ -50,6 +50,24 @@ spec fn Stage.rank(self, count: Size, columns: Int) -> (Int, Int, Int) {
   (-@tile_pixels(count, columns), count.ceil_div(columns), columns)
 }
 
+fn Stage.best_columns(self, count: Size) -> Size {
+  require count >= 1
+
+  claim 1 <= result <= count
+  claim every columns in 1..=count { @rank(count, result) <= @rank(count, columns) }
+
+  var best = 1
+  for columns in 1..count + 1 {
+    invariant 1 <= best <= min(columns, count)
+    invariant every tried in 1..columns { @rank(count, best) <= @rank(count, tried) }
+
+    gain = @tile_pixels(count, columns) - @tile_pixels(count, best)
+    if gain > 0 or (gain == 0 and count.ceil_div(columns) < count.ceil_div(best)) { best = columns }
+  }
+
+  best
+}
+
 pub type Grid {
   pub readonly stage: Stage,
   pub readonly count: Size,
@@ -72,28 +90,10 @@ pub fn choose(stage: Stage, count: Size) -> Grid {
     stage.tile_pixels(count, columns) <= result.tile_width * result.tile_height
   }
 
-  claim result.tile_width * result.tile_height == stage.tile_pixels(count, result.columns)
-  claim every columns in 1..=count {
-    stage.rank(count, result.columns) <= stage.rank(count, columns)
-  }
-
-  // Only rounding to even numbers keeps a tile from having exactly the stage's shape.
-  claim result.tile_width * stage.shape.height < (result.tile_height + 2) * stage.shape.width
-  claim result.tile_height * stage.shape.width < (result.tile_width + 2) * stage.shape.height
-
-  var best = 1
-  for columns in 1..count + 1 {
-    invariant 1 <= best <= min(columns, count)
-    invariant every tried in 1..columns { stage.rank(count, best) <= stage.rank(count, tried) }
-
-    gain = stage.tile_pixels(count, columns) - stage.tile_pixels(count, best)
-    if gain > 0 or (gain == 0 and count.ceil_div(columns) < count.ceil_div(best)) { best = columns }
-  }
-
+  best = stage.best_columns(count)
   proof widest_grid_fits(stage, count)
   rows = count.ceil_div(best)
   prove stage.tile_width(best, rows) > 0 and stage.tile_height(best, rows) > 0
-  proof tile_has_shape(stage, best, rows)
   Grid {
     stage,
     count,
@@ -104,13 +104,26 @@ pub fn choose(stage: Stage, count: Size) -> Grid {
   }
 }
 
-proof fn tile_has_shape(stage: Stage, columns: Int, rows: Int) {
-  require columns >= 1, rows >= 1
+// This and the next are lemmas, since as claims of `choose` they'd slow every proof that uses it.
+pub proof fn ties_go_to_fewest_rows(stage: Stage, count: Size, columns: Int) {
+  require 1 <= columns <= count <= stage.capacity()
 
-  spec (width, height) = (stage.tile_width(columns, rows), stage.tile_height(columns, rows))
+  spec chosen = choose(stage, count)
+  claim if stage.tile_pixels(count, columns) == chosen.tile_width * chosen.tile_height {
+    (chosen.rows, chosen.columns) <= (count.ceil_div(columns), columns)
+  }
+}
+
+// Only rounding to even numbers keeps a tile from having exactly the stage's shape.
+pub proof fn tiles_have_shape(stage: Stage, count: Size) {
+  require 1 <= count <= stage.capacity()
+
+  spec chosen = choose(stage, count)
+  spec (width, height) = (chosen.tile_width, chosen.tile_height)
   spec (across, down) = (stage.shape.width, stage.shape.height)
   claim width * down < (height + 2) * across and height * across < (width + 2) * down
 
+  (columns, rows) = (chosen.columns, chosen.rows)
   other_side_fits(width, columns, stage.width, rows, stage.height, across, down)
   other_side_fits(height, rows, stage.height, columns, stage.width, down, across)
   division_undoes(height + 2, across, width * down)
