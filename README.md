@@ -7,7 +7,7 @@ two half-resolution color planes. It paints a large update on all idle cores, wi
 as on one, and uses no files, network or clock.
 
 Add it to your program with `stet add PATH/TO/THIS/FOLDER video/gallery`. Your first `stet prove`
-then takes about half a minute longer, since it proves again that the package can't panic.
+then takes up to about a minute longer, since it proves again that the package can't panic.
 
 ```stet
 import video/gallery { Color, Frame, Gallery, Picture }
@@ -101,7 +101,7 @@ These hold for every size of picture and frame, and every order of calls. Start 
 - A scaled sample is exactly a weighted mean down the frame and then across it, each rounded to the
   nearest level. An output's weights add up to 256, and a frame of one color keeps that color.
 - No row or column is skipped, unless a frame is shrunk more than 128 times. Each has some weight in
-  the brightness of the pixels that it falls in.
+  the brightness of the row or column that its middle falls in.
 - The changed blocks are exactly those that differ from the last picture, once each and in reading
   order. The first picture lists them all.
 - The tiles that are repainted are exactly those that are new, have moved, or have a newer frame or
@@ -121,8 +121,8 @@ These hold for every size of picture and frame, and every order of calls. Start 
   otherwise shown whole.
 - A border is the same on all sides. It's as wide as the style says, unless that's more than a
   quarter of the tile's shorter side, and then it's thinned no further than it has to be.
-- The badge is a square in the bottom left corner, inside the border. Its side is at most 64 pixels,
-  and half of that space's shorter side unless that's under 2. It's at least 16 if that allows.
+- The badge is a square in the bottom left corner, inside the border. Its side is from 16 to 64
+  pixels, but no more than half of that space's shorter side, down to a least of 2.
 
 **The callers**
 - While a caller stays, no call replaces their frame with one that isn't newer, or drops it. A newer
