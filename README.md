@@ -52,6 +52,15 @@ fn main() {
 `join`, `leave`, `submit` and `set_muted` fail with a `Refusal` for an unknown caller, a second join
 or a full picture. [NOTES.md](NOTES.md) has the finer rules.
 
+## What a service has to do
+A frame is newer if its timestamp is larger, and whoever rejoins starts afresh. So:
+- **Unwrap timestamps** that wrap, as RTP's do. Otherwise every frame after the wrap is stale.
+- **Keep one clock for each id.** If a camera and a screen share an id but not a clock, the one
+  that's behind is always stale. A timestamp far in the future freezes its caller until they rejoin.
+- **Use a new id on rejoining,** if old frames may still arrive. Under the old id, they'd be shown.
+
+The mute badge lies over a corner of any tile, so **leave a screen's id unmuted** to keep it clear.
+
 ## Demo
 This plays a made-up call in which people join, mute, stall, share a screen and leave. It saves a
 video of 47 MB, which mpv, VLC or ffplay can open.
