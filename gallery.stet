@@ -14,8 +14,8 @@ import ./core/canvas { Block, Canvas, block_of, is_in_reading_order, notes_add_u
 import ./core/geometry
 import ./core/grid { Stage }
 import ./core/painter {
-  Job, Layout, Painter, Plan, Scene, are_in_order, is_tile, placement_in, surround_is_same,
-  tile_sample,
+  Job, Layout, Painter, Plan, Scene, are_alike, are_in_order, are_painted, is_tile, placement_in,
+  surround_is_same, tile_sample,
 }
 import ./core/picture
 import ./core/placement { Placement }

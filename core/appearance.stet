@@ -108,18 +108,32 @@ pub spec fn Job.is_sound(self, style: Style) -> Bool {
     }
 }
 
-// Whether tiles are all the same size, apart, in reading order, and fit a picture of this width.
+// Whether tiles are apart, in reading order, and fit a picture of this width.
 pub spec fn are_in_order(jobs: [Job], style: Style, width: Int) -> Bool {
-  (every job in jobs {
-    job.is_sound(style)
-      and job.tile.right() <= width
-      and job.tile.width == jobs[0].tile.width
-      and job.tile.height == jobs[0].tile.height
-  })
+  (every job in jobs { job.is_sound(style) and job.tile.right() <= width })
     and every later in 0..jobs.size {
       every earlier in 0..later {
         jobs[earlier].tile.y <= jobs[later].tile.y
           and not jobs[earlier].tile.overlaps(jobs[later].tile)
+      }
+    }
+}
+
+// Whether the tiles from `start` on are all the same size.
+pub spec fn are_alike(jobs: [Job], start: Size) -> Bool {
+  every at in start..jobs.size { jobs[at].tile.size() == jobs[start].tile.size() }
+}
+
+// Whether the jobs have been painted over a picture, and nothing else has.
+pub spec fn are_painted(jobs: [Job], style: Style, before: Picture, after: Picture) -> Bool {
+  (every job in jobs {
+    every spot: Spot {
+      if job.covers(spot) { after.at(spot) == job.sample(style, spot) }
+    }
+  })
+    and every spot: Spot {
+      if after.has(spot) and every job in jobs { not job.covers(spot) } {
+        after.at(spot) == before.at(spot)
       }
     }
 }

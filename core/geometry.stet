@@ -15,6 +15,7 @@ pub data Rect { x: Coordinate, y: Coordinate, width: Coordinate, height: Coordin
 pub fn Rect.right(self) -> Int { @x + @width }
 pub fn Rect.bottom(self) -> Int { @y + @height }
 pub fn Rect.has_row(self, y: Int) -> Bool { @y <= y < @bottom() }
+internal fn Rect.size(self) -> (Int, Int) { (@width, @height) }
 
 pub spec fn Rect.has(self, x: Int, y: Int) -> Bool {
   @x <= x < @x + @width and @y <= y < @y + @height

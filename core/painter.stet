@@ -89,9 +89,12 @@ pub data Layout { area: Rect, placement: Placement?, is_muted: Bool }
 
 pub data Job { tile: Rect, scene: Scene?, is_muted: Bool }
 
-pub type Painter { pub readonly style: Style, badge: Badge }
+// A badge is slow to draw, and a picture may have tiles of two sizes, so the last two are kept.
+pub type Painter { pub readonly style: Style, badge: Badge, spare_badge: Badge }
 
-pub fn Painter.new(style: Style) -> Painter { Painter { style, badge: Badge(2) } }
+pub fn Painter.new(style: Style) -> Painter {
+  Painter { style, badge: Badge(2), spare_badge: Badge(2) }
+}
 
 // Where a frame goes in a tile, measured from the tile's corner.
 pub fn placement_in(tile: Rect, frame: Frame, style: Style) -> Placement {
@@ -114,23 +117,29 @@ pub fn placement_in(tile: Rect, frame: Frame, style: Style) -> Placement {
   place(frame.content, frame.picture.width(), frame.picture.height(), window)
 }
 
-// Paints tiles that are all the same size, and in reading order.
+// Paints tiles that are in reading order. All but the first have to be the same size.
 pub fn Painter.paint(edit self, edit canvas: Canvas, jobs: [Job]) {
-  proved require are_in_order(jobs, @style, canvas.picture.width())
+  proved require are_in_order(jobs, @style, canvas.picture.width()), are_alike(jobs, 1)
   proved require every job in jobs { job.tile.bottom() <= canvas.picture.height() }
 
   claim @style == old @style and canvas.has_noted_since(old canvas)
-  claim every job in jobs {
-    every spot: Spot {
-      if job.covers(spot) { canvas.picture.at(spot) == job.sample(@style, spot) }
-    }
-  }
+  claim are_painted(jobs, @style, (old canvas).picture, canvas.picture)
 
-  claim every spot: Spot {
-    if canvas.picture.has(spot) and every job in jobs { not job.covers(spot) } {
-      canvas.picture.at(spot) == (old canvas).picture.at(spot)
-    }
+  if jobs.size >= 2 and jobs[0].tile.size() != jobs[1].tile.size() {
+    @paint_alike(edit canvas, jobs[..1])
+    @paint_alike(edit canvas, jobs[1..])
+  } else {
+    @paint_alike(edit canvas, jobs)
   }
+}
+
+// Paints tiles that are all the same size, and in reading order.
+fn Painter.paint_alike(edit self, edit canvas: Canvas, jobs: [Job]) {
+  proved require are_in_order(jobs, @style, canvas.picture.width()), are_alike(jobs, 0)
+  proved require every job in jobs { job.tile.bottom() <= canvas.picture.height() }
+
+  claim @style == old @style and canvas.has_noted_since(old canvas)
+  claim are_painted(jobs, @style, (old canvas).picture, canvas.picture)
 
   if jobs.is_empty() { return }
 
@@ -138,7 +147,8 @@ pub fn Painter.paint(edit self, edit canvas: Canvas, jobs: [Job]) {
   window = @style.window(first.width, first.height)
   badge_area = badge.area_in(window)
   if @badge.side != badge_area.width and jobs.any(job => job.is_muted) {
-    @badge = Badge(badge_area.width)
+    swap(edit @badge, edit @spare_badge)
+    if @badge.side != badge_area.width { @badge = Badge(badge_area.width) }
   }
 
   prove every spot: Spot {
@@ -173,7 +183,7 @@ type Tiles { painter: read Painter, jobs: [Job], window: Rect, badge_area: Rect 
 
 Tiles is Brush {
   spec fn fits(self, width: Int) -> Bool {
-    are_in_order(@jobs, @painter.style, width) and every job in @jobs {
+    are_in_order(@jobs, @painter.style, width) and are_alike(@jobs, 0) and every job in @jobs {
       @window == @painter.style.window(job.tile.width, job.tile.height)
         and @badge_area == badge.area_in(@window)
         and (not job.is_muted or @painter.badge.side == @badge_area.width)

@@ -19,8 +19,12 @@ fn sketch(frames: [Frame?]) -> List<Text> {
     }
   }
 
-  List.filled_by(6, row => {
-    List.filled_by(10, column => letter(canvas.picture, 2 * column, 2 * row)).join("")
+  letters(canvas.picture)
+}
+
+fn letters(picture: Picture) -> List<Text> {
+  List.filled_by(picture.height() / 2, row => {
+    List.filled_by(picture.width() / 2, column => letter(picture, 2 * column, 2 * row)).join("")
   })
 }
 
@@ -71,4 +75,33 @@ test "a border never crowds out the frame" {
   thick = Style { border_width: 100 }
   expect thick.window(40, 16) == Rect { x: 4, y: 4, width: 32, height: 8 }
   expect thick.window(2, 2) == Rect { x: 0, y: 0, width: 2, height: 2 }
+}
+
+fn blank(x: Int, y: Int, width: Int, height: Int, is_muted: Bool = false) -> Job {
+  Job { tile: Rect { x, y, width, height }, scene: none, is_muted }
+}
+
+test "the first tile may be larger than the others" {
+  var canvas = Canvas(24, 16, style.background), painter = Painter(style)
+  painter.paint(edit canvas, [blank(0, 0, 14, 16), blank(16, 0, 8, 8), blank(16, 8, 8, 8)])
+  expect letters(canvas.picture) == [
+    "#######.####",
+    "#-----#.#--#",
+    "#-----#.#--#",
+    "#-----#.####",
+    "#-----#.####",
+    "#-----#.#--#",
+    "#-----#.#--#",
+    "#######.####",
+  ]
+}
+
+test "the badges for both sizes of tile are kept" {
+  var canvas = Canvas(160, 124, style.background), painter = Painter(style)
+  (large, small) = (blank(0, 0, 128, 124, is_muted: true), blank(128, 0, 32, 20, is_muted: true))
+  jobs: List<List<Job>> = [[large, small], [large], [large], [small], [large, small]]
+  for some_jobs in jobs {
+    painter.paint(edit canvas, some_jobs)
+    expect [painter.badge.side, painter.spare_badge.side].sorted() == [8, 20]
+  }
 }

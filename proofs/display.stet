@@ -194,26 +194,12 @@ proof fn jobs_are_in_order(
   require are_laid_out(tiles, stage, callers), are_jobs_for(jobs, changes, callers, tiles)
   require are_changes(changes, looks, style, callers, tiles, tiles.size)
 
-  claim are_in_order(jobs, style, stage.width)
+  claim are_in_order(jobs, style, stage.width) and are_alike(jobs, 1)
   claim every at, job in jobs { job.tile == tiles[changes[at].tile].area }
 
   prove every at, job in jobs {
     job.tile == tiles[changes[at].tile].area and job.is_sound(style)
   }
-}
-
-// Whether the jobs have been painted over a picture, and nothing else has.
-spec fn are_painted(jobs: [Job], style: Style, before: Picture, after: Picture) -> Bool {
-  (every job in jobs {
-    every spot: Spot {
-      if job.covers(spot) { after.at(spot) == job.sample(style, spot) }
-    }
-  })
-    and every spot: Spot {
-      if after.has(spot) and every job in jobs { not job.covers(spot) } {
-        after.at(spot) == before.at(spot)
-      }
-    }
 }
 
 // A tile's sample is right, whether its tile was painted whole, just in its frame or not at all.
