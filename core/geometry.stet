@@ -37,6 +37,13 @@ internal fn Rect.in_samples(self, step: Int) -> Rect {
   }
 }
 
+// Where an area is in the picture, given where it is from the corner of `outer`.
+internal fn Rect.moved_into(self, outer: Rect) -> Rect {
+  require outer.x + @x <= max_side, outer.y + @y <= max_side
+
+  Rect { ..self, x: outer.x + @x, y: outer.y + @y }
+}
+
 pub fn Rect.contains(self, inner: Rect) -> Bool {
   @x <= inner.x and inner.right() <= @right() and @y <= inner.y and inner.bottom() <= @bottom()
 }

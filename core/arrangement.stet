@@ -1,0 +1,70 @@
+// Says where the tiles go, whoever is in them: in the plain grid, or in a spotlight and its strip.
+
+import ./geometry { EvenSide, Rect }
+import ./grid { Grid, Stage }
+
+// With a spotlight, the first of the `count` tiles is the spotlight's, and the rest are the
+// strip's.
+pub data Arrangement { stage: Stage, count: Size, has_spotlight: Bool }
+  where if has_spotlight {
+    1 <= count <= 1 + strip_capacity(stage)
+  } else {
+    count <= stage.capacity()
+  }
+
+// Returns the spotlight's part of the picture, and then the strip's.
+fn split(stage: Stage) -> (Rect, Rect) {
+  whole = stage.area()
+  if has_strip_on_right(stage) {
+    x = stage.width - stage.width / 10 * 2
+    (Rect { ..whole, width: x }, Rect { ..whole, x, width: stage.width - x })
+  } else {
+    y = stage.height - stage.height / 10 * 2
+    (Rect { ..whole, height: y }, Rect { ..whole, y, height: stage.height - y })
+  }
+}
+
+fn has_strip_on_right(stage: Stage) -> Bool {
+  // These are the picture's and the tile shape's proportions, over a common denominator.
+  (picture_ratio, tile_ratio) = (stage.width * stage.shape.height, stage.shape.width * stage.height)
+  picture_ratio > tile_ratio or (picture_ratio == tile_ratio and stage.width >= stage.height)
+}
+
+// A picture of the strip's size. There's none if a fifth is less than 2 pixels.
+fn strip_stage(stage: Stage) -> Stage? {
+  (_, strip) = split(stage)
+  Stage { ..stage, width: try EvenSide.of(strip.width), height: try EvenSide.of(strip.height) }
+}
+
+// The most tiles that the strip has room for.
+pub fn strip_capacity(stage: Stage) -> Size { strip_stage(stage)?.capacity() else 0 }
+
+// The tiles that are all the same size, if there are any.
+fn Arrangement.grid(self) -> Grid? {
+  if @count == Int(@has_spotlight) { return none }
+  if @has_spotlight {
+    grid.choose(try strip_stage(@stage), @count - 1)
+  } else {
+    grid.choose(@stage, @count)
+  }
+}
+
+// The spotlight's tile comes first, if there is one, and the others are in reading order.
+pub fn Arrangement.tiles(self) -> List<Rect> {
+  chosen = @grid() else return if @has_spotlight { [@stage.area()] } else { [] }
+  if not @has_spotlight { return List.filled_by(@count, index => chosen.tile(index)) }
+
+  (spotlight, strip) = split(@stage)
+  List.filled_by(@count, index => {
+    if index == 0 { spotlight } else { chosen.tile(index - 1).moved_into(strip) }
+  })
+}
+
+// Covers everything that the tiles don't. Some of the rectangles may be empty.
+pub fn Arrangement.gaps(self) -> List<Rect> {
+  chosen = @grid() else return if @has_spotlight { [] } else { [@stage.area()] }
+  if not @has_spotlight { return chosen.gaps() }
+
+  (_, strip) = split(@stage)
+  chosen.gaps().map(gap => gap.moved_into(strip))
+}
