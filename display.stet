@@ -16,8 +16,8 @@ type Display {
   plans: Map<Placement, Plan>,
   canvas: Canvas,
   painter: Painter,
-  // How many tiles the background was last painted around.
-  painted_count: Size,
+  // The tiles that the background was last painted around.
+  painted: Arrangement,
 }
 
 // Whether no picture has been composed yet.
@@ -26,22 +26,25 @@ spec fn Display.is_unseen(self) -> Bool { @canvas.is_flagged(Block { column: 0, 
 fn Display.new(stage: Stage, style: Style) -> Display {
   claim result.painter.style == style and result.is_unseen() and result.looks.is_empty()
   claim result.canvas.area() == stage.area() and result.plans.is_empty()
-  claim has_background(result.canvas.picture, stage, result.painted_count, style.background)
+  claim result.painted.stage == stage
+  claim has_background(result.canvas.picture, result.painted, style.background)
   claim every block: Block {
     if block.is_in(result.canvas.picture) { result.canvas.is_flagged(block) }
   }
 
   canvas = Canvas(stage.width, stage.height, style.background)
-  Display { looks: Map(), plans: Map(), canvas, painter: Painter(style), painted_count: 0 }
+  painted = Arrangement { stage, count: 0, has_spotlight: false }
+  Display { looks: Map(), plans: Map(), canvas, painter: Painter(style), painted }
 }
 
 fn Display.update(
   edit self,
-  stage: Stage,
+  arrangement: Arrangement,
   callers: Map<CallerId, Caller>,
   tiles: [Tile],
 ) -> Update {
-  proved require @is_sound(stage, callers), are_tiles_of(tiles, stage, callers)
+  spec stage = arrangement.stage
+  proved require @is_sound(stage, callers), are_tiles_of(tiles, arrangement, callers)
 
   spec style = (old self).painter.style
   claim @is_sound(stage, callers) and @painter.style == style
@@ -63,11 +66,11 @@ fn Display.update(
       .map(tile => tile.caller)
   claim every tile in tiles { @looks.get(tile.caller) == look_of(style, callers, tile) }
 
-  proof tiles_are_laid_out(tiles, stage, callers)
-  has_new_grid = @painted_count != tiles.size
-  if has_new_grid {
-    paint_background(edit @canvas, stage, tiles.size, @painter.style.background)
-    @painted_count = tiles.size
+  proof tiles_are_laid_out(tiles, arrangement, callers)
+  is_rearranged = @painted != arrangement
+  if is_rearranged {
+    paint_background(edit @canvas, arrangement, @painter.style.background)
+    @painted = arrangement
   }
 
   spec filled = @canvas
@@ -76,7 +79,7 @@ fn Display.update(
     any tile in tiles { tile.caller == id and look == look_of(style, callers, tile) }
   }
 
-  if has_new_grid or changes.any(change => not change.has_same_layout) {
+  if is_rearranged or changes.any(change => not change.has_same_layout) {
     update_plans(edit @plans, @looks)
   } else {
     prove every tile in tiles {
@@ -86,7 +89,7 @@ fn Display.update(
 
   prove are_plans_for(@plans, @looks)
   jobs = jobs_for(changes, callers, tiles, @plans)
-  proof jobs_are_in_order(jobs, changes, old @looks, style, stage, callers, tiles)
+  proof jobs_are_in_order(jobs, changes, old @looks, style, arrangement, callers, tiles)
   @painter.paint(edit @canvas, jobs)
   prove are_painted(jobs, style, filled.picture, @canvas.picture)
   prove every at, tile in tiles {
@@ -96,14 +99,14 @@ fn Display.update(
       }
     }
   } by {
-    prove is_tiled(stage, tiles.size, spot) and @canvas.picture.has(spot)
+    prove is_tiled(arrangement, spot) and @canvas.picture.has(spot)
     sample_is_right(
       old self,
       filled.picture,
       @canvas.picture,
       jobs,
       changes,
-      stage,
+      arrangement,
       callers,
       tiles,
       at,
@@ -112,7 +115,7 @@ fn Display.update(
   }
 
   prove every spot: Spot {
-    if filled.picture.has(spot) and not is_tiled(stage, tiles.size, spot) {
+    if filled.picture.has(spot) and not is_tiled(arrangement, spot) {
       @canvas.picture.at(spot) == filled.picture.at(spot)
     }
   } by {
@@ -134,20 +137,20 @@ fn Display.update(
   Update { changed_blocks: @canvas.take_changed_blocks(), repainted }
 }
 
-// Paints all that's around `count` tiles.
-fn paint_background(edit canvas: Canvas, stage: Stage, count: Size, color: Color) {
-  proved require count <= stage.capacity(), canvas.area() == stage.area()
+// Paints all that's around the tiles.
+fn paint_background(edit canvas: Canvas, arrangement: Arrangement, color: Color) {
+  proved require canvas.area() == arrangement.stage.area()
 
-  claim canvas.has_noted_since(old canvas) and has_background(canvas.picture, stage, count, color)
+  claim canvas.has_noted_since(old canvas) and has_background(canvas.picture, arrangement, color)
   claim every spot: Spot {
-    if canvas.picture.has(spot) and is_tiled(stage, count, spot) {
+    if canvas.picture.has(spot) and is_tiled(arrangement, spot) {
       canvas.picture.at(spot) == (old canvas).picture.at(spot)
     }
   }
 
-  gaps = if count == 0 { [stage.area()] } else { grid.choose(stage, count).gaps() }
+  gaps = arrangement.gaps()
   prove every spot: Spot {
-    if canvas.picture.has(spot) and not is_tiled(stage, count, spot) {
+    if canvas.picture.has(spot) and not is_tiled(arrangement, spot) {
       any gap in gaps { spot.is_in(gap) }
     }
   }

@@ -10,6 +10,7 @@ part display, promises, proofs/display
 // One panic would end every call that a service holds.
 must not panic
 
+import ./core/arrangement { Arrangement, tiles_never_overlap }
 import ./core/canvas { Block, Canvas, block_of, is_in_reading_order, notes_add_up }
 import ./core/geometry
 import ./core/grid { Stage }
@@ -198,10 +199,12 @@ pub fn Gallery.tiles(self) -> List<Tile> {
     tile.caller == @order()[index] and tile.area == grid.choose(@stage, @size()).tile(index)
   }
 
-  if @size() == 0 { return [] }
-  chosen = grid.choose(@stage, @size())
-  ids = @callers.keys()
-  List.filled_by(ids.size, index => Tile { caller: ids[index], area: chosen.tile(index) })
+  (ids, areas) = (@callers.keys(), @arrangement().tiles())
+  List.filled_by(ids.size, index => Tile { caller: ids[index], area: areas[index] })
+}
+
+fn Gallery.arrangement(self) -> Arrangement {
+  Arrangement { stage: @stage, count: @size(), has_spotlight: false }
 }
 
 // Brings the picture up to date, and says what has changed since the last call.
@@ -231,7 +234,7 @@ pub fn Gallery.compose(edit self) -> Update {
     @last_look(tile.caller) == look_of(@style(), @callers, tile)
   }
 
-  @display.update(@stage, @callers, @tiles())
+  @display.update(@arrangement(), @callers, @tiles())
 }
 
 // The picture as `compose` last left it. It's lent, and not copied, and its rows aren't padded.

@@ -50,7 +50,23 @@ fn Arrangement.grid(self) -> Grid? {
 }
 
 // The spotlight's tile comes first, if there is one, and the others are in reading order.
+pub spec fn Arrangement.tile(self, index: Int) -> Rect {
+  require 0 <= index < @count
+
+  chosen = @grid() else return @stage.area()
+  (spotlight, strip) = split(@stage)
+  if not @has_spotlight { return chosen.tile(index) }
+  if index == 0 { spotlight } else { chosen.tile(index - 1).moved_into(strip) }
+}
+
+// Whether a pixel is in one of the tiles.
+pub spec fn Arrangement.covers(self, x: Int, y: Int) -> Bool {
+  any index in 0..@count { @tile(index).has(x, y) }
+}
+
 pub fn Arrangement.tiles(self) -> List<Rect> {
+  claim result.size == @count and every index, tile in result { tile == @tile(index) }
+
   chosen = @grid() else return if @has_spotlight { [@stage.area()] } else { [] }
   if not @has_spotlight { return List.filled_by(@count, index => chosen.tile(index)) }
 
@@ -62,9 +78,32 @@ pub fn Arrangement.tiles(self) -> List<Rect> {
 
 // Covers everything that the tiles don't. Some of the rectangles may be empty.
 pub fn Arrangement.gaps(self) -> List<Rect> {
+  claim every gap in result { gap.is_even() and @stage.area().contains(gap) }
+  claim every gap in result {
+    every index in 0..@count { not gap.overlaps(@tile(index)) }
+  }
+
+  claim every y in 0..@stage.height {
+    every x in 0..@stage.width {
+      @covers(x, y) or any gap in result { gap.has(x, y) }
+    }
+  }
+
   chosen = @grid() else return if @has_spotlight { [] } else { [@stage.area()] }
   if not @has_spotlight { return chosen.gaps() }
 
   (_, strip) = split(@stage)
   chosen.gaps().map(gap => gap.moved_into(strip))
+}
+
+pub proof fn tiles_never_overlap(arrangement: Arrangement, first: Int, second: Int) {
+  require 0 <= first < second < arrangement.count
+
+  claim not arrangement.tile(first).overlaps(arrangement.tile(second))
+  claim arrangement.tile(first).y <= arrangement.tile(second).y
+
+  skipped = Int(arrangement.has_spotlight)
+  if arrangement.grid() is some(chosen) and first >= skipped {
+    grid.tiles_never_overlap(chosen, first - skipped, second - skipped)
+  }
 }

@@ -5,7 +5,8 @@ part of gallery
 // What's true of a display between any two calls.
 spec fn Display.is_sound(self, stage: Stage, callers: Map<CallerId, Caller>) -> Bool {
   @canvas.area() == stage.area()
-    and has_background(@canvas.picture, stage, @painted_count, @painter.style.background)
+    and @painted.stage == stage
+    and has_background(@canvas.picture, @painted, @painter.style.background)
     and are_plans_for(@plans, @looks)
     and (every id, look in @looks {
       callers.get(id) is some(caller)
@@ -16,17 +17,16 @@ spec fn Display.is_sound(self, stage: Stage, callers: Map<CallerId, Caller>) -> 
     }
 }
 
-// Whether a sample is in one of the tiles of a call of `count`.
-spec fn is_tiled(stage: Stage, count: Size, spot: Spot) -> Bool {
+// Whether a sample is in one of the tiles.
+spec fn is_tiled(arrangement: Arrangement, spot: Spot) -> Bool {
   opaque
 
-  1 <= count <= stage.capacity()
-    and grid.choose(stage, count).covers(spot.x * spot.channel.step, spot.y * spot.channel.step)
+  arrangement.covers(spot.x * spot.channel.step, spot.y * spot.channel.step)
 }
 
-spec fn has_background(canvas: Picture, stage: Stage, count: Size, color: Color) -> Bool {
+spec fn has_background(canvas: Picture, arrangement: Arrangement, color: Color) -> Bool {
   every spot: Spot {
-    if canvas.has(spot) and not is_tiled(stage, count, spot) {
+    if canvas.has(spot) and not is_tiled(arrangement, spot) {
       canvas.at(spot) == color.sample(spot.channel)
     }
   }
@@ -71,23 +71,29 @@ proof fn newer_frame_keeps_look(
   claim still_shows(canvas, style, look, frame)
 }
 
-// Whether the tiles are those of the chosen grid, with one for each caller.
-spec fn are_tiles_of(tiles: [Tile], stage: Stage, callers: Map<CallerId, Caller>) -> Bool {
-  tiles.size == callers.size and callers.size <= stage.capacity() and every index, tile in tiles {
-    tile.caller == callers.keys()[index]
-      and tile.area == grid.choose(stage, callers.size).tile(index)
+// Whether the tiles are those of the arrangement, with one for each caller.
+spec fn are_tiles_of(
+  tiles: [Tile],
+  arrangement: Arrangement,
+  callers: Map<CallerId, Caller>,
+) -> Bool {
+  tiles.size == callers.size and tiles.size == arrangement.count and every index, tile in tiles {
+    tile.caller == callers.keys()[index] and tile.area == arrangement.tile(index)
   }
 }
 
 // All that the rest of the proof needs to know about those.
-spec fn are_laid_out(tiles: [Tile], stage: Stage, callers: Map<CallerId, Caller>) -> Bool {
+spec fn are_laid_out(
+  tiles: [Tile],
+  arrangement: Arrangement,
+  callers: Map<CallerId, Caller>,
+) -> Bool {
   (every tile in tiles {
-    callers.has(tile.caller)
-      and is_tile(tile.area)
-      and stage.area().contains(tile.area)
-      and tile.area.width == tiles[0].area.width
-      and tile.area.height == tiles[0].area.height
+    callers.has(tile.caller) and is_tile(tile.area) and arrangement.stage.area().contains(tile.area)
   })
+    and (every at in 1..tiles.size {
+      tiles[at].area.width == tiles[1].area.width and tiles[at].area.height == tiles[1].area.height
+    })
     and (every later in 0..tiles.size {
       every earlier in 0..later {
         tiles[earlier].caller != tiles[later].caller
@@ -99,14 +105,18 @@ spec fn are_laid_out(tiles: [Tile], stage: Stage, callers: Map<CallerId, Caller>
       any tile in tiles { tile.caller == id }
     })
     and every spot: Spot {
-      is_tiled(stage, tiles.size, spot) == any tile in tiles { spot.is_in(tile.area) }
+      is_tiled(arrangement, spot) == any tile in tiles { spot.is_in(tile.area) }
     }
 }
 
-proof fn tiles_are_laid_out(tiles: [Tile], stage: Stage, callers: Map<CallerId, Caller>) {
-  require are_tiles_of(tiles, stage, callers)
+proof fn tiles_are_laid_out(
+  tiles: [Tile],
+  arrangement: Arrangement,
+  callers: Map<CallerId, Caller>,
+) {
+  require are_tiles_of(tiles, arrangement, callers)
 
-  claim are_laid_out(tiles, stage, callers)
+  claim are_laid_out(tiles, arrangement, callers)
 
   prove every later in 0..tiles.size {
     every earlier in 0..later {
@@ -114,19 +124,19 @@ proof fn tiles_are_laid_out(tiles: [Tile], stage: Stage, callers: Map<CallerId, 
         and not tiles[earlier].area.overlaps(tiles[later].area)
     }
   } by {
-    grid.tiles_never_overlap(grid.choose(stage, callers.size), earlier, later)
+    tiles_never_overlap(arrangement, earlier, later)
   }
 
   prove every index, id in callers.keys() { tiles[index].caller == id }
   prove every spot: Spot {
-    if is_tiled(stage, tiles.size, spot) {
+    if is_tiled(arrangement, spot) {
       any tile in tiles { spot.is_in(tile.area) }
     }
   }
 
   prove every tile in tiles {
     every spot: Spot {
-      if spot.is_in(tile.area) { is_tiled(stage, tiles.size, spot) }
+      if spot.is_in(tile.area) { is_tiled(arrangement, spot) }
     }
   }
 }
@@ -187,14 +197,14 @@ proof fn jobs_are_in_order(
   changes: [Change],
   looks: Map<CallerId, Look>,
   style: Style,
-  stage: Stage,
+  arrangement: Arrangement,
   callers: Map<CallerId, Caller>,
   tiles: [Tile],
 ) {
-  require are_laid_out(tiles, stage, callers), are_jobs_for(jobs, changes, callers, tiles)
+  require are_laid_out(tiles, arrangement, callers), are_jobs_for(jobs, changes, callers, tiles)
   require are_changes(changes, looks, style, callers, tiles, tiles.size)
 
-  claim are_in_order(jobs, style, stage.width) and are_alike(jobs, 1)
+  claim are_in_order(jobs, style, arrangement.stage.width) and are_alike(jobs, 1)
   claim every at, job in jobs { job.tile == tiles[changes[at].tile].area }
 
   prove every at, job in jobs {
@@ -209,7 +219,7 @@ proof fn sample_is_right(
   painted: Picture,
   jobs: [Job],
   changes: [Change],
-  stage: Stage,
+  arrangement: Arrangement,
   callers: Map<CallerId, Caller>,
   tiles: [Tile],
   at: Int,
@@ -217,7 +227,7 @@ proof fn sample_is_right(
 ) {
   spec style = last.painter.style
 
-  require last.is_sound(stage, callers), are_laid_out(tiles, stage, callers)
+  require last.is_sound(arrangement.stage, callers), are_laid_out(tiles, arrangement, callers)
   require are_changes(changes, last.looks, style, callers, tiles, tiles.size)
   require are_jobs_for(jobs, changes, callers, tiles), are_painted(jobs, style, filled, painted)
   require 0 <= at < tiles.size,
