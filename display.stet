@@ -10,7 +10,7 @@ type Look { layout: Layout, timestamp: Int? }
 type Change { tile: Size, layout: Layout, has_same_layout: Bool }
 
 type Display {
-  // What the canvas shows of each caller.
+  // What the canvas shows of each caller who has a tile.
   looks: Map<CallerId, Look>,
   // Callers whose frames are placed alike share a plan.
   plans: Map<Placement, Plan>,
@@ -75,6 +75,7 @@ fn Display.update(
 
   spec filled = @canvas
   changes = update_looks(edit @looks, @painter.style, callers, tiles)
+  if arrangement.has_spotlight { forget_hidden(edit @looks, tiles) }
   prove every id, look in @looks {
     any tile in tiles { tile.caller == id and look == look_of(style, callers, tile) }
   }
@@ -210,6 +211,13 @@ fn update_looks(
   }
 
   changes
+}
+
+// Drops the looks of callers who have no tile. Their pixels are about to be painted over, so they
+// have to be repainted even if they get the same tile back.
+fn forget_hidden(edit looks: Map<CallerId, Look>, tiles: [Tile]) {
+  shown = Set.of(tiles.map(tile => tile.caller))
+  looks.retain((id, _) => shown.has(id))
 }
 
 // Keeps a plan for each placement that's in use, and for no other.

@@ -5,12 +5,12 @@
 
 pub module
 
-part display, promises, proofs/display
+part display, spotlight, promises, proofs/display
 
 // One panic would end every call that a service holds.
 must not panic
 
-import ./core/arrangement { Arrangement, tiles_never_overlap }
+import ./core/arrangement { Arrangement, strip_capacity, tiles_never_overlap }
 import ./core/canvas { Block, Canvas, block_of, is_in_reading_order, notes_add_up }
 import ./core/geometry
 import ./core/grid { Stage }
@@ -42,6 +42,9 @@ pub type Spot = picture.Spot
 // Any number that you choose for a caller, such as their stream's id.
 pub type CallerId = Int
 
+// The most tiles that the strip beside a spotlight may have.
+pub type StripLimit = Int where it >= 0
+
 // A frame is stale if it's no newer than the one that its caller already has.
 pub type Receipt = kept | stale
 
@@ -68,8 +71,13 @@ pub data Update {
 
 type Caller { frame: Frame? = none, is_muted: Bool = false }
 
-// The callers are in the order in which they joined, which is the order of their tiles.
-pub type Gallery { stage: Stage, callers: Map<CallerId, Caller>, display: Display }
+// The callers are in the order in which they joined, which is the order of the plain grid.
+pub type Gallery {
+  stage: Stage,
+  callers: Map<CallerId, Caller>,
+  request: Spotlight?,
+  display: Display,
+}
   claim @callers.size <= @stage.capacity()
   claim @display.is_sound(@stage, @callers)
   claim every pub method { @stage == old @stage and @style() == (old self).style() }
@@ -102,7 +110,7 @@ pub fn Gallery.new(
   claim result.style() == style and not result.has_composed()
 
   stage = Stage { width, height, shape: tile_shape }
-  Gallery { stage, callers: Map(), display: Display(stage, style) }
+  Gallery { stage, callers: Map(), request: none, display: Display(stage, style) }
 }
 
 // How many callers there are.
@@ -128,7 +136,7 @@ pub fn Gallery.is_muted(self, id: CallerId) -> Bool {
   @callers.get(id) is some(caller) and caller.is_muted
 }
 
-// Adds a caller, whose tile comes after all the others. It's blank until they send a frame.
+// Adds a caller, who comes after all the others. Their tile is blank until they send a frame.
 pub fn Gallery.join(edit self, id: CallerId) fails Refusal {
   claim fails == ((old self).has(id) or (old self).size() == @capacity())
   claim if fails { identical(self, old self) }
@@ -141,7 +149,8 @@ pub fn Gallery.join(edit self, id: CallerId) fails Refusal {
   @callers[id] = Caller {}
 }
 
-// Removes a caller and their frame. Those who joined later move up.
+// Removes a caller and their frame. Those who joined later move up. If they had the spotlight, it
+// ends, and if they were listed for its strip, they no longer are.
 pub fn Gallery.leave(edit self, id: CallerId) fails Refusal {
   claim fails == not (old self).has(id)
   claim not @has(id) and @differs_only_in(id, old self)
@@ -150,6 +159,8 @@ pub fn Gallery.leave(edit self, id: CallerId) fails Refusal {
   if not @has(id) { fail :unknown_caller(id) }
   @callers.retain((other, _) => other != id)
   _ = @display.looks.swap_remove(id)
+  if @spotlight() == id { @request = none }
+  if edit @request is some(request) { request.first_in_strip.retain(other => other != id) }
 }
 
 // Takes over a frame without copying it, and keeps it until a newer one comes. No scaling is done
@@ -192,19 +203,43 @@ pub fn Gallery.set_muted(edit self, id: CallerId, is_muted: Bool) fails Refusal 
   caller.is_muted = is_muted
 }
 
-// Where each caller goes in the next picture, in reading order.
+// Shows one caller large, and some of the others in a strip: first those who are listed, and then
+// the rest in order of joining. It replaces any earlier request whole.
+pub fn Gallery.set_spotlight(
+  edit self,
+  id: CallerId,
+  strip_limit: StripLimit = 5,
+  first_in_strip: [CallerId] = [],
+) fails Refusal {
+  if not @has(id) { fail :unknown_caller(id) }
+  for listed in first_in_strip {
+    if not @has(listed) { fail :unknown_caller(listed) }
+  }
+
+  @request = Spotlight { caller: id, strip_limit, first_in_strip }
+}
+
+// Goes back to the plain grid. If nobody has the spotlight, it does nothing.
+pub fn Gallery.end_spotlight(edit self) { @request = none }
+
+// Who has the spotlight, if anyone does.
+pub fn Gallery.spotlight(self) -> CallerId? { @request?.caller }
+
+// Who has a tile in the next picture, and where. The spotlight's comes first, if there is one, and
+// the others are in reading order.
 pub fn Gallery.tiles(self) -> List<Tile> {
-  claim result.size == @size()
-  claim every index, tile in result {
+  claim @spotlight() is not none or result.size == @size()
+  claim @spotlight() is not none or every index, tile in result {
     tile.caller == @order()[index] and tile.area == grid.choose(@stage, @size()).tile(index)
   }
 
-  (ids, areas) = (@callers.keys(), @arrangement().tiles())
+  ids = if @request is some(request) { request.shown(@stage, @callers) } else { @callers.keys() }
+  areas = @arrangement(ids.size).tiles()
   List.filled_by(ids.size, index => Tile { caller: ids[index], area: areas[index] })
 }
 
-fn Gallery.arrangement(self) -> Arrangement {
-  Arrangement { stage: @stage, count: @size(), has_spotlight: false }
+fn Gallery.arrangement(self, count: Size) -> Arrangement {
+  Arrangement { stage: @stage, count, has_spotlight: @request is not none }
 }
 
 // Brings the picture up to date, and says what has changed since the last call.
@@ -234,7 +269,8 @@ pub fn Gallery.compose(edit self) -> Update {
     @last_look(tile.caller) == look_of(@style(), @callers, tile)
   }
 
-  @display.update(@arrangement(), @callers, @tiles())
+  tiles = @tiles()
+  @display.update(@arrangement(tiles.size), @callers, tiles)
 }
 
 // The picture as `compose` last left it. It's lent, and not copied, and its rows aren't padded.
@@ -243,10 +279,10 @@ pub fn Gallery.picture(self) -> read Picture { @display.canvas.picture }
 pub spec fn Gallery.style(self) -> Style { @display.painter.style }
 pub spec fn Gallery.has_composed(self) -> Bool { not @display.is_unseen() }
 
-// How a caller's tile looked in the last picture, if they've been in one since they joined.
+// How a caller's tile looked in the last picture, if they were in it and haven't left since.
 spec fn Gallery.last_look(self, id: CallerId) -> Look? { @display.looks.get(id) }
 
-// The callers, in the order of their tiles.
+// The callers, in the order in which they joined.
 spec fn Gallery.order(self) -> [CallerId] { @callers.keys() }
 
 spec fn Gallery.differs_only_in(self, id: CallerId, before: Gallery) -> Bool {

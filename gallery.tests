@@ -186,3 +186,15 @@ test "a frame of one row may have any stride" {
   _ = gallery.compose()
   expect gallery.picture().color_at(64, 34) == gray(9)
 }
+
+test "no plan is kept for a caller without a tile" {
+  var gallery = gallery_of([ann, bo, cy])
+  gallery.send(bo, flat(gray(10), 0))
+  gallery.set_spotlight(ann, 1)
+  _ = gallery.compose()
+  expect gallery.display.plans.size == 1
+
+  gallery.set_spotlight(ann, 1, [cy])
+  _ = gallery.compose()
+  expect gallery.display.plans.is_empty()
+}
