@@ -7,7 +7,7 @@
 import gallery { Content, Shape, Style }
 import parallel
 import random { Rng }
-import ../tests/model { Shot, Step, check_call }
+import ../tests/model { Request, Shot, Step, check_call }
 
 // The least and the most that a side can be.
 type Range = (Int, Int)
@@ -72,22 +72,36 @@ fn any_rounds(edit rng: Rng, kind: Kind) -> List<List<Step>> {
   })
 }
 
-fn play(seed: Int) {
+// Any caller or none, with a strip that may leave some out.
+fn any_spotlight(edit rng: Rng, kind: Kind) -> Step {
+  if rng.chance(0.2) { return :end_spotlight }
+  listed = List.filled_by(rng.below(3), _ => rng.below(kind.callers))
+  :spotlight(Request { id: rng.below(kind.callers), limit: rng.below(kind.callers), listed })
+}
+
+fn play(seed: Int, has_spotlight: Bool) {
   var rng = random.new(seed)
   kind = kinds[seed % kinds.size]
   (width, height) = (pick(edit rng, kind.width) / 2 * 2, pick(edit rng, kind.height) / 2 * 2)
   shape = Shape { width: width + rng.below(width) - width / 2, height }
   style = Style { border_width: 2 * rng.below(4) }
-  check_call(width, height, shape, style, any_rounds(edit rng, kind)) catch e { panic("{e}") }
+  var rounds = any_rounds(edit rng, kind)
+  if has_spotlight {
+    // In the other rounds it stays, so that just some of the frames are repainted.
+    for round in [0, 2] { rounds[round].push(any_spotlight(edit rng, kind)) }
+  }
+
+  check_call(width, height, shape, style, rounds) catch e { panic("{e}") }
 }
 
 fn main() {
   // A call that's by itself gets all the cores.
   for seed in 0..12 {
     Log.line("call {seed}")
-    play(seed)
+    play(seed, has_spotlight: false)
+    play(seed, has_spotlight: true)
   }
 
   // These compete for them.
-  parallel.each_index(12, at => play(12 + at))
+  parallel.each_index(24, at => play(12 + at, has_spotlight: at >= 12))
 }

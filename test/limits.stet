@@ -1,5 +1,5 @@
-// Puts the longest sides, the most callers, a very large screen and calls on several threads
-// through the built package.
+// Puts the longest sides, the most callers, the fullest strip, a very large screen and calls on
+// several threads through the built package.
 
 import gallery { Channel, Color, Content, Frame, Gallery, Picture, Rect, Shape, Style }
 import parallel
@@ -59,6 +59,46 @@ fn most_callers() {
   check(call.compose().changed_blocks.size == 1, "one badge changes one block")
 }
 
+// Everyone is listed twice, last to first, and the strip has no limit but its size.
+fn fullest_strip() {
+  var call = Gallery(640, 360, Shape { width: 1, height: 1 }, borderless), listed = List<Int>()
+  for id in 0..call.capacity() {
+    call.join(id)
+    _ = call.submit(id, Frame { picture: Picture.filled(3, 3, green), timestamp: 0 })
+    listed.extend([id, id])
+  }
+
+  listed.reverse()
+  call.set_spotlight(0, Int.max_value(), listed)
+  check(
+    call.compose().repainted == [0] + List.filled_by(64 * 180, at => call.size() - 1 - at),
+    "the strip has a listed caller in every 2 by 2 pixels",
+  )
+  check(is_all(call.picture(), green), "the spotlight and the strip cover the picture")
+  call.end_spotlight()
+  check(call.compose().changed_blocks == [], "the plain grid looks the same")
+}
+
+fn longest_strips() {
+  for (width, height) in [(longest, 2), (2, longest)] {
+    var call = Gallery(width, height, Shape { width: 1, height: 1 }, borderless)
+    for id in 0..call.capacity() {
+      call.join(id)
+      picture = if id == 0 {
+        Picture.filled(width, height, green)
+      } else {
+        Picture.filled(1, 1, green)
+      }
+
+      _ = call.submit(id, Frame { picture, timestamp: 0 })
+    }
+
+    call.set_spotlight(0, Int.max_value())
+    check(call.compose().repainted.size == 1 + 6553, "a strip of 13,106 pixels is full")
+    check(is_all(call.picture(), green), "the tiles cover {width}x{height}")
+  }
+}
+
 // Shrinking by 4 turns each square of the screen into one pixel, so every answer is known.
 fn large_screen() {
   (width, height) = (7680, 4320)
@@ -115,5 +155,7 @@ fn main() {
   calls_side_by_side()
   longest_sides()
   most_callers()
+  fullest_strip()
+  longest_strips()
   large_screen()
 }

@@ -6,13 +6,25 @@ import ../core/badge
 import ./plain_scaler { plain_scale }
 import ./samples { noise }
 import ../gallery { Channel, Color, Content, Frame, Gallery, Picture, Rect, Shape, Side, Style }
-import ./plain_layout { plain_badge_area, plain_place, plain_tiles, plain_window }
+import ./plain_layout {
+  plain_badge_area, plain_place, plain_spotlight_tiles, plain_tiles, plain_window,
+}
 
 pub data Shot { width: Side, height: Side, content: Content, timestamp: Size, seed: u8 }
 
-pub type Step = join(Int) | leave(Int) | mute(Int, Bool) | submit(Int, Shot)
+pub data Request { id: Int, limit: Size, listed: List<Int> }
+
+pub type Step =
+  | join(Int)
+  | leave(Int)
+  | mute(Int, Bool)
+  | submit(Int, Shot)
+  | spotlight(Request)
+  | end_spotlight
 
 pub data Member { id: Int, frame: Frame? = none, is_muted: Bool = false, is_new: Bool = true }
+
+pub data Call { members: List<Member> = [], request: Request? = none }
 
 // Each channel's rows.
 pub type Image = List<List<List<u8>>>
@@ -21,7 +33,8 @@ fn check(holds: Bool, what: Str) {
   if not holds { panic("the gallery and the model differ in {what}") }
 }
 
-pub fn take_step(edit gallery: Gallery, edit members: List<Member>, step: Step) {
+pub fn take_step(edit gallery: Gallery, edit call: Call, step: Step) {
+  edit members = call.members
   match step {
     :join(id) => if members.any(member => member.id == id) {
       gallery.join(id) catch :already_joined(_) { return }
@@ -33,6 +46,10 @@ pub fn take_step(edit gallery: Gallery, edit members: List<Member>, step: Step) 
     :leave(id) => if members.find_where(member => member.id == id) is some(at) {
       gallery.leave(id)
       members.remove(at)
+      if call.request?.id == id { call.request = none }
+      if edit call.request is some(request) {
+        request.listed = request.listed.filter(other => other != id)
+      }
     } else {
       gallery.leave(id) catch :unknown_caller(_) { return }
       panic("a caller left who wasn't there")
@@ -48,7 +65,38 @@ pub fn take_step(edit gallery: Gallery, edit members: List<Member>, step: Step) 
       check((gallery.submit(id, frame) == :kept) == is_newer, "whether a frame is kept")
       if is_newer { (member.frame, member.is_new) = (frame, true) }
     }
+    :spotlight(request) => {
+      named = [request.id] + request.listed
+      stranger = named.first_where(id => not members.any(member => member.id == id))
+      gallery.set_spotlight(request.id, request.limit, request.listed) catch :unknown_caller(id) {
+        check(stranger == id, "who is unknown")
+        return
+      }
+
+      check(stranger is none, "whether a request is refused")
+      call.request = request
+    }
+    :end_spotlight => {
+      gallery.end_spotlight()
+      call.request = none
+    }
   }
+}
+
+// Returns the members who have a tile, and their tiles.
+fn seat(call: Call, width: Int, height: Int, shape: Shape) -> (List<Member>, List<Rect>) {
+  request = call.request else {
+    tiles = plain_tiles(width, height, shape, call.members.size)
+    return (call.members, tiles else panic("there's room for everyone"))
+  }
+
+  // The sort is stable, so those who aren't listed stay in order of joining.
+  queue = call.members.sorted_by(member => {
+    if member.id == request.id { -1 } else { request.listed.find(member.id) else Int.max_value() }
+  })
+
+  tiles = plain_spotlight_tiles(width, height, shape, min(request.limit, queue.size - 1))
+  (copy queue[..tiles.size], tiles)
 }
 
 fn fill(edit rows: List<List<u8>>, area: Rect, channel: Channel, color: Color) {
@@ -150,17 +198,18 @@ fn changed_blocks(width: Int, height: Int, last: Image?, image: Image) -> List<R
 
 // Composes a picture after each round, and panics if anything about it differs from the model's.
 pub fn check_call(width: Int, height: Int, shape: Shape, style: Style, rounds: [List<Step>]) {
-  var gallery = Gallery(width, height, shape, style), members = List<Member>()
+  var gallery = Gallery(width, height, shape, style), call = Call {}
   var last_image: Image? = none, last_shown = Map<Int, (Rect, Bool)>()
   for round in rounds {
-    for step in round { take_step(edit gallery, edit members, step) }
+    for step in round { take_step(edit gallery, edit call, step) }
     update = gallery.compose()
+    check(gallery.spotlight() == call.request?.id, "who has the spotlight")
+    (members, tiles) = seat(call, width, height, shape)
     check(
       gallery.tiles().map(tile => tile.caller) == members.map(member => member.id),
       "the callers' order",
     )
 
-    tiles = plain_tiles(width, height, shape, members.size) else panic("there's room for everyone")
     check(gallery.tiles().map(tile => tile.area) == tiles, "the tiles")
     image = draw(width, height, tiles, members, style)
     check(image_of(gallery.picture()) == image, "the picture")
@@ -170,14 +219,15 @@ pub fn check_call(width: Int, height: Int, shape: Shape, style: Style, rounds: [
     )
     last_image = image
 
-    var repainted = List<Int>()
-    for at, edit member in members {
+    var repainted = List<Int>(), now_shown = Map<Int, (Rect, Bool)>()
+    for at, member in members {
       shown = (tiles[at], member.is_muted)
       if member.is_new or last_shown.get(member.id) != shown { repainted.push(member.id) }
-      last_shown[member.id] = shown
-      member.is_new = false
+      now_shown[member.id] = shown
     }
 
     check(update.repainted == repainted, "who is repainted")
+    last_shown = now_shown
+    for edit member in call.members { member.is_new = false }
   }
 }

@@ -30,12 +30,16 @@ fn SmallShot.stretched(self, down: Int) -> Shot {
 fn steps_of(rounds: Rounds, down: Int = 1) -> List<List<Step>> {
   // Most generated steps would do nothing in an empty call.
   opening: List<Step> = [:join(0), :join(1), :join(2)]
-  [opening] + rounds.map(round => round.map(step => match step {
-    :join(id) => Step.join(id)
-    :leave(id) => Step.leave(id)
-    :mute(id, is_muted) => Step.mute(id, is_muted)
-    :submit(id, small) => Step.submit(id, small.stretched(down))
-  }))
+  [opening] + rounds.map(round => round.map(step => step.stretched(down)))
+}
+
+fn SmallStep.stretched(self, down: Int) -> Step {
+  match self {
+    :join(id) => :join(id)
+    :leave(id) => :leave(id)
+    :mute(id, is_muted) => :mute(id, is_muted)
+    :submit(id, small) => :submit(id, small.stretched(down))
+  }
 }
 
 test "every picture, changed block and repaint agrees with the model" (
@@ -59,6 +63,46 @@ test "so does any call that's several stripes high" (
 ) {
   style = Style { border_width: 2 * half_border }
   check_call(24, 2 * half_height, Shape { width: 1, height: 7 }, style, steps_of(rounds, down: 5))
+}
+
+type Limit = Int where 0 <= it <= 5
+type Listed = List<Id> where it.size <= 3
+type SpotlightStep = plain(SmallStep) | spotlight(Id, Limit, Listed) | end_spotlight
+type SpotlightRound = List<SpotlightStep> where it.size <= 4
+type SpotlightRounds = List<SpotlightRound> where it.size <= 8
+
+// Four callers have joined and sent a frame, so that a tile with the wrong caller in it shows.
+fn spotlight_steps_of(rounds: SpotlightRounds, down: Int = 1) -> List<List<Step>> {
+  opening = [0, 1, 2, 3].flat_map(id => {
+    [Step.join(id), Step.submit(id, shot(20 + id, 15 * down, Content.all[id % 2], 0))]
+  })
+
+  [opening] + rounds.map(round => round.map(step => match step {
+    :plain(small) => small.stretched(down)
+    :spotlight(id, limit, listed) => Step.spotlight(Request { id, limit, listed })
+    :end_spotlight => Step.end_spotlight
+  }))
+}
+
+test "so does any call in which the spotlight moves" (
+  half_width: HalfSide,
+  half_height: HalfSide,
+  half_border: HalfBorder,
+  is_square: Bool,
+  rounds: SpotlightRounds,
+) {
+  shape = if is_square { Shape { width: 1, height: 1 } } else { Shape { width: 4, height: 3 } }
+  style = Style { border_width: 2 * half_border }
+  check_call(2 * half_width, 2 * half_height, shape, style, spotlight_steps_of(rounds))
+}
+
+test "so does one whose spotlight and strip are several stripes high" (
+  half_height: HalfLength,
+  rounds: SpotlightRounds,
+) {
+  // This shape puts the strip on the right of the shorter pictures, and under the taller ones.
+  shape = Shape { width: 1, height: 10 }
+  check_call(24, 2 * half_height, shape, Style {}, spotlight_steps_of(rounds, down: 5))
 }
 
 fn shot(width: Int, height: Int, content: Content, timestamp: Int) -> Shot {
@@ -100,16 +144,16 @@ test "whatever one caller sends, no other tile changes" (
   second: SmallShot,
   is_muted: Bool,
 ) {
-  var gallery = Gallery(66, 38, style: Style { border_width: 0 }), members = List<Member>()
-  for id in 0..5 { take_step(edit gallery, edit members, :join(id)) }
+  var gallery = Gallery(66, 38, style: Style { border_width: 0 }), call = Call {}
+  for id in 0..5 { take_step(edit gallery, edit call, :join(id)) }
   for id in [0, 2, 3, 4] {
-    take_step(edit gallery, edit members, :submit(id, first.stretched(1)))
+    take_step(edit gallery, edit call, :submit(id, first.stretched(1)))
   }
 
   _ = gallery.compose()
   before = image_of(gallery.picture())
 
-  take_step(edit gallery, edit members, :submit(1, second.stretched(1)))
+  take_step(edit gallery, edit call, :submit(1, second.stretched(1)))
   gallery.set_muted(1, is_muted)
   _ = gallery.compose()
   after = image_of(gallery.picture())

@@ -50,6 +50,23 @@ pub fn plain_tiles(width: Int, height: Int, shape: Shape, count: Int) -> List<Re
   tiles
 }
 
+// Returns the spotlight's tile, and then those of a strip with as many of `wanted` as it can hold.
+pub fn plain_spotlight_tiles(width: Int, height: Int, shape: Shape, wanted: Int) -> List<Rect> {
+  is_wider = width * shape.height > height * shape.width
+  is_narrower = width * shape.height < height * shape.width
+  is_at_bottom = is_narrower or (not is_wider and height > width)
+  fifth = largest_even(length => 5 * length <= if is_at_bottom { height } else { width })
+  (x, y) = if is_at_bottom { (0, height - fifth) } else { (width - fifth, 0) }
+  for count in reverse 1..=wanted {
+    strip = plain_tiles(width - x, height - y, shape, count) else continue
+    rest = if is_at_bottom { (width, y) } else { (x, height) }
+    return [Rect { x: 0, y: 0, width: rest.0, height: rest.1 }]
+      + strip.map(tile => Rect { ..tile, x: x + tile.x, y: y + tile.y })
+  }
+
+  [Rect { x: 0, y: 0, width, height }]
+}
+
 // What's inside a tile's border.
 pub fn plain_window(tile: Rect, border_width: Int) -> Rect {
   border =
