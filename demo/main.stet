@@ -9,6 +9,7 @@ const width = 960
 const height = 540
 const pictures_per_second = 10
 const ticks = 60
+const sharing_starts = 32
 
 table Person | width: Int | height: Int | joins: Int | leaves: Int {
   ann        | 640        | 360         | 0          | 60
@@ -33,7 +34,7 @@ fn look_of(person: Person) -> Look {
 fn frame_from(person: Person, tick: Int, is_muted: Bool) -> Frame? {
   seconds = F64(tick) / F64(pictures_per_second)
   if person == :bo and 30 <= tick < 45 { return none }
-  if person == :eli and tick >= 32 {
+  if person == :eli and tick >= sharing_starts {
     return Frame { picture: scenes.slide(1024, 768, seconds), timestamp: tick, content: :screen }
   }
 
@@ -47,6 +48,7 @@ fn play(edit call: Gallery, tick: Int) {
     if tick == person.joins { call.join(id) }
     if tick == person.leaves { call.leave(id) }
     if not call.has(id) { continue }
+    if person == :eli and tick == sharing_starts { call.set_spotlight(id) }
 
     is_muted = person == :dee or (person == :ann and tick >= 36)
     call.set_muted(id, is_muted)
@@ -65,7 +67,7 @@ fn main() -> u8 {
   for tick in 0..ticks {
     play(edit call, tick)
     update = call.compose()
-    tiles = "{update.repainted.size} of {call.size()} tiles repainted"
+    tiles = "{update.repainted.size} of {call.tiles().size} tiles repainted"
     Console.print("picture {tick}: {tiles}, {update.changed_blocks.size} blocks changed")
 
     picture = call.picture()

@@ -7,3 +7,11 @@ test "while Bo's network stalls, Bo's tile is left alone" {
   play(edit call, 45)
   expect call.compose().repainted == [Int(Person.bo)]
 }
+
+test "Eli has the spotlight once the screen is shared" {
+  var call = Gallery(width, height)
+  play(edit call, Person.eli.joins)
+  expect call.spotlight() is none
+  play(edit call, sharing_starts)
+  expect call.spotlight() == Int(Person.eli) and call.frame_of(Int(Person.eli))?.content == :screen
+}
