@@ -6,7 +6,7 @@ import random
 const rounds = 200
 
 // The frames' size, and then the combined picture's.
-data Case { callers: Int, sending: Int, from: (Int, Int), to: (Int, Int) }
+data Case { callers: Int, sending: Int, from: (Int, Int), to: (Int, Int), spotlight: Int? = none }
 
 const cases = [
   Case { callers: 1, sending: 1, from: (640, 360), to: (1280, 720) },
@@ -21,6 +21,9 @@ const cases = [
   Case { callers: 2000, sending: 2000, from: (40, 30), to: (1280, 720) },
   Case { callers: 1, sending: 1, from: (7680, 4320), to: (64, 36) },
   Case { callers: 1, sending: 1, from: (16, 10), to: (3840, 2160) },
+  Case { callers: 10, sending: 10, from: (1280, 720), to: (1280, 720), spotlight: 1 },
+  Case { callers: 49, sending: 0, from: (320, 180), to: (1280, 720), spotlight: 1 },
+  Case { callers: 50_000, sending: 0, from: (320, 180), to: (1280, 720), spotlight: 1 },
 ]
 
 fn noise(width: Int, height: Int, edit rng: random.Rng) -> Picture {
@@ -37,6 +40,8 @@ fn time(case: Case) {
     call.set_muted(id, id % 2 == 1)
   }
 
+  if case.spotlight is some(id) { call.set_spotlight(id) }
+
   var times = List<Duration>(), blocks = 0
   for round in 0..rounds {
     for id in 0..case.sending {
@@ -50,7 +55,8 @@ fn time(case: Case) {
 
   frames = "{case.sending} of {case.callers} send {case.from.0}x{case.from.1}"
   median = times.sorted()[rounds / 2]
-  Console.print("{frames} into {case.to.0}x{case.to.1}: {median}, {blocks} blocks")
+  layout = if case.spotlight is none { "" } else { " with a spotlight" }
+  Console.print("{frames} into {case.to.0}x{case.to.1}{layout}: {median}, {blocks} blocks")
 }
 
 fn main() {
