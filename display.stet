@@ -216,6 +216,10 @@ fn update_looks(
 // Drops the looks of callers who have no tile. Their pixels are about to be painted over, so they
 // have to be repainted even if they get the same tile back.
 fn forget_hidden(edit looks: Map<CallerId, Look>, tiles: [Tile]) {
+  claim every id: CallerId {
+    looks.get(id) == if has_tile(tiles, id) { (old looks).get(id) } else { none }
+  }
+
   shown = Set.of(tiles.map(tile => tile.caller))
   looks.retain((id, _) => shown.has(id))
 }

@@ -10,7 +10,7 @@ part display, spotlight, promises, proofs/display
 // One panic would end every call that a service holds.
 must not panic
 
-import ./core/arrangement { Arrangement, strip_capacity, tiles_never_overlap }
+import ./core/arrangement { Arrangement, can_arrange, strip_capacity, tiles_never_overlap }
 import ./core/canvas { Block, Canvas, block_of, is_in_reading_order, notes_add_up }
 import ./core/geometry
 import ./core/grid { Stage }
@@ -79,6 +79,7 @@ pub type Gallery {
   display: Display,
 }
   claim @callers.size <= @stage.capacity()
+  claim if @request is some(request) { request.is_among(@callers) }
   claim @display.is_sound(@stage, @callers)
   claim every pub method { @stage == old @stage and @style() == (old self).style() }
 
@@ -159,7 +160,7 @@ pub fn Gallery.leave(edit self, id: CallerId) fails Refusal {
   if not @has(id) { fail :unknown_caller(id) }
   @callers.retain((other, _) => other != id)
   _ = @display.looks.swap_remove(id)
-  if @spotlight() == id { @request = none }
+  if @request?.caller == id { @request = none }
   if edit @request is some(request) { request.first_in_strip.retain(other => other != id) }
 }
 
@@ -233,12 +234,17 @@ pub fn Gallery.tiles(self) -> List<Tile> {
     tile.caller == @order()[index] and tile.area == grid.choose(@stage, @size()).tile(index)
   }
 
+  claim @spotlight() is none or 1 <= result.size <= 1 + strip_capacity(@stage)
+  claim are_tiles_of(result, @arrangement(result.size), @callers)
+
   ids = if @request is some(request) { request.shown(@stage, @callers) } else { @callers.keys() }
   areas = @arrangement(ids.size).tiles()
   List.filled_by(ids.size, index => Tile { caller: ids[index], area: areas[index] })
 }
 
 fn Gallery.arrangement(self, count: Size) -> Arrangement {
+  proved require can_arrange(@stage, count, @request is not none)
+
   Arrangement { stage: @stage, count, has_spotlight: @request is not none }
 }
 

@@ -11,6 +11,10 @@ spec fn placement_of(style: Style, frame: Frame?, area: Rect) -> Placement? {
   if frame is some(newest) and is_tile(area) { placement_in(area, newest, style) } else { none }
 }
 
+spec fn has_tile(tiles: [Tile], id: CallerId) -> Bool {
+  any tile in tiles { tile.caller == id }
+}
+
 // How a tile should look now.
 spec fn look_of(style: Style, callers: Map<CallerId, Caller>, tile: Tile) -> Look {
   frame = frame_in(callers, tile.caller)

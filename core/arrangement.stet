@@ -6,11 +6,11 @@ import ./grid { Grid, Stage }
 // With a spotlight, the first of the `count` tiles is the spotlight's, and the rest are the
 // strip's.
 pub data Arrangement { stage: Stage, count: Size, has_spotlight: Bool }
-  where if has_spotlight {
-    1 <= count <= 1 + strip_capacity(stage)
-  } else {
-    count <= stage.capacity()
-  }
+  where can_arrange(stage, count, has_spotlight)
+
+pub fn can_arrange(stage: Stage, count: Size, has_spotlight: Bool) -> Bool {
+  if has_spotlight { 1 <= count <= 1 + strip_capacity(stage) } else { count <= stage.capacity() }
+}
 
 // Returns the spotlight's part of the picture, and then the strip's.
 fn split(stage: Stage) -> (Rect, Rect) {
@@ -53,6 +53,9 @@ fn Arrangement.grid(self) -> Grid? {
 pub spec fn Arrangement.tile(self, index: Int) -> Rect {
   require 0 <= index < @count
 
+  claim result.is_even() and @stage.area().contains(result)
+  claim result.width >= 2 and result.height >= 2
+
   chosen = @grid() else return @stage.area()
   (spotlight, strip) = split(@stage)
   if not @has_spotlight { return chosen.tile(index) }
@@ -93,7 +96,26 @@ pub fn Arrangement.gaps(self) -> List<Rect> {
   if not @has_spotlight { return chosen.gaps() }
 
   (_, strip) = split(@stage)
-  chosen.gaps().map(gap => gap.moved_into(strip))
+  inner = chosen.gaps()
+  gaps = inner.map(gap => gap.moved_into(strip))
+  prove every y in strip.y..strip.bottom() {
+    every x in strip.x..strip.right() {
+      @covers(x, y) or any gap in gaps { gap.has(x, y) }
+    }
+  } by {
+    (across, down) = (x - strip.x, y - strip.y)
+    if inner.find_where(gap => gap.has(across, down)) is some(at) {
+      prove gaps[at].has(x, y)
+    } else {
+      prove chosen.covers(across, down)
+      prove every index in 0..chosen.count {
+        if chosen.tile(index).has(across, down) { @tile(index + 1).has(x, y) }
+      }
+    }
+  }
+
+  prove @tile(0) == split(@stage).0
+  gaps
 }
 
 pub proof fn tiles_never_overlap(arrangement: Arrangement, first: Int, second: Int) {

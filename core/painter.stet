@@ -4,7 +4,7 @@ part appearance, proofs/painter
 
 import ./badge { Badge, with_badge }
 import ./buffer { Buffer }
-import ./canvas { Canvas, Cores }
+import ./canvas { Canvas, Cores, notes_add_up }
 import ./filter { Axis, Filter }
 import ./geometry { Coordinate, EvenSide, Rect, Stride, cell, max_side }
 import ./means { scaled }
@@ -127,7 +127,9 @@ pub fn Painter.paint(edit self, edit canvas: Canvas, jobs: [Job]) {
 
   if jobs.size >= 2 and jobs[0].tile.size() != jobs[1].tile.size() {
     @paint_alike(edit canvas, jobs[..1])
+    spec between = canvas
     @paint_alike(edit canvas, jobs[1..])
+    proof notes_add_up(old canvas, between, canvas)
   } else {
     @paint_alike(edit canvas, jobs)
   }

@@ -71,15 +71,21 @@ proof fn newer_frame_keeps_look(
   claim still_shows(canvas, style, look, frame)
 }
 
-// Whether the tiles are those of the arrangement, with one for each caller.
+// Whether the tiles are those of the arrangement, each with a caller of its own. Only a spotlight
+// leaves anyone out.
 spec fn are_tiles_of(
   tiles: [Tile],
   arrangement: Arrangement,
   callers: Map<CallerId, Caller>,
 ) -> Bool {
-  tiles.size == callers.size and tiles.size == arrangement.count and every index, tile in tiles {
-    tile.caller == callers.keys()[index] and tile.area == arrangement.tile(index)
-  }
+  opaque
+
+  tiles.size == arrangement.count
+    and (every index, tile in tiles {
+      callers.has(tile.caller) and tile.area == arrangement.tile(index)
+    })
+    and tiles.all_distinct(tile => tile.caller)
+    and (arrangement.has_spotlight or every id, _ in callers { has_tile(tiles, id) })
 }
 
 // All that the rest of the proof needs to know about those.
@@ -101,9 +107,7 @@ spec fn are_laid_out(
           and not tiles[earlier].area.overlaps(tiles[later].area)
       }
     })
-    and (every id, _ in callers {
-      any tile in tiles { tile.caller == id }
-    })
+    and (arrangement.has_spotlight or every id, _ in callers { has_tile(tiles, id) })
     and every spot: Spot {
       is_tiled(arrangement, spot) == any tile in tiles { spot.is_in(tile.area) }
     }
@@ -127,7 +131,6 @@ proof fn tiles_are_laid_out(
     tiles_never_overlap(arrangement, earlier, later)
   }
 
-  prove every index, id in callers.keys() { tiles[index].caller == id }
   prove every spot: Spot {
     if is_tiled(arrangement, spot) {
       any tile in tiles { spot.is_in(tile.area) }
