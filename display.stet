@@ -65,6 +65,7 @@ fn Display.update(
       .filter(tile => is_new(tile, (old @looks).get(tile.caller), callers))
       .map(tile => tile.caller)
   claim every tile in tiles { @looks.get(tile.caller) == look_of(style, callers, tile) }
+  claim every id, _ in @looks { has_tile(tiles, id) }
 
   proof tiles_are_laid_out(tiles, arrangement, callers)
   is_rearranged = @painted != arrangement

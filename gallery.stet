@@ -90,6 +90,9 @@ pub type Gallery {
     }
   }
 
+  // Nothing takes the spotlight, or changes its strip's limit or list, by itself.
+  claim every pub method except [set_spotlight, end_spotlight, leave] { @request == old @request }
+
   // For as long as a caller stays, their frame is only ever replaced by a newer one.
   claim every pub method {
     every id: CallerId {
@@ -108,7 +111,7 @@ pub fn Gallery.new(
   style: Style = Style {},
 ) -> Gallery {
   claim result.size() == 0 and result.stage == Stage { width, height, shape: tile_shape }
-  claim result.style() == style and not result.has_composed()
+  claim result.style() == style and not result.has_composed() and result.spotlight() is none
 
   stage = Stage { width, height, shape: tile_shape }
   Gallery { stage, callers: Map(), request: none, display: Display(stage, style) }
@@ -156,6 +159,14 @@ pub fn Gallery.leave(edit self, id: CallerId) fails Refusal {
   claim fails == not (old self).has(id)
   claim not @has(id) and @differs_only_in(id, old self)
   claim @order() == (old self).order().filter(other => other != id)
+  claim if (old self).request is some(last) and last.caller != id {
+    @request is some(request)
+      and request.caller == last.caller
+      and request.strip_limit == last.strip_limit
+      and request.first_in_strip == last.first_in_strip.filter(other => other != id)
+  } else {
+    @spotlight() is none
+  }
 
   if not @has(id) { fail :unknown_caller(id) }
   @callers.retain((other, _) => other != id)
@@ -212,6 +223,14 @@ pub fn Gallery.set_spotlight(
   strip_limit: StripLimit = 5,
   first_in_strip: [CallerId] = [],
 ) fails Refusal {
+  claim succeeds == (@has(id) and every listed in first_in_strip { @has(listed) })
+  claim if fails { identical(self, old self) }
+  claim if succeeds {
+    @request == Spotlight { caller: id, strip_limit, first_in_strip }
+  }
+
+  claim identical(@callers, old @callers)
+
   if not @has(id) { fail :unknown_caller(id) }
   for listed in first_in_strip {
     if not @has(listed) { fail :unknown_caller(listed) }
@@ -221,7 +240,11 @@ pub fn Gallery.set_spotlight(
 }
 
 // Goes back to the plain grid. If nobody has the spotlight, it does nothing.
-pub fn Gallery.end_spotlight(edit self) { @request = none }
+pub fn Gallery.end_spotlight(edit self) {
+  claim @spotlight() is none and identical(@callers, old @callers)
+
+  @request = none
+}
 
 // Who has the spotlight, if anyone does.
 pub fn Gallery.spotlight(self) -> CallerId? { @request?.caller }
@@ -229,12 +252,19 @@ pub fn Gallery.spotlight(self) -> CallerId? { @request?.caller }
 // Who has a tile in the next picture, and where. The spotlight's comes first, if there is one, and
 // the others are in reading order.
 pub fn Gallery.tiles(self) -> List<Tile> {
+  claim never panics
+  claim terminates
   claim @spotlight() is not none or result.size == @size()
   claim @spotlight() is not none or every index, tile in result {
     tile.caller == @order()[index] and tile.area == grid.choose(@stage, @size()).tile(index)
   }
 
-  claim @spotlight() is none or 1 <= result.size <= 1 + strip_capacity(@stage)
+  claim if @request is some(request) {
+    result.size == 1 + min(@size() - 1, min(request.strip_limit, strip_capacity(@stage)))
+      and result[0].caller == request.caller
+      and are_front_of(result.map(tile => tile.caller), request.queue(@order()))
+  }
+
   claim are_tiles_of(result, @arrangement(result.size), @callers)
 
   ids = if @request is some(request) { request.shown(@stage, @callers) } else { @callers.keys() }
@@ -274,6 +304,9 @@ pub fn Gallery.compose(edit self) -> Update {
   claim every tile in (old self).tiles() {
     @last_look(tile.caller) == look_of(@style(), @callers, tile)
   }
+
+  // So whoever gets a tile back has something new to show.
+  claim every id: CallerId { has_tile((old self).tiles(), id) or @last_look(id) is none }
 
   tiles = @tiles()
   @display.update(@arrangement(tiles.size), @callers, tiles)

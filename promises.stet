@@ -60,6 +60,22 @@ spec fn lists_changes(areas: [Rect], is_first: Bool, before: Picture, after: Pic
     }
 }
 
+// The queue for tiles, given the order of joining. A caller may be in it more than once.
+spec fn Spotlight.queue(self, order: [CallerId]) -> [CallerId] {
+  [@caller] + @first_in_strip + order
+}
+
+// Whether callers were taken from the front of a queue, skipping repeats. Then just those who are
+// ahead of someone in the queue come before them.
+spec fn are_front_of(ids: [CallerId], queue: [CallerId]) -> Bool {
+  opaque
+
+  every at, id in ids {
+    queue.find(id) is some(place)
+      and every other: CallerId { ids[..at].has(other) == queue[..place].has(other) }
+  }
+}
+
 // Whether a tile has something to show that its caller's last look didn't.
 spec fn is_new(tile: Tile, last: Look?, callers: Map<CallerId, Caller>) -> Bool {
   look = last else return true

@@ -13,11 +13,43 @@ spec fn Spotlight.is_among(self, callers: Map<CallerId, Caller>) -> Bool {
 fn Spotlight.shown(self, stage: Stage, callers: Map<CallerId, Caller>) -> List<CallerId> {
   proved require @is_among(callers)
 
-  claim 1 <= result.size <= 1 + strip_capacity(stage)
+  claim result.size == 1 + min(callers.size - 1, min(@strip_limit, strip_capacity(stage)))
+  claim result[0] == @caller and are_front_of(result, @queue(callers.keys()))
   claim result.all_distinct(id => id) and every id in result { callers.has(id) }
 
-  // A set keeps each caller where they first appear.
-  var ids = Set.of([@caller] + @first_in_strip + callers.keys()).into_list()
-  ids.truncate(1 + min(@strip_limit, strip_capacity(stage)))
+  queue = [@caller] + @first_in_strip + callers.keys()
+  most = 1 + min(@strip_limit, strip_capacity(stage))
+  ids = first_distinct(queue, most)
+  prove every id in ids { callers.has(id) }
+  proof pigeonhole(ids, id => id, callers.keys())
+  prove if ids.size < most { callers.size <= ids.size } by {
+    pigeonhole(callers.keys(), id => id, ids)
+  }
+
+  ids
+}
+
+// The first callers in a queue, without repeats, up to `most` of them.
+fn first_distinct(queue: [CallerId], most: Int) -> List<CallerId> {
+  proved require most >= 1
+
+  claim are_front_of(result, queue) and result.all_distinct(id => id)
+  claim every id in result { queue.has(id) }
+  claim result.size == most or (result.size < most and every id in queue { result.has(id) })
+  claim result.first() == queue.first()
+
+  var ids = List<CallerId>(), seen = Set<CallerId>()
+  for at, id in queue {
+    invariant ids.size < most and are_front_of(ids, queue) and ids.all_distinct(other => other)
+    invariant every other: CallerId {
+      seen.has(other) == ids.has(other) and ids.has(other) == queue[..at].has(other)
+    }
+
+    invariant ids.first() == queue[..at].first()
+
+    if seen.add(id) { ids.push(id) }
+    if ids.size == most { break }
+  }
+
   ids
 }
