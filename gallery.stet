@@ -10,7 +10,9 @@ part display, spotlight, promises, proofs/display
 // One panic would end every call that a service holds.
 must not panic
 
-import ./core/arrangement { Arrangement, can_arrange, strip_capacity, tiles_never_overlap }
+import ./core/arrangement {
+  Arrangement, can_arrange, spotlight_is_no_smaller, strip_capacity, tiles_never_overlap,
+}
 import ./core/canvas { Block, Canvas, block_of, is_in_reading_order, notes_add_up }
 import ./core/geometry
 import ./core/grid { Stage }
@@ -265,10 +267,16 @@ pub fn Gallery.tiles(self) -> List<Tile> {
       and are_front_of(result.map(tile => tile.caller), request.queue(@order()))
   }
 
+  claim @spotlight() is none or {
+    plain = grid.choose(@stage, @size())
+    result[0].area.width >= plain.tile_width and result[0].area.height >= plain.tile_height
+  }
+
   claim are_tiles_of(result, @arrangement(result.size), @callers)
 
   ids = if @request is some(request) { request.shown(@stage, @callers) } else { @callers.keys() }
   areas = @arrangement(ids.size).tiles()
+  proof spotlight_is_no_smaller(@arrangement(ids.size), @size())
   List.filled_by(ids.size, index => Tile { caller: ids[index], area: areas[index] })
 }
 

@@ -72,6 +72,18 @@ pub fn compose_twice(edit call: Gallery) -> Update {
   update
 }
 
+// In the spotlight, my tile is never narrower or shorter than it would be in the plain grid. So
+// whatever has gone before, it doesn't grow either way when the spotlight ends.
+pub fn step_down(edit call: Gallery) {
+  claim if (old call).spotlight() is some(me) {
+    (old call).tiles().first() is some(mine) and mine.caller == me and every tile in call.tiles() {
+      tile.area.width <= mine.area.width and tile.area.height <= mine.area.height
+    }
+  }
+
+  call.end_spotlight()
+}
+
 // What a decoder makes of a caller's stream. Nothing in it has been checked.
 pub data Decoded {
   width: Int,

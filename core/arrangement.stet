@@ -1,6 +1,6 @@
 // Says where the tiles go, whoever is in them: in the plain grid, or in a spotlight and its strip.
 
-import ./geometry { EvenSide, Rect }
+import ./geometry { Coordinate, EvenSide, Rect }
 import ./grid { Grid, Stage }
 
 // With a spotlight, the first of the `count` tiles is the spotlight's, and the rest are the
@@ -128,4 +128,44 @@ pub proof fn tiles_never_overlap(arrangement: Arrangement, first: Int, second: I
   if arrangement.grid() is some(chosen) and first >= skipped {
     grid.tiles_never_overlap(chosen, first - skipped, second - skipped)
   }
+}
+
+// This says where the spotlight and its strip go without using the code's arithmetic. The strip has
+// the room and the tiles of a picture of its size, and the spotlight has all the rest.
+pub proof fn strip_takes_a_fifth(arrangement: Arrangement, fifth: Coordinate) {
+  spec (stage, count) = (arrangement.stage, arrangement.count)
+  spec (width, height) = (stage.width, stage.height)
+  spec spare = width * stage.shape.height - height * stage.shape.width
+  spec is_at_bottom = spare < 0 or (spare == 0 and height > width)
+  spec side = if is_at_bottom { height } else { width }
+
+  require arrangement.has_spotlight, fifth % 2 == 0, 5 * fifth <= side < 5 * (fifth + 2)
+
+  spec x = if is_at_bottom { 0 } else { width - fifth }
+  spec y = if is_at_bottom { height - fifth } else { 0 }
+  spec rest = if is_at_bottom { (width, y) } else { (x, height) }
+  claim arrangement.tile(0).x == 0 and arrangement.tile(0).y == 0
+  claim arrangement.tile(0).size() == if count == 1 { (width, height) } else { rest }
+  claim if fifth == 0 {
+    strip_capacity(stage) == 0
+  } else {
+    strip = Stage { ..stage, width: width - x, height: height - y }
+    strip_capacity(stage) == strip.capacity() and every index in 1..count {
+      inner = grid.choose(strip, count - 1).tile(index - 1)
+      arrangement.tile(index) == Rect { ..inner, x: x + inner.x, y: y + inner.y }
+    }
+  }
+}
+
+// The spotlight is at least as wide and as high as the tiles of any plain grid with as many or
+// more.
+pub proof fn spotlight_is_no_smaller(arrangement: Arrangement, plain_count: Size) {
+  require arrangement.count <= plain_count <= arrangement.stage.capacity()
+
+  claim if arrangement.has_spotlight {
+    (plain, spotlight) = (grid.choose(arrangement.stage, plain_count), arrangement.tile(0))
+    plain.tile_width <= spotlight.width and plain.tile_height <= spotlight.height
+  }
+
+  if arrangement.count >= 2 { grid.sharing_halves_a_side(arrangement.stage, plain_count) }
 }

@@ -130,6 +130,18 @@ pub proof fn tiles_have_shape(stage: Stage, count: Size) {
   division_undoes(width + 2, down, height * across)
 }
 
+// Once there are two tiles, none takes more than half of a side that the shape leaves room on.
+pub proof fn sharing_halves_a_side(stage: Stage, count: Size) {
+  require 2 <= count <= stage.capacity()
+
+  spec chosen = choose(stage, count)
+  spec (across, down) = (stage.shape.width, stage.shape.height)
+  claim if stage.width * down >= stage.height * across { 2 * chosen.tile_width <= stage.width }
+  claim if stage.width * down <= stage.height * across { 2 * chosen.tile_height <= stage.height }
+
+  prove chosen.columns >= 2 or chosen.rows >= 2
+}
+
 // If one side of a tile fits both ways, so does the other side that the shape gives it.
 proof fn other_side_fits(
   side: Coordinate,
