@@ -77,6 +77,10 @@ fn Display.update(
   spec filled = @canvas
   changes = update_looks(edit @looks, @painter.style, callers, tiles)
   if arrangement.has_spotlight { forget_hidden(edit @looks, tiles) }
+
+  // The looks are now just those of the tiles.
+  prove every id, _ in @looks { has_tile(tiles, id) }
+  prove every tile in tiles { @looks.get(tile.caller) == look_of(style, callers, tile) }
   prove every id, look in @looks {
     any tile in tiles { tile.caller == id and look == look_of(style, callers, tile) }
   }

@@ -20,7 +20,6 @@ fn Spotlight.shown(self, stage: Stage, callers: Map<CallerId, Caller>) -> List<C
   queue = [@caller] + @first_in_strip + callers.keys()
   most = 1 + min(@strip_limit, strip_capacity(stage))
   ids = first_distinct(queue, most)
-  prove every id in ids { callers.has(id) }
   proof pigeonhole(ids, id => id, callers.keys())
   prove if ids.size < most { callers.size <= ids.size } by {
     pigeonhole(callers.keys(), id => id, ids)

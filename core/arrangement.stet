@@ -105,6 +105,7 @@ pub fn Arrangement.gaps(self) -> List<Rect> {
   } by {
     (across, down) = (x - strip.x, y - strip.y)
     if inner.find_where(gap => gap.has(across, down)) is some(at) {
+      // A pixel in one of the grid's gaps moves along with it, and so does one in a tile.
       prove gaps[at].has(x, y)
     } else {
       prove chosen.covers(across, down)
