@@ -272,7 +272,11 @@ pub fn Gallery.tiles(self) -> List<Tile> {
     result[0].area.width >= plain.tile_width and result[0].area.height >= plain.tile_height
   }
 
-  claim are_tiles_of(result, @arrangement(result.size), @callers)
+  claim are_tiles_of(
+    result,
+    Arrangement { stage: @stage, count: result.size, has_spotlight: @spotlight() is not none },
+    @callers,
+  )
 
   ids = if @request is some(request) { request.shown(@stage, @callers) } else { @callers.keys() }
   areas = @arrangement(ids.size).tiles()
