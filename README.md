@@ -1,10 +1,10 @@
 # gallery
 A Stet package that combines everyone in a video call into one picture, for devices that can only
-decode one stream. It picks the grid, crops or pads each caller's frame, and scales it into the
-shared planes, with borders and mute badges. It repaints only the tiles that have something new, and
-lists the blocks that changed. Frames and the picture are 8-bit I420: full-resolution brightness and
-two half-resolution color planes. It paints a large update on all idle cores, with the same result
-as on one, and uses no files, network or clock.
+decode one stream. It picks the grid, or shows one caller large beside a strip of others. It crops
+or pads each caller's frame, and scales it into the shared planes, with borders and mute badges. It
+repaints only the tiles that have something new, and lists the blocks that changed. Frames and the
+picture are 8-bit I420: full-resolution brightness and two half-resolution color planes. It paints a
+large update on all idle cores, with the same result as on one, and uses no files, network or clock.
 
 Add it to your program with `stet add PATH/TO/THIS/FOLDER video/gallery`. Your first `stet prove`
 then takes up to about a minute longer, since it proves again that the package can't panic.
@@ -31,6 +31,11 @@ fn main() {
   update = call.compose()
   Console.print("{update.repainted}, {update.changed_blocks.size} blocks")  // [1], 920 blocks
 
+  // Show the slides large, with caller 1 in a strip beside them.
+  call.set_spotlight(2)
+  _ = call.compose()
+  Console.print("{call.tiles().map(tile => tile.area.width)}")  // [1024, 256]
+
   // Give these planes and the changed blocks to your encoder.
   picture = call.picture()
   Console.print("{picture.luma.samples.size} {picture.blue.samples.size}")  // 921600 230400
@@ -40,17 +45,20 @@ fn main() {
 | Call | What it does |
 |-|-|
 | `Gallery(width, height, tile_shape, style)` | Starts a call. The sides have to be even, so check outside numbers with `EvenSide.of(n)`. The last two are optional: tiles are 16:9, and a `Style` has the colors and the border's width. |
-| `join(id)`, `leave(id)` | Adds or removes a caller. Tiles are in order of joining. |
+| `join(id)`, `leave(id)` | Adds or removes a caller. The plain grid is in order of joining. |
 | `submit(id, frame)` | Takes over a frame and returns `:kept`, or returns `:stale` if its timestamp isn't larger than that caller's last. |
 | `set_muted(id, is_muted)` | Shows or hides the badge. |
+| `set_spotlight(id, strip_limit, first_in_strip)` | Shows a caller large, with a strip of others on the right or at the bottom. The last two are optional: the strip has at most 5 tiles, and takes the listed callers first and then the rest in order of joining. Each request replaces the last one whole. |
+| `end_spotlight()` | Goes back to the plain grid, as happens when the spotlight's caller leaves. |
 | `compose()` | Updates the picture. Returns the 16 by 16 blocks that differ from the last picture, and the callers that were repainted. |
 | `picture()` | Lends the picture that `compose` made, without copying it. |
-| `tiles()` | Says where each caller goes in the next picture, as for labels or taps. After a `join` or a `leave`, that differs from `picture()` until you call `compose`. |
-| `has(id)`, `is_muted(id)`, `frame_of(id)`, `size()`, `capacity()` | Read the call's state. |
+| `tiles()` | Says who has a tile in the next picture, and where, as for labels or taps. The spotlight's comes first, and callers who don't fit its strip are left out. After a `join`, a `leave` or a change of spotlight, that differs from `picture()` until you call `compose`. |
+| `has(id)`, `is_muted(id)`, `frame_of(id)`, `spotlight()`, `size()`, `capacity()` | Read the call's state. |
 | `Picture(width, height, luma, blue, red, luma_stride, color_stride)` | Makes a picture of up to 65,536 pixels a side, odd or even. The strides are optional. It fails with `BadPlane` if a side is out of range or a plane's size is wrong, so a decoder's numbers need no check first. |
 
-`join`, `leave`, `submit` and `set_muted` fail with a `Refusal` for an unknown caller, a second join
-or a full picture. [NOTES.md](NOTES.md) has the finer rules.
+`join`, `leave`, `submit`, `set_muted` and `set_spotlight` fail with a `Refusal` for an unknown
+caller, a second join or a full picture. A caller without a tile is still in the call, and their
+frames and mutes are taken as ever. [NOTES.md](NOTES.md) has the finer rules.
 
 ## What a service has to do
 A frame is newer if its timestamp is larger, and whoever rejoins starts afresh. So:
@@ -62,8 +70,8 @@ A frame is newer if its timestamp is larger, and whoever rejoins starts afresh. 
 The mute badge lies over a corner of any tile, so **leave a screen's id unmuted** to keep it clear.
 
 ## Demo
-This plays a made-up call in which people join, mute, stall, share a screen and leave. It saves a
-video of 47 MB, which mpv, VLC or ffplay can open.
+This plays a made-up call in which people join, mute, stall, share a screen in the spotlight and
+leave. It saves a video of 47 MB, which mpv, VLC or ffplay can open.
 
     stet build demo/main.stet -o tmp/demo && tmp/demo tmp/call.y4m
 
@@ -78,6 +86,9 @@ time `compose` yourself, run `stet build bench/main.stet -o tmp/bench && tmp/ben
 | 25 of 1280x720 | 1920x1080 | 1.4 ms | 0.65 ms |
 | 49 of 320x180 | 1280x720 | 0.27 ms | 0.17 ms |
 | 1 of 320x180, among 49 callers | 1280x720 | 0.009 ms | 0.009 ms |
+
+Ten frames of 1280x720, with one in the spotlight and five in its strip, take about one and a half
+times as long as the first row. Frames of callers without a tile aren't scaled.
 
 bench/service.stet plays 20 seconds of a service with eight calls of 4 to 49 callers, whose frames
 don't fit in the cache. There `compose` mostly waits for memory, and the rest of the run is the
@@ -103,8 +114,8 @@ These hold for every size of picture and frame, and every order of calls. Start 
 
 **The picture**
 - After `compose`, every sample is right, however little was repainted. Inside a tile it's the
-  border, the padding or the caller's kept frame, under the badge if they're muted. Everywhere else
-  it's the background.
+  border, the padding or the caller's newest frame, under the badge if they're muted, however long
+  they went without a tile. Everywhere else it's the background.
 - No color leaks. Two calls of one style in which a caller has the same tile, frame and mute show
   the same samples there, whatever anyone else has sent and whatever was in the scratch space.
 - A scaled sample is exactly a weighted mean down the frame and then across it, each rounded to the
@@ -113,13 +124,14 @@ These hold for every size of picture and frame, and every order of calls. Start 
   the brightness of the row or column that its middle falls in.
 - The changed blocks are exactly those that differ from the last picture, once each and in reading
   order. The first picture lists them all.
-- The tiles that are repainted are exactly those that are new, have moved, or have a newer frame or
-  another mute. Only `compose` changes the picture.
+- The tiles that are repainted are exactly those that weren't in the last picture, have moved, or
+  have a newer frame or another mute. Only `compose` changes the picture.
 
 **The layout**
-- Tiles are all the same size, begin and end on even pixels, lie inside the picture and never
-  overlap. They have the wanted shape, apart from rounding, and go from left to right and then down,
-  in the order of joining. The grid and each of its rows are centered.
+- Tiles begin and end on even pixels, lie inside the picture and never overlap.
+- In the plain grid, everyone has a tile, and all are the same size. They have the wanted shape,
+  apart from rounding, and go from left to right and then down, in the order of joining. The grid
+  and each of its rows are centered.
 - No column count gives tiles with more pixels than the chosen one. Nor does any grid hold a larger
   even tile of exactly the wanted shape. A tie goes to the fewest rows, and then the fewest columns.
 - A newcomer is refused only when no grid has room for them, even at the smallest size of that
@@ -132,6 +144,19 @@ These hold for every size of picture and frame, and every order of calls. Start 
   quarter of the tile's shorter side, and then it's thinned no further than it has to be.
 - The badge is a square in the bottom left corner, inside the border. Its side is from 16 to 64
   pixels, but no more than half of that space's shorter side, down to a least of 2.
+
+**The spotlight**
+- Its tile is never narrower or shorter than a tile of the plain grid would be.
+- The strip is on the side that NOTES.md gives, and takes a fifth, rounded down to an even number.
+  Its tiles are those of a plain grid of that size. The spotlight's tile is all the rest, or the
+  whole picture if the strip shows nobody.
+- The strip has the listed callers and then the rest in order of joining, without repeats or the
+  spotlight's caller. It has as many as the limit, its room and the call's size allow.
+- A request is refused just when it names someone who isn't in the call, and then changes nothing.
+  Otherwise it replaces the last one whole.
+- The spotlight ends when it's told to or its caller leaves, and a listed caller who leaves drops
+  off the list. Nothing else but a request changes it, and it has no say in who may join or in the
+  plain grid's order.
 
 **The callers**
 - While a caller stays, no call replaces their frame with one that isn't newer, or drops it. A newer
@@ -152,8 +177,8 @@ These hold for every size of picture and frame, and every order of calls. Start 
 
 ## What's checked as it runs
 The numbers that you choose have to fit their types, as in `Gallery(…)`, `Shape`, `Style` and
-`Picture.filled`, and `color_at` and `row` have to be given a position inside the picture. Otherwise
-the call panics.
+`Picture.filled`, and a strip's limit can't be negative. `color_at` and `row` have to be given a
+position inside the picture. Otherwise the call panics.
 
 ## What's only tested
 Generated calls are compared with tests/model.stet, which lays out, scales and redraws every picture
@@ -163,6 +188,7 @@ by itself. It shares only the badge's artwork with the real code, and a sketch p
   scaler's count of what an output covers.
 - That the built package agrees with the model on real threads and vector instructions, even while
   other calls compete for the cores, and with rows that are too wide for the stack.
-- Which reason a refusal gives, and that `Color.from_rgb` follows BT.601.
+- Which reason a refusal gives and which caller it names, that a strip's limit is 5 by default, and
+  that `Color.from_rgb` follows BT.601.
 - That a program which adds the package can prove and run the example above. That's in
   slow/importer.sh, which the gate doesn't run.

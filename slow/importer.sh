@@ -17,4 +17,5 @@ stet prove --fresh
 stet prove deps --fresh
 test "$(stet run src/main.stet)" = "3600 blocks
 [1], 920 blocks
+[1024, 256]
 921600 230400"
