@@ -261,17 +261,7 @@ pub fn Gallery.tiles(self) -> List<Tile> {
     tile.caller == @order()[index] and tile.area == grid.choose(@stage, @size()).tile(index)
   }
 
-  claim if @request is some(request) {
-    result.size == 1 + min(@size() - 1, min(request.strip_limit, strip_capacity(@stage)))
-      and result[0].caller == request.caller
-      and are_front_of(result.map(tile => tile.caller), request.queue(@order()))
-  }
-
-  claim @spotlight() is none or {
-    plain = grid.choose(@stage, @size())
-    result[0].area.width >= plain.tile_width and result[0].area.height >= plain.tile_height
-  }
-
+  claim if @request is some(request) { request.is_met_by(result, @stage, @order()) }
   claim are_tiles_of(
     result,
     Arrangement { stage: @stage, count: result.size, has_spotlight: @spotlight() is not none },
@@ -281,7 +271,11 @@ pub fn Gallery.tiles(self) -> List<Tile> {
   ids = if @request is some(request) { request.shown(@stage, @callers) } else { @callers.keys() }
   areas = @arrangement(ids.size).tiles()
   proof spotlight_is_no_smaller(@arrangement(ids.size), @size())
-  List.filled_by(ids.size, index => Tile { caller: ids[index], area: areas[index] })
+  tiles = List.filled_by(ids.size, index => Tile { caller: ids[index], area: areas[index] })
+
+  // What's known of the ids is then known of the tiles.
+  prove tiles.map(tile => tile.caller) == ids
+  tiles
 }
 
 fn Gallery.arrangement(self, count: Size) -> Arrangement {

@@ -1,5 +1,5 @@
-// The terms that `compose`'s claims are written in. None of this is built. What one tile looks like
-// is in core/appearance.stet.
+// The terms that the claims on `compose` and `tiles` are written in. None of this is built. What
+// one tile looks like is in core/appearance.stet.
 
 part of gallery
 
@@ -58,6 +58,19 @@ spec fn lists_changes(areas: [Rect], is_first: Bool, before: Picture, after: Pic
         any area in areas { block_of(area) == block }
       }
     }
+}
+
+// Whether the right callers have a tile, and the spotlight's is no smaller than the plain grid's.
+spec fn Spotlight.is_met_by(self, tiles: [Tile], stage: Stage, order: [CallerId]) -> Bool {
+  opaque
+
+  if not (1 <= order.size <= stage.capacity()) { return false }
+  plain = grid.choose(stage, order.size)
+  tiles.size == 1 + min(order.size - 1, min(@strip_limit, strip_capacity(stage)))
+    and tiles[0].caller == @caller
+    and are_front_of(tiles.map(tile => tile.caller), @queue(order))
+    and tiles[0].area.width >= plain.tile_width
+    and tiles[0].area.height >= plain.tile_height
 }
 
 // The queue for tiles, given the order of joining. A caller may be in it more than once.
