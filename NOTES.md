@@ -1,23 +1,35 @@
 # Notes
 
 ## Open questions about the spec
-None.
+- **Does every frame end a blanking?** The ticket says that video comes back when its caller starts
+  sending again, and doesn't mention timestamps. Here only a frame that's newer than the dropped one
+  does, since a delayed or repeated frame would break rule 4, and show someone who believes that
+  they can't be seen. So a camera whose clock starts again stays blank until that clock catches up,
+  or its caller rejoins.
+- **What about a newer frame that was on its way when the camera went off?** The package can't tell
+  it from the camera coming back on, so it's shown, and stays. README.md tells a service to hold
+  such frames back. If `blank` took the time of turning off, the package could refuse them itself.
 
 ## Rules that always hold
 1. Nobody's color leaks into my tile, however the spotlight moves: tiles begin and end on even
    pixels, lie inside the picture and never overlap.
 2. In the plain grid, and within the strip, everyone's tile is the same size, and no other number of
    columns would make it larger.
-3. When I share my screen and have a tile, all of it is scaled into that tile, and nothing but my
-   badge covers it.
-4. While I stay, my picture never goes back in time, and if my frames are late, the last one stays.
+3. When I share my screen, have a tile and am not blanked, all of it is scaled into that tile, and
+   nothing but my badge covers it.
+4. While I stay, my picture never goes back in time, even after I've been blanked. If my frames are
+   late, the last one stays, unless the service blanks me.
 5. A device that copies just the changed blocks has the whole picture, however the spotlight moves,
    and is sent no block that it already has.
 6. A tile is repainted when it has something new to show, and only then. Getting a tile back, after
-   a picture without one, counts as something new.
+   a picture without one, counts as something new, and so does going blank after showing a frame. A
+   tile that was blank and still is has no new frame to show, whatever came in between.
 7. Nothing that a caller sends or does makes the package panic, which would end everyone's call.
 8. In the spotlight, my tile is never narrower or shorter than it would be in the plain grid.
-9. Whenever I have a tile, it shows my newest frame and my mute, however long I went without one.
+9. Whenever I have a tile, it shows my mute and, unless I'm blanked, my newest frame, however long I
+   went without one.
+10. While I'm blanked, no picture that's made shows anything of my video, wherever my tile moves.
+11. Blanking me moves no tile, and changes nobody's mute and nobody else's frame.
 
 ## Other rules
 - A camera is cropped around its middle to fill its tile. If that would cut off more than half of
@@ -31,6 +43,13 @@ None.
 - The grid is centered, and so is a short last row.
 - A caller who hasn't sent a frame has a blank tile. One who leaves and joins again goes to the end,
   unmuted, with no frame and no last timestamp.
+- Blanking drops a caller's frame at once, and lets its memory go. From the next picture on, their
+  tile is that of a caller who hasn't sent a frame, with the badge if they're muted.
+- A blanked caller keeps their place in the order, their mute, their last timestamp, and the
+  spotlight or their place in its list. Their next frame that's kept, a camera's or a screen's, ends
+  the blanking.
+- A caller without a tile can be blanked. Blanking one who has no frame does nothing, and blanking
+  anyone who isn't in the call is refused as an unknown caller.
 - A border is inside its tile, and is thinned to at most a quarter of the tile's shorter side.
 - The mute badge lies over the bottom left corner of any tile, even a screen's.
 - The picture is full when another caller would make the plain grid's tiles smaller than 2 by 2
