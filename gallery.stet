@@ -47,7 +47,7 @@ pub type CallerId = Int
 // The most tiles that the strip beside a spotlight may have.
 pub type StripLimit = Int where it >= 0
 
-// A frame is stale if it's no newer than the one that its caller already has.
+// A frame is stale if it's no newer than its caller's last, even if that has been blanked since.
 pub type Receipt = kept | stale
 
 pub type Refusal = unknown_caller(CallerId) | already_joined(CallerId) | full(Size)
@@ -71,7 +71,15 @@ pub data Update {
   repainted: List<CallerId>,
 }
 
-type Caller { frame: Frame? = none, is_muted: Bool = false }
+type Caller {
+  frame: Frame? = none,
+  // That of the last frame that was blanked, so that a delayed one can't bring the video back.
+  dropped_timestamp: Int? = none,
+  is_muted: Bool = false,
+}
+
+// What the caller's next frame has to be newer than.
+fn Caller.last_timestamp(self) -> Int? { @frame?.timestamp else @dropped_timestamp }
 
 // The callers are in the order in which they joined, which is the order of the plain grid.
 pub type Gallery {
@@ -95,8 +103,8 @@ pub type Gallery {
   // Nothing takes the spotlight, or changes its strip's limit or list, by itself.
   claim every pub method except [set_spotlight, end_spotlight, leave] { @request == old @request }
 
-  // For as long as a caller stays, their frame is only ever replaced by a newer one.
-  claim every pub method {
+  // For as long as a caller stays and isn't blanked, their frame is only replaced by a newer one.
+  claim every pub method except [blank] {
     every id: CallerId {
       if (old self).frame_of(id) is some(before) and @has(id) {
         @frame_of(id) is some(after)
@@ -132,7 +140,7 @@ pub fn Gallery.capacity(self) -> Size {
 
 pub fn Gallery.has(self, id: CallerId) -> Bool { @callers.has(id) }
 
-// The newest frame that a caller has sent since they joined.
+// The newest frame that a caller has sent since they joined, unless they've been blanked since.
 pub fn Gallery.frame_of(self, id: CallerId) -> read Frame? {
   caller = try @callers.get(id)
   try caller.frame
@@ -147,6 +155,7 @@ pub fn Gallery.join(edit self, id: CallerId) fails Refusal {
   claim fails == ((old self).has(id) or (old self).size() == @capacity())
   claim if fails { identical(self, old self) }
   claim if succeeds { @has(id) and @frame_of(id) is none and not @is_muted(id) }
+  claim if succeeds { @last_timestamp(id) is none }
   claim if succeeds { @order() == (old self).order() + [id] }
   claim @differs_only_in(id, old self)
 
@@ -180,7 +189,7 @@ pub fn Gallery.leave(edit self, id: CallerId) fails Refusal {
 // Takes over a frame without copying it, and keeps it until a newer one comes. No scaling is done
 // yet, so a frame that's replaced before the next picture costs almost nothing.
 pub fn Gallery.submit(edit self, id: CallerId, take frame: Frame) -> Receipt fails Refusal {
-  spec is_stale = (old self).frame_of(id) is some(last) and (old frame).timestamp <= last.timestamp
+  spec is_stale = (old self).last_timestamp(id) is some(last) and (old frame).timestamp <= last
   claim fails == not (old self).has(id)
   claim if succeeds { (result == :stale) == is_stale }
   claim if fails or is_stale {
@@ -193,7 +202,7 @@ pub fn Gallery.submit(edit self, id: CallerId, take frame: Frame) -> Receipt fai
   claim @order() == (old self).order()
 
   edit caller = @callers.get(id) else fail :unknown_caller(id)
-  if caller.frame is some(last) and frame.timestamp <= last.timestamp { return :stale }
+  if caller.last_timestamp() is some(last) and frame.timestamp <= last { return :stale }
   prove if (old self).display.looks.get(id) is some(look) {
     still_shows((old self).picture(), (old self).style(), look, frame)
   } by {
@@ -204,6 +213,20 @@ pub fn Gallery.submit(edit self, id: CallerId, take frame: Frame) -> Receipt fai
 
   caller.frame = frame
   :kept
+}
+
+// Drops a caller's frame, as when they turn their camera off. Their tile is blank from the next
+// picture on, until they send a frame that's newer than the dropped one.
+pub fn Gallery.blank(edit self, id: CallerId) fails Refusal {
+  claim fails == not (old self).has(id)
+  claim @frame_of(id) is none and @last_timestamp(id) == (old self).last_timestamp(id)
+  claim if (old self).frame_of(id) is none { identical(self, old self) }
+  claim @differs_only_in(id, old self) and @is_muted(id) == (old self).is_muted(id)
+  claim @order() == (old self).order()
+
+  edit caller = @callers.get(id) else fail :unknown_caller(id)
+  caller.dropped_timestamp = caller.last_timestamp()
+  caller.frame = none
 }
 
 // Shows or hides a caller's mute badge. That doesn't wait for their next frame.
@@ -302,7 +325,8 @@ pub fn Gallery.compose(edit self) -> Update {
     @picture(),
   )
 
-  // A tile is repainted if it's new, has moved, or has a newer frame or another mute. Only then.
+  // A tile is repainted if it's new, has moved, has lost its frame, or has a newer frame or another
+  // mute. Only then.
   claim result.repainted
     == (old self).tiles()
       .filter(tile => is_new(tile, (old self).last_look(tile.caller), @callers))
@@ -326,6 +350,9 @@ pub spec fn Gallery.has_composed(self) -> Bool { not @display.is_unseen() }
 
 // How a caller's tile looked in the last picture, if they were in it and haven't left since.
 spec fn Gallery.last_look(self, id: CallerId) -> Look? { @display.looks.get(id) }
+
+// That of the newest frame that a caller has sent since they joined, even if it has been dropped.
+spec fn Gallery.last_timestamp(self, id: CallerId) -> Int? { @callers.get(id)?.last_timestamp() }
 
 // The callers, in the order in which they joined.
 spec fn Gallery.order(self) -> [CallerId] { @callers.keys() }

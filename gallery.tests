@@ -178,6 +178,15 @@ test "callers share a plan, which is dropped once nobody uses it" {
   expect gallery.display.plans.is_empty()
 }
 
+test "no plan is kept for a blanked caller" {
+  var gallery = gallery_of([ann])
+  gallery.send(ann, flat(gray(10), 0))
+  _ = gallery.compose()
+  gallery.blank(ann)
+  _ = gallery.compose()
+  expect gallery.display.plans.is_empty()
+}
+
 test "a frame of one row may have any stride" {
   var gallery = gallery_of([ann])
   (luma, color) = (List.filled(200, u8(9)), List.filled(100, u8(128)))

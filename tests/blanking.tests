@@ -1,0 +1,208 @@
+// Blanking, as a service sees it.
+
+import ../gallery { CallerId, Channel, Color, Frame, Gallery, Picture, Rect, Style }
+
+const white = Color.from_rgb(255, 255, 255)
+
+fn camera(timestamp: Int) -> Frame {
+  Frame { picture: Picture.filled(640, 360, white), timestamp }
+}
+
+fn send(edit call: Gallery, id: CallerId, take frame: Frame) {
+  expect call.submit(id, frame) == :kept
+}
+
+// Callers 1 to `count` have joined, the senders have each sent a frame, and a picture was made.
+fn call_of(count: Int, senders: [CallerId]) -> Gallery {
+  var call = Gallery(1280, 720)
+  for id in 1..=count { call.join(id) }
+  for id in senders { send(edit call, id, camera(100)) }
+  _ = call.compose()
+  call
+}
+
+fn two_blanked_among_four() -> Gallery {
+  var call = call_of(4, [1, 2, 3, 4])
+  call.blank(2)
+  _ = call.compose()
+  call
+}
+
+fn screen_among_ten() -> Gallery {
+  var call = call_of(10, [])
+  call.set_spotlight(10)
+  slides = Picture.filled(1920, 1080, white)
+  send(edit call, 10, Frame { picture: slides, timestamp: 100, content: :screen })
+  _ = call.compose()
+  call
+}
+
+// Makes a picture, and returns who was repainted and how many blocks changed.
+fn changes(edit call: Gallery) -> (List<CallerId>, Int) {
+  update = call.compose()
+  (update.repainted, update.changed_blocks.size)
+}
+
+// Each tile's caller, x, y, width and height.
+fn places(call: Gallery) -> List<(CallerId, Int, Int, Int, Int)> {
+  call.tiles()
+    .map(tile => (tile.caller, tile.area.x, tile.area.y, tile.area.width, tile.area.height))
+}
+
+fn samples(call: Gallery) -> List<u8> {
+  picture = call.picture()
+  picture.luma.samples + picture.blue.samples + picture.red.samples
+}
+
+fn tile_samples(call: Gallery, id: CallerId) -> List<u8> {
+  area = call.tiles().first_where(tile => tile.caller == id)?.area else panic("no such tile")
+  var found = List<u8>()
+  for channel in Channel.all {
+    step = channel.step
+    for y in area.y / step..area.bottom() / step {
+      found.extend(call.picture().plane(channel).row(y)[area.x / step..area.right() / step])
+    }
+  }
+
+  found
+}
+
+// The smallest rectangle around what's neither padding nor border in an area.
+fn bounds_of_marks(picture: Picture, area: Rect) -> Rect {
+  style = Style {}
+  var left = area.right(), top = area.bottom(), right = 0, bottom = 0
+  for y in area.y..area.bottom() {
+    row = picture.luma.row(y)
+    for x in area.x..area.right() {
+      if row[x] == style.padding.luma or row[x] == style.border.luma { continue }
+      (left, top, right, bottom) = (min(left, x), min(top, y), max(right, x + 1), y + 1)
+    }
+  }
+
+  Rect { x: left, y: top, width: right - left, height: bottom - top }
+}
+
+test "a blanked caller looks as if they had never sent anything" {
+  var call = call_of(4, [1, 2, 3, 4])
+  call.blank(2)
+  expect call.frame_of(2) is none and call.size() == 4
+
+  update = call.compose()
+  tile = Rect { x: 640, y: 0, width: 640, height: 360 }
+  expect update.repainted == [2] and call.tiles()[1].area == tile
+  expect update.changed_blocks.size == 920
+  expect update.changed_blocks.all(block => block.overlaps(tile))
+  expect samples(call) == samples(call_of(4, [1, 3, 4]))
+}
+
+test "blanking again does nothing, and a newer frame brings the video back" {
+  var call = call_of(4, [1, 2, 3, 4])
+  before = samples(call)
+  call.blank(2)
+  blanked = call.compose()
+  call.blank(2)
+  expect changes(edit call) == ([], 0)
+
+  send(edit call, 2, camera(200))
+  update = call.compose()
+  expect update.repainted == [2] and update.changed_blocks == blanked.changed_blocks
+  expect samples(call) == before
+}
+
+test "a screen brings it back too" {
+  var call = two_blanked_among_four()
+  send(edit call, 2, Frame { ..camera(101), content: :screen })
+  expect call.compose().repainted == [2] and call.picture().color_at(960, 180) == white
+}
+
+test "a delayed or repeated frame doesn't bring the video back" {
+  var call = two_blanked_among_four()
+  if each(false, true) { call.blank(2) }
+  expect call.submit(2, camera(each(Int.min_value(), 99, 100))) == :stale
+  expect call.frame_of(2) is none and changes(edit call) == ([], 0)
+}
+
+test "a frame that was dropped before it was shown still counts as the last" {
+  var call = two_blanked_among_four()
+  send(edit call, 2, camera(200))
+  call.blank(2)
+  expect call.submit(2, camera(150)) == :stale
+  send(edit call, 2, camera(201))
+}
+
+test "any timestamp will do for someone who was blanked with no frame, or has rejoined since" {
+  var call = two_blanked_among_four()
+  call.leave(2)
+  call.join(2)
+  if each(false, true) { call.blank(2) }
+  send(edit call, 2, camera(Int.min_value()))
+}
+
+test "a blank tile keeps its badge" {
+  var call = two_blanked_among_four()
+  call.set_muted(3, true)
+  _ = call.compose()
+  call.blank(3)
+  expect call.compose().repainted == [3] and call.is_muted(3)
+  expect bounds_of_marks(call.picture(), call.tiles()[2].area)
+    == Rect { x: 16, y: 646, width: 58, height: 58 }
+
+  call.set_muted(3, false)
+  expect changes(edit call) == ([3], 16) and tile_samples(call, 3) == tile_samples(call, 2)
+}
+
+test "only how a tile ends up counts, whatever came between two pictures" {
+  var call = two_blanked_among_four()
+  send(edit call, 2, camera(200))
+  call.blank(2)
+  expect changes(edit call) == ([], 0)
+
+  call.blank(4)
+  send(edit call, 4, camera(200))
+  expect changes(edit call) == ([4], 0)
+}
+
+test "a blank tile stays blank when it moves, and only those in the call can be blanked" {
+  var call = two_blanked_among_four()
+  blank = tile_samples(call, 2)
+  call.leave(1)
+  _ = call.compose()
+  expect places(call) == [(2, 0, 0, 640, 360), (3, 640, 0, 640, 360), (4, 320, 360, 640, 360)]
+  expect tile_samples(call, 2) == blank
+
+  expect call.blank(1) fails :unknown_caller(1)
+  expect not call.has(1) and changes(edit call) == ([], 0)
+
+  call.join(5)
+  _ = call.compose()
+  call.blank(5)
+  expect changes(edit call) == ([], 0)
+}
+
+test "a blanked caller keeps the spotlight" {
+  var call = screen_among_ten()
+  call.blank(10)
+  expect call.spotlight() == 10 and places(call)[0] == (10, 0, 0, 1024, 720)
+  expect changes(edit call) == ([10], 2368)
+}
+
+test "a caller without a tile can be blanked, which shows once they have one" {
+  var call = screen_among_ten()
+  call.blank(10)
+  _ = call.compose()
+  send(edit call, 8, camera(100))
+  expect changes(edit call) == ([], 0)
+  call.blank(8)
+  expect changes(edit call) == ([], 0)
+
+  call.set_spotlight(10, first_in_strip: [8])
+  expect places(call)[1] == (8, 1024, 0, 256, 144)
+  expect changes(edit call) == ([8, 1, 2, 3, 4], 0)
+}
+
+test "a blanked caller keeps their place in the spotlight's list" {
+  var call = call_of(4, [3])
+  call.set_spotlight(1, first_in_strip: [4, 3])
+  call.blank(3)
+  expect call.tiles().map(tile => tile.caller) == [1, 4, 3, 2]
+}
