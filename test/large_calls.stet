@@ -79,7 +79,7 @@ fn any_spotlight(edit rng: Rng, kind: Kind) -> Step {
   :spotlight(Request { id: rng.below(kind.callers), limit: rng.below(kind.callers), listed })
 }
 
-fn play(seed: Int, has_spotlight: Bool) {
+fn play(seed: Int, has_spotlight: Bool, has_blanking: Bool = false) {
   var rng = random.new(seed)
   kind = kinds[seed % kinds.size]
   (width, height) = (pick(edit rng, kind.width) / 2 * 2, pick(edit rng, kind.height) / 2 * 2)
@@ -91,6 +91,14 @@ fn play(seed: Int, has_spotlight: Bool) {
     for round in [0, 2] { rounds[round].push(any_spotlight(edit rng, kind)) }
   }
 
+  if has_blanking {
+    for edit steps in rounds[1..] {
+      for id in 0..kind.callers {
+        if rng.chance(0.4) { steps.insert(rng.below(steps.size + 1), :blank(id)) }
+      }
+    }
+  }
+
   check_call(width, height, shape, style, rounds) catch e { panic("{e}") }
 }
 
@@ -100,8 +108,9 @@ fn main() {
     Log.line("call {seed}")
     play(seed, has_spotlight: false)
     play(seed, has_spotlight: true)
+    play(seed, has_spotlight: seed % 2 == 1, has_blanking: true)
   }
 
   // These compete for them.
-  parallel.each_index(24, at => play(12 + at, has_spotlight: at >= 12))
+  parallel.each_index(30, at => play(12 + at, has_spotlight: 12 <= at < 27, has_blanking: at >= 24))
 }

@@ -57,6 +57,11 @@ fn most_callers() {
   check(is_all(call.picture(), green), "the callers cover the picture")
   call.set_muted(12_345, true)
   check(call.compose().changed_blocks.size == 1, "one badge changes one block")
+
+  call.set_muted(12_345, false)
+  for id in 0..call.capacity() { call.blank(id) }
+  check(call.compose().repainted.size == call.capacity(), "everyone is blanked")
+  check(is_all(call.picture(), Style {}.padding), "nothing is left of anyone's video")
 }
 
 // Everyone is listed twice, last to first, and the strip has no limit but its size.
@@ -104,12 +109,16 @@ fn large_screen() {
   (width, height) = (7680, 4320)
   luma = List.filled_by(width * height, at => shade(at % width / 4, at / width / 4))
   color = List.filled(width * height / 4, u8(128))
-  call = show(width / 4, height / 4, Picture(width, height, luma, color, color), :screen)
+  var call = show(width / 4, height / 4, Picture(width, height, luma, color, color), :screen)
   for y in 0..height / 4 {
     for x, sample in call.picture().luma.row(y) {
       check(sample == shade(x, y), "every square of the screen is in its place")
     }
   }
+
+  call.blank(0)
+  _ = call.compose()
+  check(is_all(call.picture(), borderless.padding), "nothing is left of the screen")
 }
 
 fn shade(x: Int, y: Int) -> u8 { u8((7 * x + 13 * y) % 251) }

@@ -19,10 +19,20 @@ pub type Step =
   | leave(Int)
   | mute(Int, Bool)
   | submit(Int, Shot)
+  | blank(Int)
   | spotlight(Request)
   | end_spotlight
 
-pub data Member { id: Int, frame: Frame? = none, is_muted: Bool = false, is_new: Bool = true }
+pub data Member {
+  id: Int,
+  frame: Frame? = none,
+  // Of all the frames that they've sent since they joined.
+  timestamps: List<Int> = [],
+  is_muted: Bool = false,
+  // These two are about what has happened since the last picture.
+  has_joined: Bool = true,
+  has_sent: Bool = false,
+}
 
 pub data Call { members: List<Member> = [], request: Request? = none }
 
@@ -61,9 +71,22 @@ pub fn take_step(edit gallery: Gallery, edit call: Call, step: Step) {
     :submit(id, shot) => if edit members.first_where(member => member.id == id) is some(member) {
       picture = noise(shot.width, shot.height, shot.seed, padding: shot.seed % 3)
       frame = Frame { picture, timestamp: shot.timestamp, content: shot.content }
-      is_newer = shot.timestamp > (member.frame?.timestamp else -1)
+      is_newer = member.timestamps.all(earlier => earlier < shot.timestamp)
       check((gallery.submit(id, frame) == :kept) == is_newer, "whether a frame is kept")
-      if is_newer { (member.frame, member.is_new) = (frame, true) }
+      member.timestamps.push(shot.timestamp)
+      if is_newer { (member.frame, member.has_sent) = (frame, true) }
+    }
+    :blank(id) => if edit members.first_where(member => member.id == id) is some(member) {
+      gallery.blank(id)
+      check(gallery.frame_of(id) is none, "whether a frame is dropped")
+      member.frame = none
+    } else {
+      gallery.blank(id) catch :unknown_caller(unknown) {
+        check(unknown == id, "who is unknown")
+        return
+      }
+
+      panic("a caller was blanked who wasn't there")
     }
     :spotlight(request) => {
       named = [request.id] + request.listed
@@ -199,7 +222,7 @@ fn changed_blocks(width: Int, height: Int, last: Image?, image: Image) -> List<R
 // Composes a picture after each round, and panics if anything about it differs from the model's.
 pub fn check_call(width: Int, height: Int, shape: Shape, style: Style, rounds: [List<Step>]) {
   var gallery = Gallery(width, height, shape, style), call = Call {}
-  var last_image: Image? = none, last_shown = Map<Int, (Rect, Bool)>()
+  var last_image: Image? = none, last_shown = Map<Int, (Rect, Bool, Bool)>()
   for round in rounds {
     for step in round { take_step(edit gallery, edit call, step) }
     update = gallery.compose()
@@ -219,15 +242,17 @@ pub fn check_call(width: Int, height: Int, shape: Shape, style: Style, rounds: [
     )
     last_image = image
 
-    var repainted = List<Int>(), now_shown = Map<Int, (Rect, Bool)>()
+    var repainted = List<Int>(), now_shown = Map<Int, (Rect, Bool, Bool)>()
     for at, member in members {
-      shown = (tiles[at], member.is_muted)
-      if member.is_new or last_shown.get(member.id) != shown { repainted.push(member.id) }
+      is_blank = member.frame is none
+      is_new = member.has_joined or (member.has_sent and not is_blank)
+      shown = (tiles[at], member.is_muted, is_blank)
+      if is_new or last_shown.get(member.id) != shown { repainted.push(member.id) }
       now_shown[member.id] = shown
     }
 
     check(update.repainted == repainted, "who is repainted")
     last_shown = now_shown
-    for edit member in call.members { member.is_new = false }
+    for edit member in call.members { (member.has_joined, member.has_sent) = (false, false) }
   }
 }

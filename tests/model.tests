@@ -12,7 +12,7 @@ data SmallShot {
   seed: u8,
 }
 
-type SmallStep = join(Id) | leave(Id) | mute(Id, Bool) | submit(Id, SmallShot)
+type SmallStep = join(Id) | leave(Id) | mute(Id, Bool) | submit(Id, SmallShot) | blank(Id)
 type Round = List<SmallStep> where it.size <= 6
 type Rounds = List<Round> where it.size <= 6
 
@@ -39,6 +39,7 @@ fn SmallStep.stretched(self, down: Int) -> Step {
     :leave(id) => :leave(id)
     :mute(id, is_muted) => :mute(id, is_muted)
     :submit(id, small) => :submit(id, small.stretched(down))
+    :blank(id) => :blank(id)
   }
 }
 
@@ -129,6 +130,26 @@ test "so does a call in which frames keep their size, and only they are repainte
     [:join(1), :submit(1, shot(width, height, :screen, 0))],
     [sends[2], sends[3]],
   ])
+}
+
+// Generated steps are spread over five callers, so they seldom pile up on one like this.
+test "so does any run of four steps around one caller's blanking, wherever the pictures fall" {
+  choices: List<Step> = [
+    :blank(1),
+    :submit(1, shot(9, 7, :camera, 1)),
+    :submit(1, shot(9, 7, :camera, 2)),
+    :submit(1, shot(5, 9, :screen, 3)),
+    :mute(1, true),
+    :spotlight(Request { id: 0, limit: 0, listed: [] }),
+    :leave(0),
+  ]
+  var rounds: List<List<Step>> = [[:join(0), :join(1), choices[1]], []]
+  for number in 0..4 {
+    if number > 0 and each(false, true) { rounds.push([]) }
+    rounds[rounds.size - 1].push(choices[each(0..choices.size)])
+  }
+
+  expect check_call(16, 8, Shape { width: 1, height: 1 }, Style {}, rounds) succeeds
 }
 
 test "so does a call that's too wide for the scratch space on the stack" {
