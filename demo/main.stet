@@ -10,6 +10,8 @@ const height = 540
 const pictures_per_second = 10
 const ticks = 60
 const sharing_starts = 32
+const camera_goes_off = 26
+const camera_comes_on = 40
 
 table Person | width: Int | height: Int | joins: Int | leaves: Int {
   ann        | 640        | 360         | 0          | 60
@@ -30,10 +32,11 @@ fn look_of(person: Person) -> Look {
   }
 }
 
-// Bo's network stalls for a while, and Eli shares a screen.
+// For a while Bo's network stalls and Cy's camera is off, and Eli shares a screen.
 fn frame_from(person: Person, tick: Int, is_muted: Bool) -> Frame? {
   seconds = F64(tick) / F64(pictures_per_second)
   if person == :bo and 30 <= tick < 45 { return none }
+  if person == :cy and camera_goes_off <= tick < camera_comes_on { return none }
   if person == :eli and tick >= sharing_starts {
     return Frame { picture: scenes.slide(1024, 768, seconds), timestamp: tick, content: :screen }
   }
@@ -49,6 +52,7 @@ fn play(edit call: Gallery, tick: Int) {
     if tick == person.leaves { call.leave(id) }
     if not call.has(id) { continue }
     if person == :eli and tick == sharing_starts { call.set_spotlight(id) }
+    if person == :cy and tick == camera_goes_off { call.blank(id) }
 
     is_muted = person == :dee or (person == :ann and tick >= 36)
     call.set_muted(id, is_muted)
