@@ -129,12 +129,9 @@ fn Display.update(
   }
 
   prove every tile in tiles {
-    still_shows(
-      @canvas.picture,
-      style,
-      look_of(style, callers, tile),
-      frame_in(callers, tile.caller),
-    )
+    still_shows(@canvas.picture, style, look_of(style, callers, tile), callers[tile.caller])
+  } by {
+    look_is_shown(@canvas.picture, style, callers, tile)
   }
 
   proof notes_add_up(old @canvas, filled, @canvas)

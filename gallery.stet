@@ -203,15 +203,8 @@ pub fn Gallery.submit(edit self, id: CallerId, take frame: Frame) -> Receipt fai
 
   edit caller = @callers.get(id) else fail :unknown_caller(id)
   if caller.last_timestamp() is some(last) and frame.timestamp <= last { return :stale }
-  prove if (old self).display.looks.get(id) is some(look) {
-    still_shows((old self).picture(), (old self).style(), look, frame)
-  } by {
-    if (old self).display.looks.get(id) is some(look) {
-      newer_frame_keeps_look((old self).picture(), (old self).style(), look, caller.frame, frame)
-    }
-  }
-
   caller.frame = frame
+  proof look_is_kept(old self, id, caller)
   :kept
 }
 
@@ -227,6 +220,7 @@ pub fn Gallery.blank(edit self, id: CallerId) fails Refusal {
   edit caller = @callers.get(id) else fail :unknown_caller(id)
   caller.dropped_timestamp = caller.last_timestamp()
   caller.frame = none
+  proof look_is_kept(old self, id, caller)
 }
 
 // Shows or hides a caller's mute badge. That doesn't wait for their next frame.
@@ -238,6 +232,7 @@ pub fn Gallery.set_muted(edit self, id: CallerId, is_muted: Bool) fails Refusal 
 
   edit caller = @callers.get(id) else fail :unknown_caller(id)
   caller.is_muted = is_muted
+  proof look_is_kept(old self, id, caller)
 }
 
 // Shows one caller large, and some of the others in a strip: first those who are listed, and then

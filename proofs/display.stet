@@ -9,8 +9,7 @@ spec fn Display.is_sound(self, stage: Stage, callers: Map<CallerId, Caller>) -> 
     and has_background(@canvas.picture, @painted, @painter.style.background)
     and are_plans_for(@plans, @looks)
     and (every id, look in @looks {
-      callers.get(id) is some(caller)
-        and still_shows(@canvas.picture, @painter.style, look, caller.frame)
+      callers.get(id) is some(caller) and still_shows(@canvas.picture, @painter.style, look, caller)
     })
     and every block: Block {
       if block.is_in(@canvas.picture) { @canvas.is_flagged(block) == @is_unseen() }
@@ -38,16 +37,17 @@ spec fn are_plans_for(plans: Map<Placement, Plan>, looks: Map<CallerId, Look>) -
   }
 }
 
-// Whether the canvas still has a look that was painted, given the caller's newest frame. If that
-// has come since, only what's around the frame is known.
-spec fn still_shows(canvas: Picture, style: Style, look: Look, frame: Frame?) -> Bool {
+// Whether the canvas still has a look that was painted for a caller. If their frame has been
+// replaced or dropped since, only what's around it is known.
+spec fn still_shows(canvas: Picture, style: Style, look: Look, caller: Caller) -> Bool {
   opaque
 
+  frame = caller.frame
   is_current = look.timestamp == frame?.timestamp
   (if look.timestamp is some(painted) {
-    frame is some(newest) and painted <= newest.timestamp
+    caller.last_timestamp() is some(last) and painted <= last
   } else {
-    true
+    look.layout.placement is none
   })
     and (not is_current or look.layout.placement == placement_of(style, frame, look.layout.area))
     and every spot: Spot {
@@ -58,17 +58,29 @@ spec fn still_shows(canvas: Picture, style: Style, look: Look, frame: Frame?) ->
     }
 }
 
-proof fn newer_frame_keeps_look(
-  canvas: Picture,
-  style: Style,
-  look: Look,
-  last: Frame?,
-  frame: Frame,
-) {
-  require still_shows(canvas, style, look, last)
-  require if last is some(older) { older.timestamp < frame.timestamp }
+// A tile whose samples are all right shows its look.
+proof fn look_is_shown(canvas: Picture, style: Style, callers: Map<CallerId, Caller>, tile: Tile) {
+  require callers.has(tile.caller)
+  require every spot: Spot {
+    if spot.is_in(tile.area) { canvas.at(spot) == sample_in(style, callers, tile, spot) }
+  }
 
-  claim still_shows(canvas, style, look, frame)
+  claim still_shows(canvas, style, look_of(style, callers, tile), callers[tile.caller])
+}
+
+// A look is kept when a caller's frame stays, is dropped or is replaced by a newer one, so long as
+// their last timestamp isn't forgotten.
+proof fn look_is_kept(before: Gallery, id: CallerId, after: Caller) {
+  require if after.frame is some(frame) {
+    identical(after.frame, before.frame_of(id))
+      or if before.last_timestamp(id) is some(last) { last < frame.timestamp }
+  } else {
+    after.last_timestamp() == before.last_timestamp(id)
+  }
+
+  claim if before.last_look(id) is some(look) {
+    still_shows(before.picture(), before.style(), look, after)
+  }
 }
 
 // Whether the tiles are those of the arrangement, each with a caller of its own. Only a spotlight
@@ -247,7 +259,7 @@ proof fn sample_is_right(
   }
 
   if last.looks.get(tile.caller) is some(earlier) {
-    prove still_shows(last.canvas.picture, style, earlier, frame)
+    prove still_shows(last.canvas.picture, style, earlier, callers[tile.caller])
   }
 
   if changes.find_where(change => change.tile == at) is some(number) {
@@ -290,12 +302,7 @@ proof fn changes_are_what_is_new(
     tile = tiles[count - 1]
     is_changed = changed > 0 and changes[changed - 1].tile == count - 1
     if last.looks.get(tile.caller) is some(look) {
-      prove still_shows(
-        last.canvas.picture,
-        last.painter.style,
-        look,
-        frame_in(callers, tile.caller),
-      )
+      prove still_shows(last.canvas.picture, last.painter.style, look, callers[tile.caller])
     }
 
     changes_are_what_is_new(
