@@ -113,6 +113,14 @@ pub type Gallery {
     }
   }
 
+  // Only a frame ends a blanking, or changes what a caller's next frame has to be newer than.
+  claim every pub method except [submit] {
+    every id: CallerId {
+      ((old self).frame_of(id) is not none or @frame_of(id) is none)
+        and @last_timestamp(id) == if @has(id) { (old self).last_timestamp(id) } else { none }
+    }
+  }
+
 // The width and the height are those of the combined picture.
 pub fn Gallery.new(
   width: EvenSide,
@@ -155,7 +163,6 @@ pub fn Gallery.join(edit self, id: CallerId) fails Refusal {
   claim fails == ((old self).has(id) or (old self).size() == @capacity())
   claim if fails { identical(self, old self) }
   claim if succeeds { @has(id) and @frame_of(id) is none and not @is_muted(id) }
-  claim if succeeds { @last_timestamp(id) is none }
   claim if succeeds { @order() == (old self).order() + [id] }
   claim @differs_only_in(id, old self)
 
@@ -212,7 +219,7 @@ pub fn Gallery.submit(edit self, id: CallerId, take frame: Frame) -> Receipt fai
 // picture on, until they send a frame that's newer than the dropped one.
 pub fn Gallery.blank(edit self, id: CallerId) fails Refusal {
   claim fails == not (old self).has(id)
-  claim @frame_of(id) is none and @last_timestamp(id) == (old self).last_timestamp(id)
+  claim @frame_of(id) is none
   claim if (old self).frame_of(id) is none { identical(self, old self) }
   claim @differs_only_in(id, old self) and @is_muted(id) == (old self).is_muted(id)
   claim @order() == (old self).order()

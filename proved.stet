@@ -4,7 +4,7 @@
 must not panic
 
 import ./core/canvas { Block }
-import ./gallery { CallerId, Content, Frame, Gallery, Picture, Spot, Tile, Update }
+import ./gallery { CallerId, Content, Frame, Gallery, Picture, Receipt, Spot, Tile, Update }
 
 // Nobody's color leaks into my tile. Take any two calls of one style in which I have the same tile,
 // frame and mute. Whoever else is in them, and whatever anyone has sent before, my tile is the
@@ -82,6 +82,57 @@ pub fn step_down(edit call: Gallery) {
   }
 
   call.end_spotlight()
+}
+
+// Once I'm blanked, no picture shows anything of my video. Take any two calls that are alike but
+// for what I've sent. Whatever each showed before, their next pictures are the same all over.
+pub fn blank_in_both(edit one: Gallery, edit other: Gallery, me: CallerId) {
+  spec are_alike = (old one).style() == (old other).style()
+    and (old one).tiles() == (old other).tiles()
+    and every id: CallerId {
+      (old one).is_muted(id) == (old other).is_muted(id)
+        and (id == me or identical((old one).frame_of(id), (old other).frame_of(id)))
+    }
+
+  claim if succeeds and are_alike {
+    every spot: Spot {
+      if one.picture().has(spot) and other.picture().has(spot) {
+        one.picture().at(spot) == other.picture().at(spot)
+      }
+    }
+  }
+
+  // `tiles` could run out of memory, so the proof needs real calls of it, before and after.
+  (tiles, _) = (one.tiles(), other.tiles())
+  turn_off(edit one, me)
+  turn_off(edit other, me)
+  _ = (one.tiles(), other.tiles())
+  _ = one.compose()
+  _ = other.compose()
+  proof if are_alike { gallery.pictures_are_alike(one, other, tiles) }
+}
+
+// Blanking me moves no tile, and changes nobody's mute and nobody else's frame.
+pub fn turn_off(edit call: Gallery, me: CallerId) {
+  claim call.tiles() == (old call).tiles() and call.spotlight() == (old call).spotlight()
+  claim every id: CallerId {
+    call.has(id) == (old call).has(id)
+      and call.is_muted(id) == (old call).is_muted(id)
+      and (id == me or identical(call.frame_of(id), (old call).frame_of(id)))
+  }
+
+  call.blank(me)
+}
+
+// A frame that was delayed or repeated doesn't show me again after I'm blanked, and a newer one
+// does.
+pub fn blank_and_submit(edit call: Gallery, me: CallerId, frame: Frame) -> Receipt {
+  claim if (old call).frame_of(me) is some(dropped) {
+    succeeds and (call.frame_of(me) is not none) == (frame.timestamp > dropped.timestamp)
+  }
+
+  call.blank(me)
+  call.submit(me, frame)
 }
 
 // What a decoder makes of a caller's stream. Nothing in it has been checked.

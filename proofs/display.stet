@@ -83,6 +83,34 @@ proof fn look_is_kept(before: Gallery, id: CallerId, after: Caller) {
   }
 }
 
+// A picture that's right depends on nothing but the tiles, the style, and the frames and mutes.
+internal proof fn pictures_are_alike(one: Gallery, other: Gallery, tiles: [Tile]) {
+  spec style = one.style()
+
+  require shows(tiles, style, one.callers, one.picture())
+  require shows(tiles, style, other.callers, other.picture())
+  require every id: CallerId {
+    identical(one.frame_of(id), other.frame_of(id)) and one.is_muted(id) == other.is_muted(id)
+  }
+
+  claim every spot: Spot {
+    if one.picture().has(spot) and other.picture().has(spot) {
+      one.picture().at(spot) == other.picture().at(spot)
+    }
+  }
+
+  prove every tile in tiles {
+    every spot: Spot {
+      sample_in(style, one.callers, tile, spot) == sample_in(style, other.callers, tile, spot)
+    }
+  } by {
+    id = tile.caller
+    prove identical(one.frame_of(id), other.frame_of(id)) and one.is_muted(id) == other.is_muted(id)
+    prove identical(frame_in(one.callers, id), frame_in(other.callers, id))
+    prove look_of(style, one.callers, tile) == look_of(style, other.callers, tile)
+  }
+}
+
 // Whether the tiles are those of the arrangement, each with a caller of its own. Only a spotlight
 // leaves anyone out.
 spec fn are_tiles_of(
