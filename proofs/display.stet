@@ -106,8 +106,6 @@ internal proof fn pictures_are_alike(one: Gallery, other: Gallery, tiles: [Tile]
   } by {
     id = tile.caller
     prove identical(one.frame_of(id), other.frame_of(id)) and one.is_muted(id) == other.is_muted(id)
-    prove identical(frame_in(one.callers, id), frame_in(other.callers, id))
-    prove look_of(style, one.callers, tile) == look_of(style, other.callers, tile)
   }
 }
 
