@@ -36,6 +36,10 @@ fn main() {
   _ = call.compose()
   Console.print("{call.tiles().map(tile => tile.area.width)}")  // [1024, 256]
 
+  // Caller 1 turns their camera off.
+  call.blank(1)
+  Console.print("{call.compose().repainted}")  // [1]
+
   // Give these planes and the changed blocks to your encoder.
   picture = call.picture()
   Console.print("{picture.luma.samples.size} {picture.blue.samples.size}")  // 921600 230400
@@ -47,6 +51,7 @@ fn main() {
 | `Gallery(width, height, tile_shape, style)` | Starts a call. The sides have to be even, so check outside numbers with `EvenSide.of(n)`. The last two are optional: tiles are 16:9, and a `Style` has the colors and the border's width. |
 | `join(id)`, `leave(id)` | Adds or removes a caller. The plain grid is in order of joining. |
 | `submit(id, frame)` | Takes over a frame and returns `:kept`, or returns `:stale` if its timestamp isn't larger than that caller's last. |
+| `blank(id)` | Drops a caller's frame and frees it, for when they turn their camera off or stop sharing. From the next picture on, their tile looks as if they'd sent nothing. They keep their place, their mute and any spotlight. Their video comes back with their next frame that's newer than the dropped one. |
 | `set_muted(id, is_muted)` | Shows or hides the badge. |
 | `set_spotlight(id, strip_limit, first_in_strip)` | Shows a caller large, with a strip of others on the right or at the bottom. The last two are optional: the strip has at most 5 tiles, and takes the listed callers first and then the rest in order of joining. Each request replaces the last one whole. |
 | `end_spotlight()` | Goes back to the plain grid, as happens when the spotlight's caller leaves. |
@@ -56,9 +61,9 @@ fn main() {
 | `has(id)`, `is_muted(id)`, `frame_of(id)`, `spotlight()`, `size()`, `capacity()` | Read the call's state. |
 | `Picture(width, height, luma, blue, red, luma_stride, color_stride)` | Makes a picture of up to 65,536 pixels a side, odd or even. The strides are optional. It fails with `BadPlane` if a side is out of range or a plane's size is wrong, so a decoder's numbers need no check first. |
 
-`join`, `leave`, `submit`, `set_muted` and `set_spotlight` fail with a `Refusal` for an unknown
-caller, a second join or a full picture. A caller without a tile is still in the call, and their
-frames and mutes are taken as ever. [NOTES.md](NOTES.md) has the finer rules.
+`join`, `leave`, `submit`, `blank`, `set_muted` and `set_spotlight` fail with a `Refusal` for an
+unknown caller, a second join or a full picture. A caller without a tile is still in the call, and
+can send, mute and be blanked as ever. [NOTES.md](NOTES.md) has the finer rules.
 
 ## What a service has to do
 A frame is newer if its timestamp is larger, and whoever rejoins starts afresh. So:
@@ -67,11 +72,17 @@ A frame is newer if its timestamp is larger, and whoever rejoins starts afresh. 
   that's behind is always stale. A timestamp far in the future freezes its caller until they rejoin.
 - **Use a new id on rejoining,** if old frames may still arrive. Under the old id, they'd be shown.
 
+Blanking keeps the last timestamp, so an older frame that was delayed stays hidden. But any newer
+one ends it, and the last picture isn't touched. So:
+- **Stop submitting before you blank.** Drop the frames that are still queued or on their way, or
+  one of them will be shown and stay. Submit again once the camera is back on, with the same clock.
+- **Call `compose` after you blank,** before you send `picture()` to anyone.
+
 The mute badge lies over a corner of any tile, so **leave a screen's id unmuted** to keep it clear.
 
 ## Demo
-This plays a made-up call in which people join, mute, stall, share a screen in the spotlight and
-leave. It saves a video of 47 MB, which mpv, VLC or ffplay can open.
+This plays a made-up call in which people join, mute, stall, turn a camera off, share a screen in
+the spotlight and leave. It saves a video of 47 MB, which mpv, VLC or ffplay can open.
 
     stet build demo/main.stet -o tmp/demo && tmp/demo tmp/call.y4m
 
@@ -115,7 +126,7 @@ These hold for every size of picture and frame, and every order of calls. Start 
 **The picture**
 - After `compose`, every sample is right, however little was repainted. Inside a tile it's the
   border, the padding or the caller's newest frame, under the badge if they're muted, however long
-  they went without a tile. Everywhere else it's the background.
+  they went without a tile. A blanked caller's has no frame. Everywhere else it's the background.
 - No color leaks. Two calls of one style in which a caller has the same tile, frame and mute show
   the same samples there, whatever anyone else has sent and whatever was in the scratch space.
 - A scaled sample is exactly a weighted mean down the frame and then across it, each rounded to the
@@ -124,8 +135,8 @@ These hold for every size of picture and frame, and every order of calls. Start 
   the brightness of the row or column that its middle falls in.
 - The changed blocks are exactly those that differ from the last picture, once each and in reading
   order. The first picture lists them all.
-- The tiles that are repainted are exactly those that weren't in the last picture, have moved, or
-  have a newer frame or another mute. Only `compose` changes the picture.
+- The tiles that are repainted are exactly those that weren't in the last picture, have moved, have
+  gone blank since, or have a newer frame or another mute. Only `compose` changes the picture.
 
 **The layout**
 - Tiles begin and end on even pixels, lie inside the picture and never overlap.
@@ -158,9 +169,19 @@ These hold for every size of picture and frame, and every order of calls. Start 
   off the list. Nothing else but a request changes it, and it has no say in who may join or in the
   plain grid's order.
 
+**Blanking**
+- A blanked caller has no frame until they send one that's newer than the dropped one, whatever else
+  happens while they stay.
+- No picture that's made meanwhile shows anything of their video. Two calls that are alike but for
+  what a caller has sent make the same picture once that caller is blanked in both.
+- It moves no tile, and changes nobody's mute, nobody else's frame, nor the order or the spotlight.
+- It's refused just for someone who isn't in the call. Then it changes nothing, and nor does
+  blanking a caller who has no frame.
+
 **The callers**
-- While a caller stays, no call replaces their frame with one that isn't newer, or drops it. A newer
-  frame is always kept. Nothing that's done to one caller changes another's frame or mute.
+- While a caller stays, no call replaces their frame with one that isn't newer, and only `blank`
+  drops it. A newer frame is always kept. Nothing that's done to one caller changes another's frame
+  or mute.
 - `Picture(…)` accepts every frame whose sides are in range and whose planes are the right size, and
   no other.
 - No call of the package panics, apart from the checks below, and `compose` always ends. A frame
@@ -190,5 +211,7 @@ by itself. It shares only the badge's artwork with the real code, and a sketch p
   other calls compete for the cores, and with rows that are too wide for the stack.
 - Which reason a refusal gives and which caller it names, that a strip's limit is 5 by default, and
   that `Color.from_rgb` follows BT.601.
+- That blanking frees a frame's memory, which was measured by hand. When 40 callers in turn send a
+  frame of 3840x2160 and are blanked, the peak is 15 MB. Without blanking it's 484 MB.
 - That a program which adds the package can prove and run the example above. That's in
   slow/importer.sh, which the gate doesn't run.

@@ -24,7 +24,7 @@ pub data Style {
   // Around the tiles.
   background: Color = Color { luma: 24, blue: 128, red: 128 },
   border: Color = Color { luma: 80, blue: 134, red: 124 },
-  // Around a frame that doesn't fill its tile, and in the tile of a caller who has sent none.
+  // Around a frame that doesn't fill its tile, and in the tile of a caller who has none.
   padding: Color = Color { luma: 40, blue: 130, red: 126 },
   border_width: BorderWidth = 2,
 }

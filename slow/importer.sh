@@ -18,4 +18,5 @@ stet prove deps --fresh
 test "$(stet run src/main.stet)" = "3600 blocks
 [1], 920 blocks
 [1024, 256]
+[1]
 921600 230400"
