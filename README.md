@@ -120,86 +120,91 @@ Each `leave` and `compose` visits every caller, so emptying a call one by one ta
 callers, and 6 s for 40,000. To end a call, just drop its Gallery.
 
 ## What's proved
-These hold for every size of picture and frame, and every order of calls. Start at the claims on
-`compose` in gallery.stet, and at proved.stet.
+These hold for every size of picture and frame, whatever a service asks for and in whatever order.
+To read the claims, start at `compose` in gallery.stet, and at proved.stet.
 
 **The picture**
 - After `compose`, every sample is right, however little was repainted. Inside a tile it's the
   border, the padding or the caller's newest frame, under the badge if they're muted, however long
-  they went without a tile. A blanked caller's has no frame. Everywhere else it's the background.
-- No color leaks. Two calls of one style in which a caller has the same tile, frame and mute show
-  the same samples there, whatever anyone else has sent and whatever was in the scratch space.
-- A scaled sample is exactly a weighted mean down the frame and then across it, each rounded to the
-  nearest level. An output's weights add up to 256, and a frame of one color keeps that color.
-- No row or column is skipped, unless a frame is shrunk more than 128 times. Each has some weight in
-  the brightness of the row or column that its middle falls in.
+  they went without a tile. Outside the tiles it's the background.
+- No color leaks. A caller's tile depends only on where it is, the style, and their own frame and
+  mute. Nothing that anyone else has sent can show in it.
+- Scaling takes a weighted mean down the frame and then across it, and rounds each to the nearest
+  level. A frame of one color keeps that color.
+- Every row and column of the part that's shown counts toward its brightness, unless it's shrunk
+  more than 128 times.
 - The changed blocks are exactly those that differ from the last picture, once each and in reading
   order. The first picture lists them all.
-- The tiles that are repainted are exactly those that weren't in the last picture, have moved, have
-  gone blank since, or have a newer frame or another mute. Only `compose` changes the picture.
+- A tile is repainted exactly when it wasn't in the last picture, has moved or gone blank, or has a
+  newer frame or another mute. A caller who has left and rejoined counts as new.
+- Only `compose` changes the picture.
 
 **The layout**
 - Tiles begin and end on even pixels, lie inside the picture and never overlap.
 - In the plain grid, everyone has a tile, and all are the same size. They have the wanted shape,
   apart from rounding, and go from left to right and then down, in the order of joining. The grid
   and each of its rows are centered.
-- No column count gives tiles with more pixels than the chosen one. Nor does any grid hold a larger
-  even tile of exactly the wanted shape. A tie goes to the fewest rows, and then the fewest columns.
-- A newcomer is refused only when no grid has room for them, even at the smallest size of that
-  shape that's 2 pixels each way.
-- The part of a screen that's scaled into its tile is all of it, and of a camera at least half. It
-  reaches across or down the space inside the border, is centered there and in its frame, and only
-  rounding stretches it. A camera fills that space whenever half of its frame is enough, and is
-  otherwise shown whole.
+- No other number of columns gives tiles with more pixels. A tie goes to the fewest rows, and then
+  the fewest columns.
+- A newcomer is refused only when no grid has room for them, even with tiles whose shorter side is
+  2 pixels.
+- A screen is never cropped. A camera is cropped around its middle to fill the space inside the
+  border, unless that would cut off more than half of it. Then it's shown whole.
+- A frame that's shown whole is centered, and as large as fits. Only rounding stretches a frame.
 - A border is the same on all sides. It's as wide as the style says, unless that's more than a
   quarter of the tile's shorter side, and then it's thinned no further than it has to be.
-- The badge is a square in the bottom left corner, inside the border. Its side is from 16 to 64
-  pixels, but no more than half of that space's shorter side, down to a least of 2.
+- The badge is a square of 16 to 64 pixels in the bottom left corner, inside the border. In a small
+  tile it shrinks to at most half the width and height of that space, but never below 2 pixels.
 
 **The spotlight**
 - Its tile is never narrower or shorter than a tile of the plain grid would be.
-- The strip is on the side that NOTES.md gives, and takes a fifth, rounded down to an even number.
-  Its tiles are those of a plain grid of that size. The spotlight's tile is all the rest, or the
-  whole picture if the strip shows nobody.
+- The strip takes a fifth of the picture, rounded down to an even number, on the right or at the
+  bottom as NOTES.md says. Its tiles are those of a plain grid of that size. The spotlight's tile is
+  all the rest, or the whole picture if the strip shows nobody.
 - The strip has the listed callers and then the rest in order of joining, without repeats or the
   spotlight's caller. It has as many as the limit, its room and the call's size allow.
 - A request is refused just when it names someone who isn't in the call, and then changes nothing.
   Otherwise it replaces the last one whole.
 - The spotlight ends when it's told to or its caller leaves, and a listed caller who leaves drops
-  off the list. Nothing else but a request changes it, and it has no say in who may join or in the
+  off the list. Otherwise only a new request changes it. It has no say in who may join, or in the
   plain grid's order.
 
 **Blanking**
 - A blanked caller has no frame until they send one that's newer than the dropped one, whatever else
   happens while they stay.
-- No picture that's made meanwhile shows anything of their video. Two calls that are alike but for
-  what a caller has sent make the same picture once that caller is blanked in both.
-- It moves no tile, and changes nobody's mute, nobody else's frame, nor the order or the spotlight.
-- It's refused just for someone who isn't in the call. Then it changes nothing, and nor does
-  blanking a caller who has no frame.
+- No picture that `compose` makes meanwhile shows anything of their video. It's the same picture,
+  whatever they had sent.
+- Blanking moves no tile. It leaves the order, the spotlight, every mute and everyone else's frame
+  as they were.
+- It's refused just for someone who isn't in the call. If it's refused, or the caller has no frame,
+  nothing changes.
 
 **The callers**
-- While a caller stays, no call replaces their frame with one that isn't newer, and only `blank`
-  drops it. A newer frame is always kept. Nothing that's done to one caller changes another's frame
-  or mute.
+- While a caller stays, only a newer frame replaces theirs, and only `blank` drops it. A newer frame
+  is always kept. Nothing that's done to one caller changes another's frame or mute.
 - `Picture(…)` accepts every frame whose sides are in range and whose planes are the right size, and
   no other.
-- No call of the package panics, apart from the checks below, and `compose` always ends. A frame
-  that's made by `Picture(…)`, submitted and composed can't cause a panic, whatever its numbers are.
+- The package never panics, apart from the checks below, and `compose` always ends. A frame that's
+  made by `Picture(…)`, submitted and composed can't cause a panic, whatever its numbers are.
 
 ### Where the proofs stop
 - They take it as given that memory doesn't run out, that std keeps its claims, and that a parallel
   loop and vector code give a plain loop's result.
-- The claims on the picture ask the package's own code where the tiles, frames and badges go. That
-  code is held to the claims on the layout, which leave some room for rounding. They also ask it for
-  the badge's artwork, which is only tested.
-- "All of a screen" is about what's scaled. The badge can cover a corner of it, and a line that's
-  thin and faint can round away.
+- "Newer" only means a larger timestamp since the caller joined. So a frame that was on its way when
+  the camera went off ends a blanking. See [What a service has to do](#what-a-service-has-to-do).
+- The rules on the picture take the places of tiles, frames and badges from the package's own code.
+  Those places are proved to follow the rules on the layout, which leave some room for rounding.
+  They take the badge's artwork from the code too, so it's only tested that a badge can be seen.
+- Column counts are compared by the code's own formula for a tile's size. The result is proved to be
+  no smaller than any even tile of exactly the wanted shape that fits. At 16:9 those come in steps
+  of 32 by 18 pixels, and that the formula wastes no room between two steps is only tested.
+- A screen is never cropped, but the badge can cover a corner of it, and a line that's thin and
+  faint can round away.
 
 ## What's checked as it runs
 The numbers that you choose have to fit their types, as in `Gallery(…)`, `Shape`, `Style` and
 `Picture.filled`, and a strip's limit can't be negative. `color_at` and `row` have to be given a
-position inside the picture. Otherwise the call panics.
+position inside the picture. Otherwise they panic.
 
 ## What's only tested
 Generated calls are compared with tests/model.stet, which lays out, scales and redraws every picture
@@ -212,6 +217,7 @@ by itself. It shares only the badge's artwork with the real code, and a sketch p
 - Which reason a refusal gives and which caller it names, that a strip's limit is 5 by default, and
   that `Color.from_rgb` follows BT.601.
 - That blanking frees a frame's memory, which was measured by hand. When 40 callers in turn send a
-  frame of 3840x2160 and are blanked, the peak is 15 MB. Without blanking it's 484 MB.
+  frame of 3840x2160 and are blanked, the peak is 15 MB. Without blanking it's 484 MB. The freed
+  memory is used again, but may not go back to the system.
 - That a program which adds the package can prove and run the example above. That's in
   slow/importer.sh, which the gate doesn't run.
