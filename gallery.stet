@@ -217,7 +217,7 @@ pub fn Gallery.submit(edit self, id: CallerId, take frame: Frame) -> Receipt fai
 
 // Drops a caller's frame, as when they turn their camera off. Their tile is blank from the next
 // picture on, until they send a frame that's newer than the dropped one.
-pub fn Gallery.blank(edit self, id: CallerId) fails Refusal {
+pub fn Gallery.blank(edit self, id: CallerId, as_of: Int? = none) fails Refusal {
   claim fails == not (old self).has(id)
   claim @frame_of(id) is none
   claim if (old self).frame_of(id) is none { identical(self, old self) }
@@ -225,6 +225,7 @@ pub fn Gallery.blank(edit self, id: CallerId) fails Refusal {
   claim @order() == (old self).order()
 
   edit caller = @callers.get(id) else fail :unknown_caller(id)
+  _ = as_of
   caller.dropped_timestamp = caller.last_timestamp()
   caller.frame = none
   proof look_is_kept(old self, id, caller)

@@ -138,6 +138,82 @@ test "any timestamp will do for someone who was blanked with no frame, or has re
   send(edit call, 2, camera(Int.min_value()))
 }
 
+test "a frame that was on its way when the video went off stays hidden" {
+  var call = call_of(4, [1, 2, 3, 4])
+  before = samples(call)
+  call.blank(2, as_of: 110)
+  expect changes(edit call) == ([2], 920)
+  for timestamp in [101, 110] {
+    expect call.submit(2, camera(timestamp)) == :stale
+    expect changes(edit call) == ([], 0) and call.frame_of(2) is none
+  }
+
+  send(edit call, 2, camera(111))
+  expect call.compose().repainted == [2] and samples(call) == before
+}
+
+test "the time holds for a caller with no frame, and for nobody else, and isn't forgotten" {
+  var call = call_of(2, [])
+  call.blank(1, as_of: 50)
+  expect changes(edit call) == ([], 0)
+  for timestamp in [-7, 50] {
+    expect call.submit(1, camera(timestamp)) == :stale and changes(edit call) == ([], 0)
+  }
+
+  send(edit call, 2, camera(-7))
+  expect call.compose().repainted == [2]
+
+  call.blank(1, as_of: 20)
+  expect changes(edit call) == ([], 0)
+  call.blank(1)
+  expect changes(edit call) == ([], 0)
+  expect call.submit(1, camera(50)) == :stale and changes(edit call) == ([], 0)
+  send(edit call, 1, camera(51))
+  expect call.compose().repainted == [1]
+
+  expect call.blank(9, as_of: 50) fails :unknown_caller(9)
+  call.join(9)
+  _ = call.compose()
+  send(edit call, 9, camera(1))
+}
+
+test "any time drops the frame and lets no stale one in, until its caller rejoins" {
+  var call = call_of(1, [1])
+  call.blank(1, as_of: 90)
+  expect call.compose().repainted == [1] and samples(call) == samples(call_of(1, []))
+  for timestamp in [95, 100] {
+    expect call.submit(1, camera(timestamp)) == :stale and changes(edit call) == ([], 0)
+  }
+
+  send(edit call, 1, camera(101))
+  expect call.compose().repainted == [1]
+
+  call.blank(1)
+  expect call.compose().repainted == [1]
+  call.blank(1, as_of: 300)
+  expect changes(edit call) == ([], 0)
+  expect call.submit(1, camera(300)) == :stale and changes(edit call) == ([], 0)
+  send(edit call, 1, camera(301))
+  expect call.compose().repainted == [1]
+
+  call.blank(1, as_of: Int.max_value())
+  expect call.compose().repainted == [1]
+  expect call.submit(1, camera(Int.max_value())) == :stale and changes(edit call) == ([], 0)
+
+  call.leave(1)
+  _ = call.compose()
+  call.join(1)
+  _ = call.compose()
+  send(edit call, 1, camera(1))
+}
+
+test "the smallest timestamp is a time like any other" {
+  var call = call_of(1, [])
+  call.blank(1, as_of: Int.min_value())
+  expect call.submit(1, camera(Int.min_value())) == :stale
+  send(edit call, 1, camera(Int.min_value() + 1))
+}
+
 test "a blank tile keeps its badge" {
   var call = two_blanked_among_four()
   call.set_muted(3, true)
