@@ -121,6 +121,15 @@ pub type Gallery {
     }
   }
 
+  // Once a caller's frames up to some time are hidden, nothing shows one for as long as they stay.
+  claim every pub method {
+    every id: CallerId {
+      every time: Int {
+        if (old self).hides(id, time) and @has(id) { @hides(id, time) }
+      }
+    }
+  }
+
 // The width and the height are those of the combined picture.
 pub fn Gallery.new(
   width: EvenSide,
@@ -220,6 +229,7 @@ pub fn Gallery.submit(edit self, id: CallerId, take frame: Frame) -> Receipt fai
 pub fn Gallery.blank(edit self, id: CallerId, as_of: Int? = none) fails Refusal {
   claim fails == not (old self).has(id)
   claim @frame_of(id) is none
+  claim if succeeds and as_of is some(time) { @hides(id, time) }
   claim if (old self).frame_of(id) is none { identical(self, old self) }
   claim @differs_only_in(id, old self) and @is_muted(id) == (old self).is_muted(id)
   claim @order() == (old self).order()
@@ -356,6 +366,13 @@ spec fn Gallery.last_look(self, id: CallerId) -> Look? { @display.looks.get(id) 
 
 // That of the newest frame that a caller has sent since they joined, even if it has been dropped.
 spec fn Gallery.last_timestamp(self, id: CallerId) -> Int? { @callers.get(id)?.last_timestamp() }
+
+// Whether a caller has no frame from this time or earlier, and any that they sent would be stale.
+pub spec fn Gallery.hides(self, id: CallerId, time: Int) -> Bool {
+  @last_timestamp(id) is some(last)
+    and time <= last
+    and if @frame_of(id) is some(frame) { time < frame.timestamp }
+}
 
 // The callers, in the order in which they joined.
 spec fn Gallery.order(self) -> [CallerId] { @callers.keys() }

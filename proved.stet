@@ -135,6 +135,22 @@ pub fn blank_and_submit(edit call: Gallery, me: CallerId, frame: Frame) -> Recei
   call.submit(me, frame)
 }
 
+// Once I'm blanked as of some time, no picture shows a frame of mine from that time or earlier,
+// whichever of my frames arrive and in whatever order. A picture only shows `frame_of`, and a claim
+// on Gallery covers any other calls in between.
+pub fn blank_as_of(edit call: Gallery, me: CallerId, time: Int, arriving: [Frame]) {
+  claim succeeds == (old call).has(me)
+  claim if call.frame_of(me) is some(shown) { shown.timestamp > time }
+
+  call.blank(me, as_of: time)
+  for frame in arriving {
+    invariant call.hides(me, time)
+
+    _ = call.submit(me, frame)
+    _ = call.compose()
+  }
+}
+
 // What a decoder makes of a caller's stream. Nothing in it has been checked.
 pub data Decoded {
   width: Int,

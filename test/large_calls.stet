@@ -94,7 +94,8 @@ fn play(seed: Int, has_spotlight: Bool, has_blanking: Bool = false) {
   if has_blanking {
     for edit steps in rounds[1..] {
       for id in 0..kind.callers {
-        if rng.chance(0.4) { steps.insert(rng.below(steps.size + 1), :blank(id)) }
+        time: Int? = if rng.chance(0.5) { rng.below(5) } else { none }
+        if rng.chance(0.4) { steps.insert(rng.below(steps.size + 1), :blank(id, time)) }
       }
     }
   }

@@ -19,14 +19,14 @@ pub type Step =
   | leave(Int)
   | mute(Int, Bool)
   | submit(Int, Shot)
-  | blank(Int)
+  | blank(Int, Int?)
   | spotlight(Request)
   | end_spotlight
 
 pub data Member {
   id: Int,
   frame: Frame? = none,
-  // Of all the frames that they've sent since they joined.
+  // Of all the frames that they've sent since they joined, and of every blanking that had a time.
   timestamps: List<Int> = [],
   is_muted: Bool = false,
   // These two are about what has happened since the last picture.
@@ -76,12 +76,13 @@ pub fn take_step(edit gallery: Gallery, edit call: Call, step: Step) {
       member.timestamps.push(shot.timestamp)
       if is_newer { (member.frame, member.has_sent) = (frame, true) }
     }
-    :blank(id) => if edit members.first_where(member => member.id == id) is some(member) {
-      gallery.blank(id)
+    :blank(id, time) => if edit members.first_where(member => member.id == id) is some(member) {
+      gallery.blank(id, as_of: time)
       check(gallery.frame_of(id) is none, "whether a frame is dropped")
       member.frame = none
+      if time is some(given) { member.timestamps.push(given) }
     } else {
-      gallery.blank(id) catch :unknown_caller(unknown) {
+      gallery.blank(id, as_of: time) catch :unknown_caller(unknown) {
         check(unknown == id, "who is unknown")
         return
       }

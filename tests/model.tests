@@ -12,7 +12,13 @@ data SmallShot {
   seed: u8,
 }
 
-type SmallStep = join(Id) | leave(Id) | mute(Id, Bool) | submit(Id, SmallShot) | blank(Id)
+type SmallStep =
+  | join(Id)
+  | leave(Id)
+  | mute(Id, Bool)
+  | submit(Id, SmallShot)
+  | blank(Id, Timestamp?)
+
 type Round = List<SmallStep> where it.size <= 6
 type Rounds = List<Round> where it.size <= 6
 
@@ -39,7 +45,7 @@ fn SmallStep.stretched(self, down: Int) -> Step {
     :leave(id) => :leave(id)
     :mute(id, is_muted) => :mute(id, is_muted)
     :submit(id, small) => :submit(id, small.stretched(down))
-    :blank(id) => :blank(id)
+    :blank(id, time) => :blank(id, time)
   }
 }
 
@@ -135,13 +141,15 @@ test "so does a call in which frames keep their size, and only they are repainte
 // Generated steps are spread over five callers, so they seldom pile up on one like this.
 test "so does any run of four steps around one caller's blanking, wherever the pictures fall" {
   choices: List<Step> = [
-    :blank(1),
+    :blank(1, none),
     :submit(1, shot(9, 7, :camera, 1)),
     :submit(1, shot(9, 7, :camera, 2)),
     :submit(1, shot(5, 9, :screen, 3)),
     :mute(1, true),
     :spotlight(Request { id: 0, limit: 0, listed: [] }),
     :leave(0),
+    :blank(1, 0),
+    :blank(1, 2),
   ]
   var rounds: List<List<Step>> = [[:join(0), :join(1), choices[1]], []]
   for number in 0..4 {
