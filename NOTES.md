@@ -1,14 +1,7 @@
 # Notes
 
 ## Open questions about the spec
-- **Does every frame end a blanking?** The ticket says that video comes back when its caller starts
-  sending again, and doesn't mention timestamps. Here only a frame that's newer than the dropped one
-  does, since a delayed or repeated frame would break rule 4, and show someone who believes that
-  they can't be seen. So a camera whose clock starts again stays blank until that clock catches up,
-  or its caller rejoins.
-- **What about a newer frame that was on its way when the camera went off?** The package can't tell
-  it from the camera coming back on, so it's shown, and stays. README.md tells a service to hold
-  such frames back. If `blank` took the time of turning off, the package could refuse them itself.
+None.
 
 ## Rules that always hold
 1. Nobody's color leaks into my tile, however the spotlight moves: tiles begin and end on even
@@ -30,6 +23,8 @@
    went without one.
 10. While I'm blanked, no picture that's made shows anything of my video, wherever my tile moves.
 11. Blanking me moves no tile, and changes nobody's mute and nobody else's frame.
+12. Once I'm blanked as of some time, and while I stay, no picture that's made shows a frame of mine
+    from that time or earlier.
 
 ## Other rules
 - A camera is cropped around its middle to fill its tile. If that would cut off more than half of
@@ -42,14 +37,18 @@
 - If column counts tie, the fewest rows win, and then the fewest columns.
 - The grid is centered, and so is a short last row.
 - A caller who hasn't sent a frame has a blank tile. One who leaves and joins again goes to the end,
-  unmuted, with no frame and no last timestamp.
+  unmuted, with no frame, no last timestamp and no blanking's time.
+- Each id has one clock, which doesn't wrap or start again while its caller stays.
 - Blanking drops a caller's frame at once, and lets its memory go. From the next picture on, their
   tile is that of a caller who hasn't sent a frame, with the badge if they're muted.
 - A blanked caller keeps their place in the order, their mute, their last timestamp, and the
   spotlight or their place in its list. Their next frame that's kept, a camera's or a screen's, ends
   the blanking.
-- A caller without a tile can be blanked. Blanking one who has no frame does nothing, and blanking
-  anyone who isn't in the call is refused as an unknown caller.
+- A blanking's time may be any timestamp. It makes frames from then or earlier stale, even for a
+  caller who had no frame, and never lets in one that would otherwise be stale. The caller's frame
+  is dropped even if it's newer. A later blanking, with an earlier time or none, doesn't forget it.
+- A caller without a tile can be blanked. Blanking one who has no frame, without a time, does
+  nothing. Blanking anyone who isn't in the call is refused as an unknown caller, and keeps no time.
 - A border is inside its tile, and is thinned to at most a quarter of the tile's shorter side.
 - The mute badge lies over the bottom left corner of any tile, even a screen's.
 - The picture is full when another caller would make the plain grid's tiles smaller than 2 by 2

@@ -36,8 +36,8 @@ fn main() {
   _ = call.compose()
   Console.print("{call.tiles().map(tile => tile.area.width)}")  // [1024, 256]
 
-  // Caller 1 turns their camera off.
-  call.blank(1)
+  // Caller 1 turns their camera off, at 150 on the clock of their frames.
+  call.blank(1, as_of: 150)
   Console.print("{call.compose().repainted}")  // [1]
 
   // Give these planes and the changed blocks to your encoder.
@@ -50,8 +50,8 @@ fn main() {
 |-|-|
 | `Gallery(width, height, tile_shape, style)` | Starts a call. The sides have to be even, so check outside numbers with `EvenSide.of(n)`. The last two are optional: tiles are 16:9, and a `Style` has the colors and the border's width. |
 | `join(id)`, `leave(id)` | Adds or removes a caller. The plain grid is in order of joining. |
-| `submit(id, frame)` | Takes over a frame and returns `:kept`, or returns `:stale` if its timestamp isn't larger than that caller's last. |
-| `blank(id)` | Drops a caller's frame and frees it, for when they turn their camera off or stop sharing. From the next picture on, their tile looks as if they'd sent nothing. They keep their place, their mute and any spotlight. Their video comes back with their next frame that's newer than the dropped one. |
+| `submit(id, frame)` | Takes over a frame and returns `:kept`, or returns `:stale` if its timestamp isn't larger than that caller's last, or than a time that they were blanked as of. |
+| `blank(id, as_of)` | Drops a caller's frame and frees it, for when they turn their camera off or stop sharing. From the next picture on, their tile looks as if they'd sent nothing. They keep their place, their mute and any spotlight. `as_of` is optional, and is the time at which their video went off. It comes back with their next frame that's newer than the dropped one, and than every time that was given. |
 | `set_muted(id, is_muted)` | Shows or hides the badge. |
 | `set_spotlight(id, strip_limit, first_in_strip)` | Shows a caller large, with a strip of others on the right or at the bottom. The last two are optional: the strip has at most 5 tiles, and takes the listed callers first and then the rest in order of joining. Each request replaces the last one whole. |
 | `end_spotlight()` | Goes back to the plain grid, as happens when the spotlight's caller leaves. |
@@ -73,9 +73,13 @@ A frame is newer if its timestamp is larger, and whoever rejoins starts afresh. 
 - **Use a new id on rejoining,** if old frames may still arrive. Under the old id, they'd be shown.
 
 Blanking keeps the last timestamp, so an older frame that was delayed stays hidden. But any newer
-one ends it, and the last picture isn't touched. So:
-- **Stop submitting before you blank.** Drop the frames that are still queued or on their way, or
-  one of them will be shown and stay. Submit again once the camera is back on, with the same clock.
+one that's kept ends it, and the last picture isn't touched. So:
+- **Give the time at which the video went off,** on the clock of that caller's frames. Those that
+  were still on their way are then stale. A time far in the future keeps a caller blank until they
+  rejoin, since no later `blank` takes it back.
+- **If you have no time, stop submitting before you blank.** Drop the frames that are still queued
+  or on their way, or one of them will be shown and stay. Submit again once the camera is back on,
+  with the same clock.
 - **Call `compose` after you blank,** before you send `picture()` to anyone.
 
 The mute badge lies over a corner of any tile, so **leave a screen's id unmuted** to keep it clear.
@@ -170,18 +174,22 @@ To read the claims, start at `compose` in gallery.stet, and at proved.stet.
   plain grid's order.
 
 **Blanking**
-- A blanked caller has no frame until they send one that's newer than the dropped one, whatever else
-  happens while they stay.
+- A blanked caller has no frame until they send one that's newer than the dropped one, and than
+  every time that they were blanked as of, whatever else happens while they stay. The first such
+  frame is kept.
 - No picture that `compose` makes meanwhile shows anything of their video. It's the same picture,
   whatever they had sent.
+- Once a caller is blanked as of some time, and while they stay, no picture that `compose` makes
+  shows a frame of theirs from that time or earlier.
 - Blanking moves no tile. It leaves the order, the spotlight, every mute and everyone else's frame
   as they were.
-- It's refused just for someone who isn't in the call. If it's refused, or the caller has no frame,
-  nothing changes.
+- It's refused just for someone who isn't in the call. If it's refused, or the caller has no frame
+  and it gives no later time, nothing changes.
 
 **The callers**
 - While a caller stays, only a newer frame replaces theirs, and only `blank` drops it. A newer frame
-  is always kept. Nothing that's done to one caller changes another's frame or mute.
+  is always kept, unless they were blanked as of its time or later. Nothing that's done to one
+  caller changes another's frame or mute.
 - `Picture(…)` accepts every frame whose sides are in range and whose planes are the right size, and
   no other.
 - The package never panics, apart from the checks below, and `compose` always ends. A frame that's
@@ -191,7 +199,8 @@ To read the claims, start at `compose` in gallery.stet, and at proved.stet.
 - They take it as given that memory doesn't run out, that std keeps its claims, and that a parallel
   loop and vector code give a plain loop's result.
 - "Newer" only means a larger timestamp since the caller joined. So a frame that was on its way when
-  the camera went off ends a blanking. See [What a service has to do](#what-a-service-has-to-do).
+  the camera went off ends a blanking that gave no time, or too early a one. See
+  [What a service has to do](#what-a-service-has-to-do).
 - The rules on the picture take the places of tiles, frames and badges from the package's own code.
   Those places are proved to follow the rules on the layout, which leave some room for rounding.
   They take the badge's artwork from the code too, so it's only tested that a badge can be seen.

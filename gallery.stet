@@ -47,7 +47,8 @@ pub type CallerId = Int
 // The most tiles that the strip beside a spotlight may have.
 pub type StripLimit = Int where it >= 0
 
-// A frame is stale if it's no newer than its caller's last, even if that has been blanked since.
+// A frame is stale if it's no newer than its caller's last, even if that has been blanked since, or
+// than a time that they were blanked as of.
 pub type Receipt = kept | stale
 
 pub type Refusal = unknown_caller(CallerId) | already_joined(CallerId) | full(Size)
@@ -73,13 +74,14 @@ pub data Update {
 
 type Caller {
   frame: Frame? = none,
-  // That of the last frame that was blanked, so that a delayed one can't bring the video back.
-  dropped_timestamp: Int? = none,
+  // The latest time that a blanking gave or a dropped frame had, so that a delayed frame can't
+  // bring the video back.
+  hidden_until: Int? = none,
   is_muted: Bool = false,
 }
 
 // What the caller's next frame has to be newer than.
-fn Caller.last_timestamp(self) -> Int? { @frame?.timestamp else @dropped_timestamp }
+fn Caller.last_timestamp(self) -> Int? { @frame?.timestamp else @hidden_until }
 
 // The callers are in the order in which they joined, which is the order of the plain grid.
 pub type Gallery {
@@ -113,8 +115,9 @@ pub type Gallery {
     }
   }
 
-  // Only a frame ends a blanking, or changes what a caller's next frame has to be newer than.
-  claim every pub method except [submit] {
+  // Only a frame ends a blanking. Only a frame or a blanking changes what a caller's next frame has
+  // to be newer than.
+  claim every pub method except [submit, blank] {
     every id: CallerId {
       ((old self).frame_of(id) is not none or @frame_of(id) is none)
         and @last_timestamp(id) == if @has(id) { (old self).last_timestamp(id) } else { none }
@@ -225,18 +228,28 @@ pub fn Gallery.submit(edit self, id: CallerId, take frame: Frame) -> Receipt fai
 }
 
 // Drops a caller's frame, as when they turn their camera off. Their tile is blank from the next
-// picture on, until they send a frame that's newer than the dropped one.
+// picture on, until they send a frame that's newer than the dropped one. Give the time at which
+// their video went off, on the clock of their frames. Any from then or earlier is then stale too.
 pub fn Gallery.blank(edit self, id: CallerId, as_of: Int? = none) fails Refusal {
+  spec before = (old self).last_timestamp(id)
+  spec is_later = as_of is some(time) and if before is some(last) { last < time }
   claim fails == not (old self).has(id)
   claim @frame_of(id) is none
   claim if succeeds and as_of is some(time) { @hides(id, time) }
-  claim if (old self).frame_of(id) is none { identical(self, old self) }
+  claim if succeeds {
+    @last_timestamp(id) == if is_later { as_of } else { before }
+  }
+
+  claim if fails or ((old self).frame_of(id) is none and not is_later) { identical(self, old self) }
   claim @differs_only_in(id, old self) and @is_muted(id) == (old self).is_muted(id)
   claim @order() == (old self).order()
 
   edit caller = @callers.get(id) else fail :unknown_caller(id)
-  _ = as_of
-  caller.dropped_timestamp = caller.last_timestamp()
+  caller.hidden_until = caller.last_timestamp()
+  if as_of is some(time) {
+    caller.hidden_until = max(time, caller.hidden_until else time)
+  }
+
   caller.frame = none
   proof look_is_kept(old self, id, caller)
 }
@@ -364,7 +377,7 @@ pub spec fn Gallery.has_composed(self) -> Bool { not @display.is_unseen() }
 // How a caller's tile looked in the last picture, if they were in it and haven't left since.
 spec fn Gallery.last_look(self, id: CallerId) -> Look? { @display.looks.get(id) }
 
-// That of the newest frame that a caller has sent since they joined, even if it has been dropped.
+// The latest that a frame or a blanking has had since the caller joined, even a dropped frame.
 spec fn Gallery.last_timestamp(self, id: CallerId) -> Int? { @callers.get(id)?.last_timestamp() }
 
 // Whether a caller has no frame from this time or earlier, and any that they sent would be stale.

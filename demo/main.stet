@@ -52,7 +52,7 @@ fn play(edit call: Gallery, tick: Int) {
     if tick == person.leaves { call.leave(id) }
     if not call.has(id) { continue }
     if person == :eli and tick == sharing_starts { call.set_spotlight(id) }
-    if person == :cy and tick == camera_goes_off { call.blank(id) }
+    if person == :cy and tick == camera_goes_off { call.blank(id, as_of: tick) }
 
     is_muted = person == :dee or (person == :ann and tick >= 36)
     call.set_muted(id, is_muted)

@@ -69,13 +69,15 @@ proof fn look_is_shown(canvas: Picture, style: Style, callers: Map<CallerId, Cal
 }
 
 // A look is kept when a caller's frame stays, is dropped or is replaced by a newer one, so long as
-// their last timestamp isn't forgotten.
+// their last timestamp doesn't go back.
 proof fn look_is_kept(before: Gallery, id: CallerId, after: Caller) {
   require if after.frame is some(frame) {
     identical(after.frame, before.frame_of(id))
       or if before.last_timestamp(id) is some(last) { last < frame.timestamp }
   } else {
-    after.last_timestamp() == before.last_timestamp(id)
+    if before.last_timestamp(id) is some(last) {
+      after.last_timestamp() is some(next) and last <= next
+    }
   }
 
   claim if before.last_look(id) is some(look) {

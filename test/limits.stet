@@ -62,6 +62,13 @@ fn most_callers() {
   for id in 0..call.capacity() { call.blank(id) }
   check(call.compose().repainted.size == call.capacity(), "everyone is blanked")
   check(is_all(call.picture(), Style {}.padding), "nothing is left of anyone's video")
+
+  for id in 0..call.capacity() {
+    call.blank(id, as_of: 10)
+    _ = call.submit(id, Frame { picture: Picture.filled(3, 3, green), timestamp: 10 })
+  }
+
+  check(call.compose().repainted == [], "nobody's late frame is shown")
 }
 
 // Everyone is listed twice, last to first, and the strip has no limit but its size.
