@@ -1,6 +1,6 @@
 // The spotlight, as a service sees it.
 
-import ../gallery { CallerId, Color, Frame, Gallery, Picture, Rect, Shape, Style }
+import ../gallery { CallerId, Color, Content, Frame, Gallery, Picture, Rect, Shape, Style }
 
 const green = Color { luma: 150, blue: 44, red: 21 }
 const blue = Color { luma: 60, blue: 220, red: 110 }
@@ -212,4 +212,138 @@ test "the spotlight doesn't affect who may join, and the strip shows those it ha
   var narrow = call_of(3, Gallery(8, 4, square))
   narrow.set_spotlight(1)
   expect narrow.compose().repainted == [1] and areas(narrow) == [(0, 0, 8, 4)]
+}
+
+fn rect(x: Int, y: Int, width: Int, height: Int) -> Rect { Rect { x, y, width, height } }
+
+const outside_luma = 0
+const inside_luma = 150
+const rim_luma = 250
+
+// Sends a frame that's dark outside one part, and brightest along that part's outermost pixels.
+fn send_marked(
+  edit call: Gallery,
+  width: Int,
+  height: Int,
+  part: Rect,
+  content: Content = :camera,
+) {
+  var luma = List.filled(width * height, u8(outside_luma))
+  for y in part.y..part.bottom() {
+    edit row = luma[y * width + part.x..][..part.width]
+    row.fill(rim_luma)
+    if part.y < y < part.bottom() - 1 { row[1..part.width - 1].fill(inside_luma) }
+  }
+
+  color = List.filled(width * height / 4, u8(128))
+  picture = Picture(width, height, luma, color, color)
+  timestamp = (call.frame_of(1)?.timestamp else 0) + 1
+  expect call.submit(1, Frame { picture, timestamp, content }) == :kept
+}
+
+// Expects that the first tile shows just the marked part, out to its rim, with padding round it.
+fn expect_video(call: Gallery, video: Rect) {
+  (picture, tile, style) = (call.picture(), call.tiles()[0].area, Style {})
+  window = rect(tile.x + 2, tile.y + 2, tile.width - 4, tile.height - 4)
+  expect bounds(picture, tile, luma => luma != style.border.luma) == window
+  expect bounds(picture, window, luma => luma != style.padding.luma) == video
+  for y in video.y..video.bottom() {
+    row = picture.luma.row(y)[video.x..video.right()]
+    expect row.all(luma => luma >= inside_luma)
+    expect row[0] > inside_luma and row[row.size - 1] > inside_luma
+    expect row[row.size / 2] > inside_luma or video.y < y < video.bottom() - 1
+  }
+}
+
+fn upright_among_square_tiles() -> Gallery {
+  var call = call_of(2, Gallery(1280, 720, square))
+  send_marked(edit call, 720, 1280, rect(0, 280, 720, 720))
+  _ = call.compose()
+  call
+}
+
+test "a camera that the spotlight's tile would pad fills the tile shape instead" {
+  var call = upright_among_square_tiles()
+  expect_video(call, rect(2, 42, 636, 636))
+
+  call.set_spotlight(1)
+  _ = call.compose()
+  expect areas(call)[0] == (0, 0, 1024, 720)
+  expect_video(call, rect(154, 2, 716, 716))
+}
+
+test "its badge stays in the corner of the tile" {
+  var call = upright_among_square_tiles()
+  call.set_spotlight(1)
+  call.set_muted(1, true)
+  _ = call.compose()
+
+  beside_video = rect(2, 2, 152, 716)
+  expect bounds(call.picture(), beside_video, luma => luma != Style {}.padding.luma)
+    == rect(18, 638, 64, 64)
+}
+
+test "the spotlight still crops no screen, and no camera by more than half" {
+  var call = upright_among_square_tiles()
+  call.set_spotlight(1)
+  _ = call.compose()
+  for (content, width, height, part, video) in [
+    (Content.camera, 720, 1440, rect(0, 360, 720, 720), rect(154, 2, 716, 716)),
+    (Content.camera, 720, 1600, rect(0, 0, 720, 1600), rect(350, 2, 322, 716)),
+    (Content.screen, 720, 1280, rect(0, 0, 720, 1280), rect(310, 2, 402, 716)),
+    (Content.camera, 1280, 720, rect(127, 0, 1026, 720), rect(2, 2, 1020, 716)),
+  ] {
+    send_marked(edit call, width, height, part, content)
+    expect call.compose().repainted == [1]
+    expect_video(call, video)
+  }
+}
+
+test "a lone square camera stays wide in the spotlight, but for the border and rounding" {
+  var call = call_of(1, Gallery(2340, 1080))
+  send_marked(edit call, 1080, 1080, rect(0, 236, 1080, 607))
+  _ = call.compose()
+  expect_video(call, rect(212, 2, 1916, 1076))
+
+  call.set_spotlight(1)
+  send_marked(edit call, 1080, 1080, rect(0, 236, 1080, 608))
+  _ = call.compose()
+  expect areas(call) == [(0, 0, 2340, 1080)]
+  expect_video(call, rect(214, 2, 1912, 1076))
+}
+
+test "a camera that can't fill the tile shape either is shown whole" {
+  var call = call_of(2)
+  send_marked(edit call, 720, 1280, rect(0, 0, 720, 1280))
+  _ = call.compose()
+  call.set_spotlight(1)
+  _ = call.compose()
+  expect_video(call, rect(310, 2, 402, 716))
+}
+
+test "a frame that's placed differently is repainted, though its tile hasn't moved" {
+  var call = call_of(1)
+  send_marked(edit call, 640, 720, rect(0, 0, 640, 720))
+  _ = call.compose()
+  expect_video(call, rect(322, 2, 636, 716))
+
+  send_marked(edit call, 640, 720, rect(0, 179, 640, 361))
+  _ = call.compose()
+  before = samples(call)
+  call.set_spotlight(1)
+  expect call.compose().repainted == [1] and areas(call) == [(0, 0, 1280, 720)]
+  expect_video(call, rect(4, 2, 1272, 716))
+
+  call.end_spotlight()
+  expect call.compose().repainted == [1] and samples(call) == before
+}
+
+test "a tile that looks the same in the spotlight isn't repainted for it" {
+  var call = call_of(1)
+  if each(false, true) { expect call.submit(1, flat(green, 0)) == :kept }
+  _ = call.compose()
+  call.set_spotlight(1)
+  expect changes_nothing(edit call)
+  call.end_spotlight()
+  expect changes_nothing(edit call)
 }
