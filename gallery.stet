@@ -18,7 +18,7 @@ import ./core/geometry
 import ./core/grid { Stage }
 import ./core/painter {
   Job, Layout, Painter, Plan, Scene, are_alike, are_in_order, are_painted, is_tile, placement_in,
-  surround_is_same, tile_sample,
+  surround_is_same, tile_sample, window_of,
 }
 import ./core/picture
 import ./core/placement { Placement }
@@ -372,10 +372,20 @@ pub fn Gallery.compose(edit self) -> Update {
 pub fn Gallery.picture(self) -> read Picture { @display.canvas.picture }
 
 pub spec fn Gallery.style(self) -> Style { @display.painter.style }
+pub spec fn Gallery.tile_shape(self) -> Shape { @stage.shape }
 pub spec fn Gallery.has_composed(self) -> Bool { not @display.is_unseen() }
 
 // How a caller's tile looked in the last picture, if they were in it and haven't left since.
 spec fn Gallery.last_look(self, id: CallerId) -> Look? { @display.looks.get(id) }
+
+// What was inside a caller's border in the last picture, and the part of it that their video took.
+pub spec fn Gallery.last_window(self, id: CallerId) -> Rect? {
+  if @last_look(id) is some(look) { window_of(look.layout.area, @style()) } else { none }
+}
+
+pub spec fn Gallery.last_video(self, id: CallerId) -> Rect? {
+  @last_look(id)?.layout.placement?.target
+}
 
 // The latest that a frame or a blanking has had since the caller joined, even a dropped frame.
 spec fn Gallery.last_timestamp(self, id: CallerId) -> Int? { @callers.get(id)?.last_timestamp() }

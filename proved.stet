@@ -4,7 +4,7 @@
 must not panic
 
 import ./core/canvas { Block }
-import ./gallery { CallerId, Content, Frame, Gallery, Picture, Receipt, Spot, Tile, Update }
+import ./gallery { CallerId, Content, Frame, Gallery, Picture, Receipt, Side, Spot, Tile, Update }
 
 // Nobody's color leaks into my tile. Take any two calls of one style in which I have the same tile,
 // frame and mute. Whoever else is in them, and whatever anyone has sent before, my tile is the
@@ -82,6 +82,38 @@ pub fn step_down(edit call: Gallery) {
   }
 
   call.end_spotlight()
+}
+
+// In the spotlight, if half of my camera's frame can fill the largest area of the tile shape, my
+// video is at least that large. The width and the height are that area's.
+pub fn take_the_stage(edit call: Gallery, me: CallerId, width: Side, height: Side) {
+  spec shape = (old call).tile_shape()
+  claim if call.spotlight() == me { call.last_window(me) is not none }
+  claim if call.spotlight() == me
+      and call.last_window(me) is some(window)
+      and is_longest_side(width, window.width, window.height, shape.width, shape.height)
+      and is_longest_side(height, window.height, window.width, shape.height, shape.width)
+      and call.frame_of(me) is some(frame)
+      and frame.content == :camera
+      and 2 * frame.picture.width() * height >= width * frame.picture.height()
+      and 2 * frame.picture.height() * width >= height * frame.picture.width() {
+    call.last_video(me) is some(video) and video.width >= width and video.height >= height
+  }
+
+  _ = call.compose()
+}
+
+// Whether a side is the longest even one at which a shape fits its room both ways.
+spec fn is_longest_side(
+  side: Int,
+  room: Int,
+  other_room: Int,
+  share: Int,
+  other_share: Int,
+) -> Bool {
+  side % 2 == 0
+    and (side <= room and side * other_share <= other_room * share)
+    and not (side + 2 <= room and (side + 2) * other_share <= other_room * share)
 }
 
 // Once I'm blanked, no picture shows anything of my video. Take any two calls that are alike but

@@ -67,6 +67,11 @@ pub spec fn is_tile(area: Rect) -> Bool {
     and area.bottom() <= max_side
 }
 
+// What's inside a tile's border, measured from the tile's corner.
+pub spec fn window_of(tile: Rect, style: Style) -> Rect? {
+  if is_tile(tile) { style.window(tile.width, tile.height) } else { none }
+}
+
 // Whether one of the picture's samples shows the tile's frame.
 pub spec fn Layout.has_frame_at(self, spot: Spot) -> Bool {
   @placement is some(placed) and spot.measured_from(@area).is_in(placed.target)

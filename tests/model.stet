@@ -7,7 +7,8 @@ import ./plain_scaler { plain_scale }
 import ./samples { noise }
 import ../gallery { Channel, Color, Content, Frame, Gallery, Picture, Rect, Shape, Side, Style }
 import ./plain_layout {
-  plain_badge_area, plain_place, plain_spotlight_tiles, plain_tiles, plain_window,
+  plain_badge_area, plain_place, plain_spotlight_room, plain_spotlight_tiles, plain_tiles,
+  plain_window,
 }
 
 pub data Shot { width: Side, height: Side, content: Content, timestamp: Size, seed: u8 }
@@ -123,6 +124,20 @@ fn seat(call: Call, width: Int, height: Int, shape: Shape) -> (List<Member>, Lis
   (copy queue[..tiles.size], tiles)
 }
 
+// The part of a member's frame that's shown, and the part of the picture that shows it.
+type Video = (Rect, Rect)
+
+fn video_of(call: Call, member: Member, tile: Rect, shape: Shape, style: Style) -> Video? {
+  frame = try member.frame
+  (width, height) = (frame.picture.width(), frame.picture.height())
+  var room = plain_window(tile, style.border_width)
+  if call.request?.id == member.id {
+    room = plain_spotlight_room(frame.content, width, height, room, shape)
+  }
+
+  plain_place(frame.content, width, height, room)
+}
+
 fn fill(edit rows: List<List<u8>>, area: Rect, channel: Channel, color: Color) {
   for y in area.y..area.bottom() {
     for x in area.x..area.right() {
@@ -151,6 +166,7 @@ fn draw_tile(
   channel: Channel,
   tile: Rect,
   member: Member,
+  video: Video?,
   style: Style,
 ) {
   window = plain_window(tile, style.border_width)
@@ -158,9 +174,7 @@ fn draw_tile(
   fill(edit rows, window, channel, style.padding)
 
   step = channel.step
-  if member.frame is some(frame) {
-    (source, target) =
-      plain_place(frame.content, frame.picture.width(), frame.picture.height(), window)
+  if member.frame is some(frame) and video is some((source, target)) {
     (width, height) = (target.width / step, target.height / step)
     for y, row in plain_scale(frame.picture.plane(channel), step, source, width, height) {
       for x, sample in row { rows[target.y / step + y][target.x / step + x] = sample }
@@ -179,11 +193,21 @@ fn draw_tile(
   }
 }
 
-fn draw(width: Int, height: Int, tiles: [Rect], members: [Member], style: Style) -> Image {
+fn draw(
+  width: Int,
+  height: Int,
+  tiles: [Rect],
+  members: [Member],
+  videos: [Video?],
+  style: Style,
+) -> Image {
   Channel.all.map(channel => {
     blank_row = List.filled(width / channel.step, style.background.sample(channel))
     var rows = List.filled(height / channel.step, blank_row)
-    for at, member in members { draw_tile(edit rows, channel, tiles[at], member, style) }
+    for at, member in members {
+      draw_tile(edit rows, channel, tiles[at], member, videos[at], style)
+    }
+
     rows
   })
 }
@@ -223,7 +247,7 @@ fn changed_blocks(width: Int, height: Int, last: Image?, image: Image) -> List<R
 // Composes a picture after each round, and panics if anything about it differs from the model's.
 pub fn check_call(width: Int, height: Int, shape: Shape, style: Style, rounds: [List<Step>]) {
   var gallery = Gallery(width, height, shape, style), call = Call {}
-  var last_image: Image? = none, last_shown = Map<Int, (Rect, Bool, Bool)>()
+  var last_image: Image? = none, last_shown = Map<Int, (Rect, Bool, Video?)>()
   for round in rounds {
     for step in round { take_step(edit gallery, edit call, step) }
     update = gallery.compose()
@@ -235,7 +259,9 @@ pub fn check_call(width: Int, height: Int, shape: Shape, style: Style, rounds: [
     )
 
     check(gallery.tiles().map(tile => tile.area) == tiles, "the tiles")
-    image = draw(width, height, tiles, members, style)
+    videos =
+      List.filled_by(members.size, at => video_of(call, members[at], tiles[at], shape, style))
+    image = draw(width, height, tiles, members, videos, style)
     check(image_of(gallery.picture()) == image, "the picture")
     check(
       update.changed_blocks == changed_blocks(width, height, last_image, image),
@@ -243,11 +269,11 @@ pub fn check_call(width: Int, height: Int, shape: Shape, style: Style, rounds: [
     )
     last_image = image
 
-    var repainted = List<Int>(), now_shown = Map<Int, (Rect, Bool, Bool)>()
+    var repainted = List<Int>(), now_shown = Map<Int, (Rect, Bool, Video?)>()
     for at, member in members {
       is_blank = member.frame is none
       is_new = member.has_joined or (member.has_sent and not is_blank)
-      shown = (tiles[at], member.is_muted, is_blank)
+      shown = (tiles[at], member.is_muted, videos[at])
       if is_new or last_shown.get(member.id) != shown { repainted.push(member.id) }
       now_shown[member.id] = shown
     }

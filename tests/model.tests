@@ -112,6 +112,44 @@ test "so does one whose spotlight and strip are several stripes high" (
   check_call(24, 2 * half_height, shape, Style {}, spotlight_steps_of(rounds, down: 5))
 }
 
+type Share = Int where 1 <= it <= 9
+
+// With one caller the tile needn't move, and the thinnest shapes leave no area inside a border.
+test "so does any frame in a spotlight that comes and goes, whatever the tile shape" (
+  half_width: HalfSide,
+  half_height: HalfSide,
+  half_border: HalfBorder,
+  across: Share,
+  down: Share,
+  small: SmallShot,
+) {
+  (width, height, shape) = (2 * half_width, 2 * half_height, Shape { width: across, height: down })
+  style = Style { border_width: 2 * half_border }
+  callers = min(each(1, 2), Gallery(width, height, shape).capacity())
+  if callers == 0 { return }
+
+  check_call(width, height, shape, style, [
+    List.filled_by(callers, id => Step.join(id)) + [Step.submit(0, small.stretched(1))],
+    [:spotlight(Request { id: 0, limit: 1, listed: [] })],
+    [:submit(0, Shot { ..small.stretched(1), timestamp: 6, seed: ~small.seed })],
+    [:end_spotlight],
+  ])
+}
+
+test "so does every small camera in a spotlight, on both sides of losing half" {
+  shape = each(
+    Shape { width: 1, height: 1 },
+    Shape { width: 2, height: 3 },
+    Shape { width: 9, height: 1 },
+  )
+  (width, height) = each((22, 10), (18, 26))
+  check_call(width, height, shape, Style {}, [
+    [:join(0), :submit(0, shot(each(1..=12), each(1..=12), :camera, 0))],
+    [:spotlight(Request { id: 0, limit: 0, listed: [] })],
+    [:end_spotlight],
+  ])
+}
+
 fn shot(width: Int, height: Int, content: Content, timestamp: Int) -> Shot {
   Shot { width, height, content, timestamp, seed: u8(width + timestamp) }
 }

@@ -79,10 +79,34 @@ pub fn plain_window(tile: Rect, border_width: Int) -> Rect {
   }
 }
 
+fn can_half_fill(width: Int, height: Int, area: Rect) -> Bool {
+  width * area.height <= 2 * area.width * height and area.width * height <= 2 * width * area.height
+}
+
+// The part of the spotlight's window that a frame is placed in.
+pub fn plain_spotlight_room(
+  content: Content,
+  width: Int,
+  height: Int,
+  window: Rect,
+  shape: Shape,
+) -> Rect {
+  if content == :screen or can_half_fill(width, height, window) { return window }
+  largest = candidate(window.width, window.height, shape, count: 1, columns: 1)
+  area = Rect {
+    x: window.x + centered(window.width, largest.width),
+    y: window.y + centered(window.height, largest.height),
+    width: largest.width,
+    height: largest.height,
+  }
+
+  if can_half_fill(width, height, area) { area } else { window }
+}
+
 // Returns the part of a frame that's shown, and the part of the picture that shows it.
 pub fn plain_place(content: Content, width: Int, height: Int, window: Rect) -> (Rect, Rect) {
   (frame_ratio, window_ratio) = (width * window.height, window.width * height)
-  if content == :camera and frame_ratio <= 2 * window_ratio and window_ratio <= 2 * frame_ratio {
+  if content == :camera and can_half_fill(width, height, window) {
     // Lines are cut off for as long as what's left would still fill the window.
     var across = width, down = height
     while (across - 1) * window.height >= window_ratio { across -= 1 }
