@@ -16,7 +16,8 @@ None.
    and is sent no block that it already has.
 6. A tile is repainted when it has something new to show, and only then. Getting a tile back, after
    a picture without one, counts as something new, and so does going blank after showing a frame. A
-   tile that was blank and still is has no new frame to show, whatever came in between.
+   tile that was blank and still is has no new frame to show, whatever came in between. A frame
+   that's placed differently is something new, even if its tile hasn't moved.
 7. Nothing that a caller sends or does makes the package panic, which would end everyone's call.
 8. In the spotlight, my tile is never narrower or shorter than it would be in the plain grid.
 9. Whenever I have a tile, it shows my mute and, unless I'm blanked, my newest frame, however long I
@@ -25,10 +26,17 @@ None.
 11. Blanking me moves no tile, and changes nobody's mute and nobody else's frame.
 12. Once I'm blanked as of some time, and while I stay, no picture that's made shows a frame of mine
     from that time or earlier.
+13. In the spotlight, if half of my camera's frame can fill the largest area of the tile shape, my
+    video is at least that large.
+14. No screen is cropped, and no camera loses more than half of its frame.
 
 ## Other rules
 - A camera is cropped around its middle to fill its tile. If that would cut off more than half of
   the frame, as for an upright phone, it's padded instead.
+- Where the spotlight's tile would pad a camera, the camera is cropped around its middle to fill the
+  largest area of the tile shape inside the border, unless that too would cut off more than half.
+  The area's sides are rounded down to even numbers, it's centered as a padded frame is, and it has
+  padding round it. That holds even if the whole frame, padded, would have covered more.
 - Each frame says whether it's a camera's or a screen's, so a caller can switch at any time. Someone
   who shows both joins twice, with two ids.
 - Frames that are smaller than their tile are enlarged.

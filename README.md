@@ -65,6 +65,12 @@ fn main() {
 unknown caller, a second join or a full picture. A caller without a tile is still in the call, and
 can send, mute and be blanked as ever. [NOTES.md](NOTES.md) has the finer rules.
 
+A camera that the spotlight's tile would pad, such as an upright phone's among square tiles, is
+cropped to the largest area of the tile shape instead, if it keeps at least half of its frame.
+Borders and rounding can still leave a video smaller in the spotlight than in the grid. A lone
+square camera in 2340x1080 goes from 1916 pixels wide to 1912, and a camera that only just keeps
+half in the grid may be padded in the spotlight.
+
 ## What a service has to do
 A frame is newer if its timestamp is larger, and whoever rejoins starts afresh. So:
 - **Unwrap timestamps** that wrap, as RTP's do. Otherwise every frame after the wrap is stale.
@@ -132,15 +138,17 @@ To read the claims, start at `compose` in gallery.stet, and at proved.stet.
   border, the padding or the caller's newest frame, under the badge if they're muted, however long
   they went without a tile. Outside the tiles it's the background.
 - No color leaks. A caller's tile depends only on where it is, the style, and their own frame and
-  mute. Nothing that anyone else has sent can show in it.
+  mute, and for a camera on whether it has the spotlight, and then on the tile shape. Nothing that
+  anyone else has sent can show in it.
 - Scaling takes a weighted mean down the frame and then across it, and rounds each to the nearest
   level. A frame of one color keeps that color.
 - Every row and column of the part that's shown counts toward its brightness, unless it's shrunk
   more than 128 times.
 - The changed blocks are exactly those that differ from the last picture, once each and in reading
   order. The first picture lists them all.
-- A tile is repainted exactly when it wasn't in the last picture, has moved or gone blank, or has a
-  newer frame or another mute. A caller who has left and rejoined counts as new.
+- A tile is repainted exactly when it wasn't in the last picture, has moved or gone blank, has a
+  newer frame or another mute, or has its frame placed differently. A caller who has left and
+  rejoined counts as new.
 - Only `compose` changes the picture.
 
 **The layout**
@@ -152,8 +160,10 @@ To read the claims, start at `compose` in gallery.stet, and at proved.stet.
   the fewest columns.
 - A newcomer is refused only when no grid has room for them, even with tiles whose shorter side is
   2 pixels.
-- A screen is never cropped. A camera is cropped around its middle to fill the space inside the
-  border, unless that would cut off more than half of it. Then it's shown whole.
+- A screen is never cropped, and no camera loses more than half of its frame.
+- A camera is cropped around its middle to fill the space inside the border, if half of it is enough
+  for that. Failing that, in the spotlight alone, it fills the largest area of the tile shape in the
+  middle of that space, if half of it is enough for that. Otherwise it's shown whole.
 - A frame that's shown whole is centered, and as large as fits. Only rounding stretches a frame.
 - A border is the same on all sides. It's as wide as the style says, unless that's more than a
   quarter of the tile's shorter side, and then it's thinned no further than it has to be.
@@ -162,6 +172,8 @@ To read the claims, start at `compose` in gallery.stet, and at proved.stet.
 
 **The spotlight**
 - Its tile is never narrower or shorter than a tile of the plain grid would be.
+- If half of its camera's frame can fill the largest area of the tile shape inside its border, with
+  sides rounded down to even numbers, the video is at least that wide and that high.
 - The strip takes a fifth of the picture, rounded down to an even number, on the right or at the
   bottom as NOTES.md says. Its tiles are those of a plain grid of that size. The spotlight's tile is
   all the rest, or the whole picture if the strip shows nobody.

@@ -9,6 +9,14 @@ type Look { layout: Layout, timestamp: Int? }
 // A tile that has to be repainted. If its layout is as it was, only its frame has to be.
 type Change { tile: Size, layout: Layout, has_same_layout: Bool }
 
+// What decides how a frame is placed, apart from the frame itself and its tile.
+type Framing { style: Style, tile_shape: Shape, spotlight: CallerId? }
+
+// The shape that a caller's camera falls back on, if their tile would pad it.
+fn Framing.fallback_for(self, id: CallerId) -> Shape? {
+  if @spotlight == id { @tile_shape } else { none }
+}
+
 type Display {
   // What the canvas shows of each caller who has a tile.
   looks: Map<CallerId, Look>,
@@ -40,15 +48,17 @@ fn Display.new(stage: Stage, style: Style) -> Display {
 fn Display.update(
   edit self,
   arrangement: Arrangement,
+  framing: Framing,
   callers: Map<CallerId, Caller>,
   tiles: [Tile],
 ) -> Update {
   spec stage = arrangement.stage
   proved require @is_sound(stage, callers), are_tiles_of(tiles, arrangement, callers)
+  proved require framing.style == @painter.style
 
   spec style = (old self).painter.style
   claim @is_sound(stage, callers) and @painter.style == style
-  claim shows(tiles, style, callers, @canvas.picture)
+  claim shows(tiles, framing, callers, @canvas.picture)
   claim not @is_unseen()
 
   // The painter is given no other work.
@@ -62,9 +72,9 @@ fn Display.update(
   )
   claim result.repainted
     == tiles
-      .filter(tile => is_new(tile, (old @looks).get(tile.caller), callers))
+      .filter(tile => is_new(tile, (old @looks).get(tile.caller), framing, callers))
       .map(tile => tile.caller)
-  claim every tile in tiles { @looks.get(tile.caller) == look_of(style, callers, tile) }
+  claim every tile in tiles { @looks.get(tile.caller) == look_of(framing, callers, tile) }
   claim every id, _ in @looks { has_tile(tiles, id) }
 
   proof tiles_are_laid_out(tiles, arrangement, callers)
@@ -75,33 +85,35 @@ fn Display.update(
   }
 
   spec filled = @canvas
-  changes = update_looks(edit @looks, @painter.style, callers, tiles)
+  changes = update_looks(edit @looks, framing, callers, tiles)
   if arrangement.has_spotlight { forget_hidden(edit @looks, tiles) }
 
   // The looks are now just those of the tiles.
   prove every id, _ in @looks { has_tile(tiles, id) }
-  prove every tile in tiles { @looks.get(tile.caller) == look_of(style, callers, tile) }
+  prove every tile in tiles { @looks.get(tile.caller) == look_of(framing, callers, tile) }
   prove every id, look in @looks {
-    any tile in tiles { tile.caller == id and look == look_of(style, callers, tile) }
+    any tile in tiles {
+      tile.caller == id and look == look_of(framing, callers, tile)
+    }
   }
 
   if is_rearranged or changes.any(change => not change.has_same_layout) {
     update_plans(edit @plans, @looks)
   } else {
     prove every tile in tiles {
-      (old @looks).get(tile.caller)?.layout == look_of(style, callers, tile).layout
+      (old @looks).get(tile.caller)?.layout == look_of(framing, callers, tile).layout
     }
   }
 
   prove are_plans_for(@plans, @looks)
   jobs = jobs_for(changes, callers, tiles, @plans)
-  proof jobs_are_in_order(jobs, changes, old @looks, style, arrangement, callers, tiles)
+  proof jobs_are_in_order(jobs, changes, old @looks, framing, arrangement, callers, tiles)
   @painter.paint(edit @canvas, jobs)
   prove are_painted(jobs, style, filled.picture, @canvas.picture)
   prove every at, tile in tiles {
     every spot: Spot {
       if spot.is_in(tile.area) {
-        @canvas.picture.at(spot) == sample_in(style, callers, tile, spot)
+        @canvas.picture.at(spot) == sample_in(framing, callers, tile, spot)
       }
     }
   } by {
@@ -113,6 +125,7 @@ fn Display.update(
       jobs,
       changes,
       arrangement,
+      framing,
       callers,
       tiles,
       at,
@@ -129,13 +142,21 @@ fn Display.update(
   }
 
   prove every tile in tiles {
-    still_shows(@canvas.picture, style, look_of(style, callers, tile), callers[tile.caller])
+    still_shows(@canvas.picture, style, look_of(framing, callers, tile), callers[tile.caller])
   } by {
-    look_is_shown(@canvas.picture, style, callers, tile)
+    look_is_shown(@canvas.picture, framing, callers, tile)
   }
 
   proof notes_add_up(old @canvas, filled, @canvas)
-  proof changes_are_what_is_new(old self, changes, stage, callers, tiles, tiles.size, changes.size)
+  proof changes_are_what_is_new(
+    old @looks,
+    changes,
+    framing,
+    callers,
+    tiles,
+    tiles.size,
+    changes.size,
+  )
   repainted = changes.map(change => tiles[change.tile].caller)
   Update { changed_blocks: @canvas.take_changed_blocks(), repainted }
 }
@@ -179,7 +200,7 @@ fn paint_background(edit canvas: Canvas, arrangement: Arrangement, color: Color)
 // Records how every tile is about to look, and returns those for which that's new.
 fn update_looks(
   edit looks: Map<CallerId, Look>,
-  style: Style,
+  framing: Framing,
   callers: Map<CallerId, Caller>,
   tiles: [Tile],
 ) -> List<Change> {
@@ -188,14 +209,14 @@ fn update_looks(
     every earlier in 0..later { tiles[earlier].caller != tiles[later].caller }
   }
 
-  claim are_changes(result, old looks, style, callers, tiles, tiles.size)
-  claim every tile in tiles { looks.get(tile.caller) == look_of(style, callers, tile) }
+  claim are_changes(result, old looks, framing, callers, tiles, tiles.size)
+  claim every tile in tiles { looks.get(tile.caller) == look_of(framing, callers, tile) }
   claim every id, _ in looks { (old looks).has(id) or callers.has(id) }
 
   var changes = List<Change>()
   for at, tile in tiles {
     invariant every done in 0..at {
-      looks.get(tiles[done].caller) == look_of(style, callers, tiles[done])
+      looks.get(tiles[done].caller) == look_of(framing, callers, tiles[done])
     }
 
     invariant every later in at..tiles.size {
@@ -203,7 +224,12 @@ fn update_looks(
     }
 
     caller = callers[tile.caller]
-    placed = if caller.frame is some(frame) { placement_in(tile.area, frame, style) } else { none }
+    placed = if caller.frame is some(frame) {
+      placement_in(tile.area, frame, framing.style, framing.fallback_for(tile.caller))
+    } else {
+      none
+    }
+
     layout = Layout { area: tile.area, placement: placed, is_muted: caller.is_muted }
     look = Look { layout, timestamp: caller.frame?.timestamp }
     last = looks.put(tile.caller, look)

@@ -333,6 +333,10 @@ fn Gallery.arrangement(self, count: Size) -> Arrangement {
   Arrangement { stage: @stage, count, has_spotlight: @request is not none }
 }
 
+fn Gallery.framing(self) -> Framing {
+  Framing { style: @display.painter.style, tile_shape: @stage.shape, spotlight: @spotlight() }
+}
+
 // Brings the picture up to date, and says what has changed since the last call.
 pub fn Gallery.compose(edit self) -> Update {
   claim never panics
@@ -340,8 +344,8 @@ pub fn Gallery.compose(edit self) -> Update {
   claim identical(@callers, old @callers)
 
   // Each sample of a tile depends on nothing but the tile's area, the style, and its own caller's
-  // frame and mute. Every other sample is background.
-  claim shows((old self).tiles(), @style(), @callers, @picture())
+  // frame and mute, and in the spotlight on the tile shape. Every other sample is background.
+  claim shows((old self).tiles(), @framing(), @callers, @picture())
 
   claim @has_composed()
   claim lists_changes(
@@ -351,21 +355,21 @@ pub fn Gallery.compose(edit self) -> Update {
     @picture(),
   )
 
-  // A tile is repainted if it's new, has moved, has lost its frame, or has a newer frame or another
-  // mute. Only then.
+  // A tile is repainted if it's new, has moved, has lost its frame, has a newer frame or another
+  // mute, or has its frame placed differently. Only then.
   claim result.repainted
     == (old self).tiles()
-      .filter(tile => is_new(tile, (old self).last_look(tile.caller), @callers))
+      .filter(tile => is_new(tile, (old self).last_look(tile.caller), @framing(), @callers))
       .map(tile => tile.caller)
   claim every tile in (old self).tiles() {
-    @last_look(tile.caller) == look_of(@style(), @callers, tile)
+    @last_look(tile.caller) == look_of(@framing(), @callers, tile)
   }
 
   // So whoever gets a tile back has something new to show.
   claim every id: CallerId { has_tile((old self).tiles(), id) or @last_look(id) is none }
 
   tiles = @tiles()
-  @display.update(@arrangement(tiles.size), @callers, tiles)
+  @display.update(@arrangement(tiles.size), @framing(), @callers, tiles)
 }
 
 // The picture as `compose` last left it. It's lent, and not copied, and its rows aren't padded.
@@ -385,6 +389,14 @@ pub spec fn Gallery.last_window(self, id: CallerId) -> Rect? {
 
 pub spec fn Gallery.last_video(self, id: CallerId) -> Rect? {
   @last_look(id)?.layout.placement?.target
+}
+
+// Whether a caller is framed alike in two calls. That only matters for a camera, which has to have
+// the spotlight in neither, or else in both with the same tile shape.
+pub spec fn Gallery.is_framed_like(self, other: Gallery, id: CallerId) -> Bool {
+  @frame_of(id)?.content != Content.camera
+    or (@spotlight() != id and other.spotlight() != id)
+    or (@spotlight() == other.spotlight() and @tile_shape() == other.tile_shape())
 }
 
 // The latest that a frame or a blanking has had since the caller joined, even a dropped frame.

@@ -7,8 +7,12 @@ spec fn frame_in(callers: Map<CallerId, Caller>, id: CallerId) -> Frame? {
   if callers.get(id) is some(caller) { caller.frame } else { none }
 }
 
-spec fn placement_of(style: Style, frame: Frame?, area: Rect) -> Placement? {
-  if frame is some(newest) and is_tile(area) { placement_in(area, newest, style) } else { none }
+spec fn placement_of(framing: Framing, frame: Frame?, tile: Tile) -> Placement? {
+  if frame is some(newest) and is_tile(tile.area) {
+    placement_in(tile.area, newest, framing.style, framing.fallback_for(tile.caller))
+  } else {
+    none
+  }
 }
 
 spec fn has_tile(tiles: [Tile], id: CallerId) -> Bool {
@@ -16,32 +20,37 @@ spec fn has_tile(tiles: [Tile], id: CallerId) -> Bool {
 }
 
 // How a tile should look now.
-spec fn look_of(style: Style, callers: Map<CallerId, Caller>, tile: Tile) -> Look {
+spec fn look_of(framing: Framing, callers: Map<CallerId, Caller>, tile: Tile) -> Look {
   frame = frame_in(callers, tile.caller)
   is_muted = callers.get(tile.caller) is some(caller) and caller.is_muted
-  layout = Layout { area: tile.area, placement: placement_of(style, frame, tile.area), is_muted }
+  layout = Layout { area: tile.area, placement: placement_of(framing, frame, tile), is_muted }
   Look { layout, timestamp: frame?.timestamp }
 }
 
-spec fn sample_in(style: Style, callers: Map<CallerId, Caller>, tile: Tile, spot: Spot) -> u8 {
+spec fn sample_in(framing: Framing, callers: Map<CallerId, Caller>, tile: Tile, spot: Spot) -> u8 {
   tile_sample(
-    style,
-    look_of(style, callers, tile).layout,
+    framing.style,
+    look_of(framing, callers, tile).layout,
     frame_in(callers, tile.caller)?.picture,
     spot,
   )
 }
 
 // Whether every sample of a picture is right for these tiles.
-spec fn shows(tiles: [Tile], style: Style, callers: Map<CallerId, Caller>, shown: Picture) -> Bool {
+spec fn shows(
+  tiles: [Tile],
+  framing: Framing,
+  callers: Map<CallerId, Caller>,
+  shown: Picture,
+) -> Bool {
   (every tile in tiles {
     every spot: Spot {
-      if spot.is_in(tile.area) { shown.at(spot) == sample_in(style, callers, tile, spot) }
+      if spot.is_in(tile.area) { shown.at(spot) == sample_in(framing, callers, tile, spot) }
     }
   })
     and every spot: Spot {
       if shown.has(spot) and every tile in tiles { not spot.is_in(tile.area) } {
-        shown.at(spot) == style.background.sample(spot.channel)
+        shown.at(spot) == framing.style.background.sample(spot.channel)
       }
     }
 }
@@ -90,9 +99,10 @@ spec fn are_front_of(ids: [CallerId], queue: [CallerId]) -> Bool {
 }
 
 // Whether a tile has something to show that its caller's last look didn't.
-spec fn is_new(tile: Tile, last: Look?, callers: Map<CallerId, Caller>) -> Bool {
+spec fn is_new(tile: Tile, last: Look?, framing: Framing, callers: Map<CallerId, Caller>) -> Bool {
   look = last else return true
   look.layout.area != tile.area
     or look.layout.is_muted != (callers.get(tile.caller)?.is_muted else false)
     or look.timestamp != frame_in(callers, tile.caller)?.timestamp
+    or look.layout.placement != placement_of(framing, frame_in(callers, tile.caller), tile)
 }

@@ -4,18 +4,20 @@
 must not panic
 
 import ./core/canvas { Block }
+import ./core/placement { is_longest_side }
 import ./gallery { CallerId, Content, Frame, Gallery, Picture, Receipt, Side, Spot, Tile, Update }
 
 // Nobody's color leaks into my tile. Take any two calls of one style in which I have the same tile,
-// frame and mute. Whoever else is in them, and whatever anyone has sent before, my tile is the
-// same.
+// frame, mute and framing. Whoever else is in them, and whatever anyone has sent before, my tile is
+// the same.
 pub fn compose_both(edit one: Gallery, edit other: Gallery, mine: Tile) {
   spec me = mine.caller
   claim if (old one).style() == (old other).style()
       and (old one).tiles().has(mine)
       and (old other).tiles().has(mine)
       and identical((old one).frame_of(me), (old other).frame_of(me))
-      and (old one).is_muted(me) == (old other).is_muted(me) {
+      and (old one).is_muted(me) == (old other).is_muted(me)
+      and (old one).is_framed_like(old other, me) {
     every spot: Spot {
       if spot.is_in(mine.area) { one.picture().at(spot) == other.picture().at(spot) }
     }
@@ -23,6 +25,7 @@ pub fn compose_both(edit one: Gallery, edit other: Gallery, mine: Tile) {
 
   _ = one.compose()
   _ = other.compose()
+  proof gallery.tiles_are_alike(one, other, mine)
 }
 
 // A device that copies just the changed blocks has the whole picture, and is sent no block that it
@@ -101,19 +104,16 @@ pub fn take_the_stage(edit call: Gallery, me: CallerId, width: Side, height: Sid
   }
 
   _ = call.compose()
-}
-
-// Whether a side is the longest even one at which a shape fits its room both ways.
-spec fn is_longest_side(
-  side: Int,
-  room: Int,
-  other_room: Int,
-  share: Int,
-  other_share: Int,
-) -> Bool {
-  side % 2 == 0
-    and (side <= room and side * other_share <= other_room * share)
-    and not (side + 2 <= room and (side + 2) * other_share <= other_room * share)
+  proof if call.last_window(me) is some(window) and call.frame_of(me) is some(frame) {
+    placement.half_fills_the_shape(
+      frame.picture.width(),
+      frame.picture.height(),
+      window,
+      shape,
+      width,
+      height,
+    )
+  }
 }
 
 // Once I'm blanked, no picture shows anything of my video. Take any two calls that are alike but
@@ -124,6 +124,7 @@ pub fn blank_in_both(edit one: Gallery, edit other: Gallery, me: CallerId) {
     and every id: CallerId {
       (old one).is_muted(id) == (old other).is_muted(id)
         and (id == me or identical((old one).frame_of(id), (old other).frame_of(id)))
+        and (id == me or (old one).is_framed_like(old other, id))
     }
 
   claim if succeeds and are_alike {

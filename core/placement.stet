@@ -1,6 +1,7 @@
 // Decides whether a frame is cropped or padded, and by how much.
 
-import ./geometry { Rect, Side, even_margin, max_side }
+import ./geometry { Coordinate, Rect, Side, even_margin, max_side }
+import ./grid { Shape }
 
 pub type Content = camera | screen
 
@@ -14,6 +15,24 @@ pub data Placement { source: Rect, target: Rect }
     and target.width >= 2
     and target.height >= 2
 
+// Whether half of a frame is enough to fill an area.
+pub spec fn is_half_enough(width: Int, height: Int, area: Rect) -> Bool {
+  2 * width * area.height >= area.width * height and 2 * area.width * height >= width * area.height
+}
+
+// Whether a side is the longest even one at which a shape fits its room both ways.
+pub spec fn is_longest_side(
+  side: Int,
+  room: Int,
+  other_room: Int,
+  share: Int,
+  other_share: Int,
+) -> Bool {
+  side % 2 == 0
+    and (side <= room and side * other_share <= other_room * share)
+    and not (side + 2 <= room and (side + 2) * other_share <= other_room * share)
+}
+
 // Whether a frame is shown as it should be in a window.
 pub spec fn Placement.suits(self, content: Content, width: Int, height: Int, window: Rect) -> Bool {
   opaque
@@ -21,9 +40,7 @@ pub spec fn Placement.suits(self, content: Content, width: Int, height: Int, win
   (source, target) = (@source, @target)
 
   // A camera fills the window if half of its frame is enough for that. Any other frame is whole.
-  fills = content == :camera
-    and 2 * width * window.height >= window.width * height
-    and 2 * window.width * height >= width * window.height
+  fills = content == :camera and is_half_enough(width, height, window)
   is_right_part = if fills {
     target == window and (source.width == width or source.height == height)
   } else {
@@ -57,14 +74,59 @@ pub fn place(content: Content, width: Side, height: Side, window: Rect) -> Place
   claim result.target.is_even() and window.contains(result.target)
   claim result.suits(content, width, height, window)
 
-  // These are the frame's and the window's proportions, over a common denominator.
-  (frame_ratio, window_ratio) = (width * window.height, window.width * height)
-  keeps_half = 2 * min(frame_ratio, window_ratio) >= max(frame_ratio, window_ratio)
-  if content == :camera and keeps_half {
+  if is_cropped(content, width, height, window) {
     Placement { source: cropped(width, height, window), target: window }
   } else {
     Placement { source: Rect { x: 0, y: 0, width, height }, target: padded(width, height, window) }
   }
+}
+
+// The part of the spotlight's window that a frame is placed in. That window can have any
+// proportions, so it might pad a camera that fills a tile of the grid, and make its face smaller.
+pub fn room_in_spotlight(
+  content: Content,
+  width: Side,
+  height: Side,
+  window: Rect,
+  tile_shape: Shape,
+) -> Rect {
+  require window.is_even(), window.width >= 2, window.height >= 2
+  require window.right() <= max_side, window.bottom() <= max_side
+
+  spec largest = largest_area(window, tile_shape)
+  spec needs_shape = content == :camera
+    and not is_half_enough(width, height, window)
+    and is_half_enough(width, height, largest)
+  claim result == if needs_shape { largest } else { window }
+  claim result.is_even() and window.contains(result) and result.width >= 2 and result.height >= 2
+
+  if is_cropped(content, width, height, window) { return window }
+  area = largest_area(window, tile_shape)
+  if is_cropped(content, width, height, area) { area } else { window }
+}
+
+// The middle of the window, in a shape's proportions. One side may round down to 0, and then no
+// frame can fill it.
+fn largest_area(window: Rect, shape: Shape) -> Rect {
+  require window.is_even(), window.right() <= max_side, window.bottom() <= max_side
+
+  claim result.is_even() and window.contains(result)
+  claim result.width == window.width or result.height == window.height
+  claim is_longest_side(result.width, window.width, window.height, shape.width, shape.height)
+  claim is_longest_side(result.height, window.height, window.width, shape.height, shape.width)
+  claim 0 <= window.right() - result.right() - (result.x - window.x) <= 2
+  claim 0 <= window.bottom() - result.bottom() - (result.y - window.y) <= 2
+
+  width = min(window.width, window.height * shape.width / shape.height) / 2 * 2
+  height = min(window.height, window.width * shape.height / shape.width) / 2 * 2
+  centered(width, height, window)
+}
+
+// Whether a frame is a camera's that can fill the window and keep at least half of itself.
+fn is_cropped(content: Content, width: Side, height: Side, window: Rect) -> Bool {
+  // These are the frame's and the window's proportions, over a common denominator.
+  (frame_ratio, window_ratio) = (width * window.height, window.width * height)
+  content == :camera and 2 * min(frame_ratio, window_ratio) >= max(frame_ratio, window_ratio)
 }
 
 // The middle of the frame, in the window's proportions.
@@ -87,15 +149,63 @@ fn padded(width: Side, height: Side, window: Rect) -> Rect {
 
   shown_width = min(window.width, nearest_even_side(window.height * width, height))
   shown_height = min(window.height, nearest_even_side(window.width * height, width))
+  centered(shown_width, shown_height, window)
+}
+
+fn centered(width: Coordinate, height: Coordinate, window: Rect) -> Rect {
+  require width <= window.width, height <= window.height
+  require window.right() <= max_side, window.bottom() <= max_side
+
   Rect {
-    x: window.x + even_margin(window.width, shown_width),
-    y: window.y + even_margin(window.height, shown_height),
-    width: shown_width,
-    height: shown_height,
+    x: window.x + even_margin(window.width, width),
+    y: window.y + even_margin(window.height, height),
+    width,
+    height,
   }
 }
 
 // Never 0, so that even a sliver of a frame is shown.
 fn nearest_even_side(numerator: Size, denominator: Side) -> Int {
   max(2, (numerator / denominator + 1) / 2 * 2)
+}
+
+// If half of a camera's frame can fill the largest area of the tile shape, which is `across` by
+// `down`, then in the spotlight it fills an area at least that large.
+pub proof fn half_fills_the_shape(
+  width: Side,
+  height: Side,
+  window: Rect,
+  shape: Shape,
+  across: Side,
+  down: Side,
+) {
+  require window.is_even(), window.width >= 2, window.height >= 2
+  require window.right() <= max_side, window.bottom() <= max_side
+
+  spec room = room_in_spotlight(:camera, width, height, window, shape)
+  claim if is_longest_side(across, window.width, window.height, shape.width, shape.height)
+      and is_longest_side(down, window.height, window.width, shape.height, shape.width)
+      and is_half_enough(width, height, Rect { x: 0, y: 0, width: across, height: down }) {
+    place(:camera, width, height, room).target == room
+      and room.width >= across
+      and room.height >= down
+  }
+
+  largest = largest_area(window, shape)
+  one_side_is_longest(across, largest.width, window.width, window.height, shape.width, shape.height)
+  one_side_is_longest(down, largest.height, window.height, window.width, shape.height, shape.width)
+}
+
+proof fn one_side_is_longest(
+  one: Int,
+  other: Int,
+  room: Int,
+  other_room: Int,
+  share: Side,
+  other_share: Side,
+) {
+  claim if is_longest_side(one, room, other_room, share, other_share)
+      and is_longest_side(other, room, other_room, share, other_share) {
+    one == other
+  }
 }

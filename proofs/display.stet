@@ -49,7 +49,6 @@ spec fn still_shows(canvas: Picture, style: Style, look: Look, caller: Caller) -
   } else {
     look.layout.placement is none
   })
-    and (not is_current or look.layout.placement == placement_of(style, frame, look.layout.area))
     and every spot: Spot {
       if spot.is_in(look.layout.area) and (is_current or not look.layout.has_frame_at(spot)) {
         canvas.at(spot)
@@ -59,13 +58,18 @@ spec fn still_shows(canvas: Picture, style: Style, look: Look, caller: Caller) -
 }
 
 // A tile whose samples are all right shows its look.
-proof fn look_is_shown(canvas: Picture, style: Style, callers: Map<CallerId, Caller>, tile: Tile) {
+proof fn look_is_shown(
+  canvas: Picture,
+  framing: Framing,
+  callers: Map<CallerId, Caller>,
+  tile: Tile,
+) {
   require callers.has(tile.caller)
   require every spot: Spot {
-    if spot.is_in(tile.area) { canvas.at(spot) == sample_in(style, callers, tile, spot) }
+    if spot.is_in(tile.area) { canvas.at(spot) == sample_in(framing, callers, tile, spot) }
   }
 
-  claim still_shows(canvas, style, look_of(style, callers, tile), callers[tile.caller])
+  claim still_shows(canvas, framing.style, look_of(framing, callers, tile), callers[tile.caller])
 }
 
 // A look is kept when a caller's frame stays, is dropped or is replaced by a newer one, so long as
@@ -85,14 +89,16 @@ proof fn look_is_kept(before: Gallery, id: CallerId, after: Caller) {
   }
 }
 
-// A picture that's right depends on nothing but the tiles, the style, and the frames and mutes.
+// A picture that's right depends on nothing but the tiles, the style, the frames and mutes, and
+// how the spotlight's camera is framed.
 internal proof fn pictures_are_alike(one: Gallery, other: Gallery, tiles: [Tile]) {
-  spec style = one.style()
-
-  require shows(tiles, style, one.callers, one.picture())
-  require shows(tiles, style, other.callers, other.picture())
+  require shows(tiles, one.framing(), one.callers, one.picture())
+  require shows(tiles, other.framing(), other.callers, other.picture())
+  require one.style() == other.style()
   require every id: CallerId {
-    identical(one.frame_of(id), other.frame_of(id)) and one.is_muted(id) == other.is_muted(id)
+    identical(one.frame_of(id), other.frame_of(id))
+      and one.is_muted(id) == other.is_muted(id)
+      and one.is_framed_like(other, id)
   }
 
   claim every spot: Spot {
@@ -103,11 +109,26 @@ internal proof fn pictures_are_alike(one: Gallery, other: Gallery, tiles: [Tile]
 
   prove every tile in tiles {
     every spot: Spot {
-      sample_in(style, one.callers, tile, spot) == sample_in(style, other.callers, tile, spot)
+      sample_in(one.framing(), one.callers, tile, spot)
+        == sample_in(other.framing(), other.callers, tile, spot)
     }
   } by {
-    id = tile.caller
-    prove identical(one.frame_of(id), other.frame_of(id)) and one.is_muted(id) == other.is_muted(id)
+    tiles_are_alike(one, other, tile)
+  }
+}
+
+// The same goes for one tile, and just its own caller.
+internal proof fn tiles_are_alike(one: Gallery, other: Gallery, tile: Tile) {
+  spec id = tile.caller
+  claim if one.style() == other.style()
+      and identical(one.frame_of(id), other.frame_of(id))
+      and one.is_muted(id) == other.is_muted(id)
+      and one.is_framed_like(other, id) {
+    look_of(one.framing(), one.callers, tile) == look_of(other.framing(), other.callers, tile)
+      and every spot: Spot {
+        sample_in(one.framing(), one.callers, tile, spot)
+          == sample_in(other.framing(), other.callers, tile, spot)
+      }
   }
 }
 
@@ -188,7 +209,7 @@ proof fn tiles_are_laid_out(
 spec fn are_changes(
   changes: [Change],
   looks: Map<CallerId, Look>,
-  style: Style,
+  framing: Framing,
   callers: Map<CallerId, Caller>,
   tiles: [Tile],
   count: Int,
@@ -197,7 +218,7 @@ spec fn are_changes(
     and (every change in changes {
       change.tile < count and {
         tile = tiles[change.tile]
-        look = look_of(style, callers, tile)
+        look = look_of(framing, callers, tile)
         looks.get(tile.caller) != look
           and change.layout == look.layout
           and change.has_same_layout == (looks.get(tile.caller)?.layout == look.layout)
@@ -207,7 +228,7 @@ spec fn are_changes(
       every earlier in 0..later { changes[earlier].tile < changes[later].tile }
     })
     and every at in 0..count {
-      looks.get(tiles[at].caller) == look_of(style, callers, tiles[at])
+      looks.get(tiles[at].caller) == look_of(framing, callers, tiles[at])
         or any change in changes { change.tile == at }
     }
 }
@@ -239,19 +260,19 @@ proof fn jobs_are_in_order(
   jobs: [Job],
   changes: [Change],
   looks: Map<CallerId, Look>,
-  style: Style,
+  framing: Framing,
   arrangement: Arrangement,
   callers: Map<CallerId, Caller>,
   tiles: [Tile],
 ) {
   require are_laid_out(tiles, arrangement, callers), are_jobs_for(jobs, changes, callers, tiles)
-  require are_changes(changes, looks, style, callers, tiles, tiles.size)
+  require are_changes(changes, looks, framing, callers, tiles, tiles.size)
 
-  claim are_in_order(jobs, style, arrangement.stage.width) and are_alike(jobs, 1)
+  claim are_in_order(jobs, framing.style, arrangement.stage.width) and are_alike(jobs, 1)
   claim every at, job in jobs { job.tile == tiles[changes[at].tile].area }
 
   prove every at, job in jobs {
-    job.tile == tiles[changes[at].tile].area and job.is_sound(style)
+    job.tile == tiles[changes[at].tile].area and job.is_sound(framing.style)
   }
 }
 
@@ -263,6 +284,7 @@ proof fn sample_is_right(
   jobs: [Job],
   changes: [Change],
   arrangement: Arrangement,
+  framing: Framing,
   callers: Map<CallerId, Caller>,
   tiles: [Tile],
   at: Int,
@@ -270,18 +292,19 @@ proof fn sample_is_right(
 ) {
   spec style = last.painter.style
 
+  require framing.style == style
   require last.is_sound(arrangement.stage, callers), are_laid_out(tiles, arrangement, callers)
-  require are_changes(changes, last.looks, style, callers, tiles, tiles.size)
+  require are_changes(changes, last.looks, framing, callers, tiles, tiles.size)
   require are_jobs_for(jobs, changes, callers, tiles), are_painted(jobs, style, filled, painted)
   require 0 <= at < tiles.size,
     spot.is_in(tiles[at].area),
     painted.has(spot),
     filled.at(spot) == last.canvas.picture.at(spot)
 
-  claim painted.at(spot) == sample_in(style, callers, tiles[at], spot)
+  claim painted.at(spot) == sample_in(framing, callers, tiles[at], spot)
 
   (tile, frame) = (tiles[at], frame_in(callers, tiles[at].caller))
-  look = look_of(style, callers, tile)
+  look = look_of(framing, callers, tile)
   prove every number, job in jobs {
     if job.covers(spot) { changes[number].tile == at }
   }
@@ -307,36 +330,30 @@ proof fn sample_is_right(
 
 // Says it of the first `count` tiles, which have the first `changed` changes.
 proof fn changes_are_what_is_new(
-  last: Display,
+  looks: Map<CallerId, Look>,
   changes: [Change],
-  stage: Stage,
+  framing: Framing,
   callers: Map<CallerId, Caller>,
   tiles: [Tile],
   count: Int,
   changed: Int,
 ) {
-  require last.is_sound(stage, callers)
-  require are_changes(changes, last.looks, last.painter.style, callers, tiles, tiles.size)
+  require are_changes(changes, looks, framing, callers, tiles, tiles.size)
   require 0 <= count <= tiles.size, 0 <= changed <= changes.size
   require every number, change in changes { (change.tile < count) == (number < changed) }
   decreases count
 
   claim changes[..changed].map(change => tiles[change.tile].caller)
     == tiles[..count]
-      .filter(tile => is_new(tile, last.looks.get(tile.caller), callers))
+      .filter(tile => is_new(tile, looks.get(tile.caller), framing, callers))
       .map(tile => tile.caller)
 
   if count > 0 {
-    tile = tiles[count - 1]
     is_changed = changed > 0 and changes[changed - 1].tile == count - 1
-    if last.looks.get(tile.caller) is some(look) {
-      prove still_shows(last.canvas.picture, last.painter.style, look, callers[tile.caller])
-    }
-
     changes_are_what_is_new(
-      last,
+      looks,
       changes,
-      stage,
+      framing,
       callers,
       tiles,
       count - 1,

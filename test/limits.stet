@@ -111,6 +111,22 @@ fn longest_strips() {
   }
 }
 
+// The frame loses just half to fill the tile shape, which takes the middle half of the picture.
+fn longest_spotlights() {
+  for is_wide in [true, false] {
+    (width, height) = if is_wide { (longest, 64) } else { (64, longest) }
+    (across, down) = if is_wide { (longest, 128) } else { (128, longest) }
+    var call = Gallery(width, height, Shape { width: across, height: down }, borderless)
+    call.join(0)
+    picture = Picture.filled(min(2 * across, longest), min(2 * down, longest), green)
+    _ = call.submit(0, Frame { picture, timestamp: 0 })
+    call.set_spotlight(0)
+    _ = call.compose()
+    shown = call.picture().luma.samples.count(sample => sample == green.luma)
+    check(2 * shown == width * height, "a camera fills the tile shape in {width}x{height}")
+  }
+}
+
 // Shrinking by 4 turns each square of the screen into one pixel, so every answer is known.
 fn large_screen() {
   (width, height) = (7680, 4320)
@@ -173,5 +189,6 @@ fn main() {
   most_callers()
   fullest_strip()
   longest_strips()
+  longest_spotlights()
   large_screen()
 }

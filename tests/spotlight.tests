@@ -321,6 +321,14 @@ test "a camera that can't fill the tile shape either is shown whole" {
   expect_video(call, rect(310, 2, 402, 716))
 }
 
+test "the tile shape is filled even if the whole frame would have been wider" {
+  var call = call_of(1, Gallery(2340, 1080, Shape { width: 9, height: 16 }))
+  send_marked(edit call, 1080, 1080, rect(236, 0, 607, 1080))
+  call.set_spotlight(1)
+  _ = call.compose()
+  expect_video(call, rect(868, 2, 604, 1076))
+}
+
 test "a frame that's placed differently is repainted, though its tile hasn't moved" {
   var call = call_of(1)
   send_marked(edit call, 640, 720, rect(0, 0, 640, 720))
