@@ -87,8 +87,29 @@ one that's kept ends it, and the last picture isn't touched. So:
   or on their way, or one of them will be shown and stay. Submit again once the camera is back on,
   with the same clock.
 - **Call `compose` after you blank,** before you send `picture()` to anyone.
+- **Send the whole picture to a device that has missed an update.** Only one update lists the blocks
+  of a tile that goes blank, so a device that misses it keeps showing that caller's face.
 
 The mute badge lies over a corner of any tile, so **leave a screen's id unmuted** to keep it clear.
+
+**Cut off a decoder's spare rows.** H.264 codes a frame of 1920 by 1080 in planes of 1,088 rows,
+which `Picture(…)` refuses with `BadPlane`. Cut each plane to its stride times the rows that are
+shown, which for color is half the height, rounded up:
+
+```stet
+fn picture_of_1080_rows(
+  take luma: List<u8>,
+  take blue: List<u8>,
+  take red: List<u8>,
+  luma_stride: gallery.Side,
+  color_stride: gallery.Side,
+) -> Picture {
+  luma.truncate(luma_stride * 1080)
+  blue.truncate(color_stride * 540)
+  red.truncate(color_stride * 540)
+  Picture(1920, 1080, luma, blue, red, luma_stride, color_stride)
+}
+```
 
 ## Demo
 This plays a made-up call in which people join, mute, stall, turn a camera off, share a screen in

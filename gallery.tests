@@ -207,3 +207,15 @@ test "no plan is kept for a caller without a tile" {
   _ = gallery.compose()
   expect gallery.display.plans.is_empty()
 }
+
+test "planes of 1,088 rows are refused until they're cut to 1,080, as README.md shows" {
+  (luma_stride, color_stride) = each((1920, 960), (2048, 1024))
+  var luma = List.filled(luma_stride * 1088, u8(9))
+  var color = List.filled(color_stride * 544, u8(128))
+  expect Picture(1920, 1080, luma, color, color, luma_stride, color_stride) fails BadPlane { .. }
+
+  luma.truncate(luma_stride * 1080)
+  color.truncate(color_stride * 540)
+  picture = Picture(1920, 1080, luma, color, color, luma_stride, color_stride)
+  expect picture.color_at(1919, 1079) == gray(9)
+}
