@@ -8,27 +8,25 @@ None.
    pixels, lie inside the picture and never overlap.
 2. In the plain grid, and within the strip, everyone's tile is the same size, and no other number of
    columns would make it larger.
-3. When I share my screen, have a tile and am not blanked, all of it is scaled into that tile, and
-   nothing but my badge covers it.
-4. While I stay, my picture never goes back in time, even after I've been blanked. If my frames are
-   late, the last one stays, unless the service blanks me.
+3. No screen is cropped, and no camera loses more than half of its frame. Whenever my screen is
+   shown, all of it is scaled into my tile, and nothing but my badge covers it.
+4. Whenever I have a tile, it shows my mute and, unless I'm blanked, my newest frame, however late
+   my next one is and however long I went without a tile. While I stay, my picture never goes back
+   in time, even after I've been blanked.
 5. A device that copies just the changed blocks has the whole picture, however the spotlight moves,
    and is sent no block that it already has.
-6. A tile is repainted when it has something new to show, and only then. Getting a tile back, after
-   a picture without one, counts as something new, and so does going blank after showing a frame. A
-   tile that was blank and still is has no new frame to show, whatever came in between. A frame
-   that's placed differently is something new, even if its tile hasn't moved.
+6. A tile is repainted when it has something new to show, and only then. Whoever rejoins counts as
+   new, and so does whoever gets a tile back after a picture without one. Going blank after showing
+   a frame is something new, and so is a frame that's placed differently, even if its tile hasn't
+   moved. A tile that was blank and still is has no new frame to show, whatever came in between.
 7. Nothing that a caller sends or does makes the package panic, which would end everyone's call.
-8. In the spotlight, my tile is never narrower or shorter than it would be in the plain grid.
-9. Whenever I have a tile, it shows my mute and, unless I'm blanked, my newest frame, however long I
-   went without one.
-10. While I'm blanked, no picture that's made shows anything of my video, wherever my tile moves.
-11. Blanking me moves no tile, and changes nobody's mute and nobody else's frame.
-12. Once I'm blanked as of some time, and while I stay, no picture that's made shows a frame of mine
-    from that time or earlier.
-13. In the spotlight, if half of my camera's frame can fill the largest area of the tile shape, my
-    video is at least that large.
-14. No screen is cropped, and no camera loses more than half of its frame.
+8. In the spotlight, my tile is never narrower or shorter than it would be in the plain grid. If
+   half of my camera's frame can fill the largest area of the tile shape there, my video is at least
+   that large.
+9. While I'm blanked, no picture that's made shows anything of my video, wherever my tile moves.
+   Once I'm blanked as of some time, and while I stay, none shows a frame of mine from that time or
+   earlier.
+10. Blanking me moves no tile, and changes nobody's mute and nobody else's frame.
 
 ## Other rules
 - A camera is cropped around its middle to fill its tile. If that would cut off more than half of
