@@ -1,12 +1,11 @@
+import ./tests/calls { send }
+import ./tests/samples { flat }
+
 const ann = 7
 const bo = -3
 const cy = 1_000_000
 
 fn gray(luma: u8) -> Color { Color { luma, blue: 128, red: 128 } }
-
-fn flat(color: Color, timestamp: Int) -> Frame {
-  Frame { picture: Picture.filled(32, 18, color), timestamp }
-}
 
 fn gallery_of(ids: [CallerId]) -> Gallery {
   var gallery = Gallery(128, 72)
@@ -55,8 +54,6 @@ test "a refusal says what's wrong" {
   expect "{Refusal.full(2)}" == "the picture only has room for 2 callers"
 }
 
-fn Gallery.send(edit self, id: CallerId, take frame: Frame) { expect @submit(id, frame) == :kept }
-
 fn Gallery.color_of(edit self, id: CallerId) -> Color {
   area = @tiles().first_where(tile => tile.caller == id)?.area else panic("no such caller")
   _ = @compose()
@@ -71,11 +68,11 @@ test "the first picture is all new, even if it's empty" {
 
 test "a late caller keeps their last frame, and isn't repainted" {
   var gallery = gallery_of([ann, bo])
-  gallery.send(ann, flat(gray(10), 1))
-  gallery.send(bo, flat(gray(20), 1))
+  send(edit gallery, ann, flat(gray(10), 1))
+  send(edit gallery, bo, flat(gray(20), 1))
   expect gallery.compose().repainted == [ann, bo]
 
-  gallery.send(bo, flat(gray(30), 2))
+  send(edit gallery, bo, flat(gray(30), 2))
   expect gallery.submit(ann, flat(gray(40), 0)) == :stale
   expect gallery.compose().repainted == [bo]
   expect gallery.color_of(ann) == gray(10) and gallery.color_of(bo) == gray(30)
@@ -86,7 +83,7 @@ test "a late caller keeps their last frame, and isn't repainted" {
 
 test "a late caller's frame moves with their tile" {
   var gallery = gallery_of([ann])
-  gallery.send(ann, flat(gray(10), 1))
+  send(edit gallery, ann, flat(gray(10), 1))
   _ = gallery.compose()
   gallery.join(bo)
   expect gallery.color_of(ann) == gray(10) and gallery.color_of(bo) == Style {}.padding
@@ -101,13 +98,13 @@ test "a newcomer only repaints the tiles that move" {
 
 test "nothing is left of a caller who has gone" {
   var gallery = gallery_of([ann])
-  gallery.send(ann, flat(gray(10), 1))
+  send(edit gallery, ann, flat(gray(10), 1))
   _ = gallery.compose()
 
   // They come back before the next picture, to the same tile and with the same timestamp.
   gallery.leave(ann)
   gallery.join(ann)
-  gallery.send(ann, flat(gray(20), 1))
+  send(edit gallery, ann, flat(gray(20), 1))
   expect gallery.color_of(ann) == gray(20)
 
   gallery.leave(ann)
@@ -119,7 +116,7 @@ test "a pointer that appears on a screen changes one block" {
   var gallery = gallery_of([ann])
   var luma = List.filled(248 * 136, u8(200))
   color = List.filled(124 * 68, u8(128))
-  gallery.send(ann, Frame {
+  send(edit gallery, ann, Frame {
     picture: Picture(248, 136, luma, color, color),
     timestamp: 1,
     content: :screen,
@@ -128,7 +125,7 @@ test "a pointer that appears on a screen changes one block" {
   _ = gallery.compose()
 
   luma[40 * 248 + 70] = 0
-  gallery.send(ann, Frame {
+  send(edit gallery, ann, Frame {
     picture: Picture(248, 136, luma, color, color),
     timestamp: 2,
     content: :screen,
@@ -139,7 +136,7 @@ test "a pointer that appears on a screen changes one block" {
 
 test "muting a late caller changes just the badge's blocks, and unmuting restores them" {
   var gallery = gallery_of([ann])
-  gallery.send(ann, flat(gray(10), 1))
+  send(edit gallery, ann, flat(gray(10), 1))
   _ = gallery.compose()
   before = copy gallery.picture().luma.samples
 
@@ -164,12 +161,12 @@ test "a mute that's undone before the next picture repaints nothing" {
 
 test "callers share a plan, which is dropped once nobody uses it" {
   var gallery = gallery_of([ann, bo, cy])
-  for id in [ann, bo, cy] { gallery.send(id, flat(gray(10), 0)) }
+  for id in [ann, bo, cy] { send(edit gallery, id, flat(gray(10), 0)) }
   _ = gallery.compose()
   expect gallery.display.plans.size == 1
 
   for side in 1..20 {
-    gallery.send(bo, Frame { picture: Picture.filled(side, side, gray(20)), timestamp: side })
+    send(edit gallery, bo, Frame { picture: Picture.filled(side, side, gray(20)), timestamp: side })
     expect gallery.color_of(bo) == gray(20) and gallery.display.plans.size == 2
   }
 
@@ -180,7 +177,7 @@ test "callers share a plan, which is dropped once nobody uses it" {
 
 test "no plan is kept for a blanked caller" {
   var gallery = gallery_of([ann])
-  gallery.send(ann, flat(gray(10), 0))
+  send(edit gallery, ann, flat(gray(10), 0))
   _ = gallery.compose()
   gallery.blank(ann)
   _ = gallery.compose()
@@ -191,14 +188,14 @@ test "a frame of one row may have any stride" {
   var gallery = gallery_of([ann])
   (luma, color) = (List.filled(200, u8(9)), List.filled(100, u8(128)))
   picture = Picture(200, 1, luma, color, color, 1 << 56, 1 << 56)
-  gallery.send(ann, Frame { picture, timestamp: 0 })
+  send(edit gallery, ann, Frame { picture, timestamp: 0 })
   _ = gallery.compose()
   expect gallery.picture().color_at(64, 34) == gray(9)
 }
 
 test "no plan is kept for a caller without a tile" {
   var gallery = gallery_of([ann, bo, cy])
-  gallery.send(bo, flat(gray(10), 0))
+  send(edit gallery, bo, flat(gray(10), 0))
   gallery.set_spotlight(ann, 1)
   _ = gallery.compose()
   expect gallery.display.plans.size == 1

@@ -1,6 +1,6 @@
-const window = Rect { x: 10, y: 20, width: 320, height: 180 }
+import ../tests/samples { rect }
 
-fn rect(x: Int, y: Int, width: Int, height: Int) -> Rect { Rect { x, y, width, height } }
+const window = Rect { x: 10, y: 20, width: 320, height: 180 }
 
 fn parts(content: Content, width: Side, height: Side) -> (Rect, Rect) {
   placement = place(content, width, height, window)

@@ -1,57 +1,22 @@
 // Blanking, as a service sees it.
 
-import ../gallery { CallerId, Channel, Color, Frame, Gallery, Picture, Rect, Style }
-
-const white = Color.from_rgb(255, 255, 255)
-
-fn camera(timestamp: Int) -> Frame {
-  Frame { picture: Picture.filled(640, 360, white), timestamp }
-}
-
-fn send(edit call: Gallery, id: CallerId, take frame: Frame) {
-  expect call.submit(id, frame) == :kept
-}
-
-// Callers 1 to `count` have joined, the senders have each sent a frame, and a picture was made.
-fn call_of(count: Int, senders: [CallerId]) -> Gallery {
-  var call = Gallery(1280, 720)
-  for id in 1..=count { call.join(id) }
-  for id in senders { send(edit call, id, camera(100)) }
-  _ = call.compose()
-  call
-}
+import ../gallery { CallerId, Channel, Frame, Gallery, Rect }
+import ./calls { areas, badge_area, call_of, changes, samples_of, send, shown }
+import ./samples { screen, white, white_camera }
 
 fn two_blanked_among_four() -> Gallery {
-  var call = call_of(4, [1, 2, 3, 4])
+  var call = call_of(4, senders: [1, 2, 3, 4])
   call.blank(2)
   _ = call.compose()
   call
 }
 
 fn screen_among_ten() -> Gallery {
-  var call = call_of(10, [])
+  var call = call_of(10)
   call.set_spotlight(10)
-  slides = Picture.filled(1920, 1080, white)
-  send(edit call, 10, Frame { picture: slides, timestamp: 100, content: :screen })
+  send(edit call, 10, screen(white, 100))
   _ = call.compose()
   call
-}
-
-// Makes a picture, and returns who was repainted and how many blocks changed.
-fn changes(edit call: Gallery) -> (List<CallerId>, Int) {
-  update = call.compose()
-  (update.repainted, update.changed_blocks.size)
-}
-
-// Each tile's caller, x, y, width and height.
-fn places(call: Gallery) -> List<(CallerId, Int, Int, Int, Int)> {
-  call.tiles()
-    .map(tile => (tile.caller, tile.area.x, tile.area.y, tile.area.width, tile.area.height))
-}
-
-fn samples(call: Gallery) -> List<u8> {
-  picture = call.picture()
-  picture.luma.samples + picture.blue.samples + picture.red.samples
 }
 
 fn tile_samples(call: Gallery, id: CallerId) -> List<u8> {
@@ -67,23 +32,8 @@ fn tile_samples(call: Gallery, id: CallerId) -> List<u8> {
   found
 }
 
-// The smallest rectangle around what's neither padding nor border in an area.
-fn bounds_of_marks(picture: Picture, area: Rect) -> Rect {
-  style = Style {}
-  var left = area.right(), top = area.bottom(), right = 0, bottom = 0
-  for y in area.y..area.bottom() {
-    row = picture.luma.row(y)
-    for x in area.x..area.right() {
-      if row[x] == style.padding.luma or row[x] == style.border.luma { continue }
-      (left, top, right, bottom) = (min(left, x), min(top, y), max(right, x + 1), y + 1)
-    }
-  }
-
-  Rect { x: left, y: top, width: right - left, height: bottom - top }
-}
-
 test "a blanked caller looks as if they had never sent anything" {
-  var call = call_of(4, [1, 2, 3, 4])
+  var call = call_of(4, senders: [1, 2, 3, 4])
   call.blank(2)
   expect call.frame_of(2) is none and call.size() == 4
 
@@ -92,42 +42,42 @@ test "a blanked caller looks as if they had never sent anything" {
   expect update.repainted == [2] and call.tiles()[1].area == tile
   expect update.changed_blocks.size == 920
   expect update.changed_blocks.all(block => block.overlaps(tile))
-  expect samples(call) == samples(call_of(4, [1, 3, 4]))
+  expect samples_of(call) == samples_of(call_of(4, senders: [1, 3, 4]))
 }
 
 test "blanking again does nothing, and a newer frame brings the video back" {
-  var call = call_of(4, [1, 2, 3, 4])
-  before = samples(call)
+  var call = call_of(4, senders: [1, 2, 3, 4])
+  before = samples_of(call)
   call.blank(2)
   blanked = call.compose()
   call.blank(2)
   expect changes(edit call) == ([], 0)
 
-  send(edit call, 2, camera(200))
+  send(edit call, 2, white_camera(200))
   update = call.compose()
   expect update.repainted == [2] and update.changed_blocks == blanked.changed_blocks
-  expect samples(call) == before
+  expect samples_of(call) == before
 }
 
 test "a screen brings it back too" {
   var call = two_blanked_among_four()
-  send(edit call, 2, Frame { ..camera(101), content: :screen })
+  send(edit call, 2, Frame { ..white_camera(101), content: :screen })
   expect call.compose().repainted == [2] and call.picture().color_at(960, 180) == white
 }
 
 test "a delayed or repeated frame doesn't bring the video back" {
   var call = two_blanked_among_four()
   if each(false, true) { call.blank(2) }
-  expect call.submit(2, camera(each(Int.min_value(), 99, 100))) == :stale
+  expect call.submit(2, white_camera(each(Int.min_value(), 99, 100))) == :stale
   expect call.frame_of(2) is none and changes(edit call) == ([], 0)
 }
 
 test "a frame that was dropped before it was shown still counts as the last" {
   var call = two_blanked_among_four()
-  send(edit call, 2, camera(200))
+  send(edit call, 2, white_camera(200))
   call.blank(2)
-  expect call.submit(2, camera(150)) == :stale
-  send(edit call, 2, camera(201))
+  expect call.submit(2, white_camera(150)) == :stale
+  send(edit call, 2, white_camera(201))
 }
 
 test "any timestamp will do for someone who was blanked with no frame, or has rejoined since" {
@@ -135,83 +85,83 @@ test "any timestamp will do for someone who was blanked with no frame, or has re
   call.leave(2)
   call.join(2)
   if each(false, true) { call.blank(2) }
-  send(edit call, 2, camera(Int.min_value()))
+  send(edit call, 2, white_camera(Int.min_value()))
 }
 
 test "a frame that was on its way when the video went off stays hidden" {
-  var call = call_of(4, [1, 2, 3, 4])
-  before = samples(call)
+  var call = call_of(4, senders: [1, 2, 3, 4])
+  before = samples_of(call)
   call.blank(2, as_of: 110)
   expect changes(edit call) == ([2], 920)
   for timestamp in [101, 110] {
-    expect call.submit(2, camera(timestamp)) == :stale
+    expect call.submit(2, white_camera(timestamp)) == :stale
     expect changes(edit call) == ([], 0) and call.frame_of(2) is none
   }
 
-  send(edit call, 2, camera(111))
-  expect call.compose().repainted == [2] and samples(call) == before
+  send(edit call, 2, white_camera(111))
+  expect call.compose().repainted == [2] and samples_of(call) == before
 }
 
 test "the time holds for a caller with no frame, and for nobody else, and isn't forgotten" {
-  var call = call_of(2, [])
+  var call = call_of(2)
   call.blank(1, as_of: 50)
   expect changes(edit call) == ([], 0)
   for timestamp in [-7, 50] {
-    expect call.submit(1, camera(timestamp)) == :stale and changes(edit call) == ([], 0)
+    expect call.submit(1, white_camera(timestamp)) == :stale and changes(edit call) == ([], 0)
   }
 
-  send(edit call, 2, camera(-7))
+  send(edit call, 2, white_camera(-7))
   expect call.compose().repainted == [2]
 
   call.blank(1, as_of: 20)
   expect changes(edit call) == ([], 0)
   call.blank(1)
   expect changes(edit call) == ([], 0)
-  expect call.submit(1, camera(50)) == :stale and changes(edit call) == ([], 0)
-  send(edit call, 1, camera(51))
+  expect call.submit(1, white_camera(50)) == :stale and changes(edit call) == ([], 0)
+  send(edit call, 1, white_camera(51))
   expect call.compose().repainted == [1]
 
   expect call.blank(9, as_of: 50) fails :unknown_caller(9)
   call.join(9)
   _ = call.compose()
-  send(edit call, 9, camera(1))
+  send(edit call, 9, white_camera(1))
 }
 
 test "any time drops the frame and lets no stale one in, until its caller rejoins" {
-  var call = call_of(1, [1])
+  var call = call_of(1, senders: [1])
   call.blank(1, as_of: 90)
-  expect call.compose().repainted == [1] and samples(call) == samples(call_of(1, []))
+  expect call.compose().repainted == [1] and samples_of(call) == samples_of(call_of(1))
   for timestamp in [95, 100] {
-    expect call.submit(1, camera(timestamp)) == :stale and changes(edit call) == ([], 0)
+    expect call.submit(1, white_camera(timestamp)) == :stale and changes(edit call) == ([], 0)
   }
 
-  send(edit call, 1, camera(101))
+  send(edit call, 1, white_camera(101))
   expect call.compose().repainted == [1]
 
   call.blank(1)
   expect call.compose().repainted == [1]
   call.blank(1, as_of: 300)
   expect changes(edit call) == ([], 0)
-  expect call.submit(1, camera(300)) == :stale and changes(edit call) == ([], 0)
-  send(edit call, 1, camera(301))
+  expect call.submit(1, white_camera(300)) == :stale and changes(edit call) == ([], 0)
+  send(edit call, 1, white_camera(301))
   expect call.compose().repainted == [1]
 
   call.blank(1, as_of: Int.max_value())
   expect call.compose().repainted == [1]
-  expect call.submit(1, camera(Int.max_value())) == :stale and changes(edit call) == ([], 0)
+  expect call.submit(1, white_camera(Int.max_value())) == :stale and changes(edit call) == ([], 0)
 
   call.leave(1)
   _ = call.compose()
   call.join(1)
   _ = call.compose()
-  send(edit call, 1, camera(1))
+  send(edit call, 1, white_camera(1))
 }
 
 test "the smallest timestamp is a time like any other" {
-  var call = call_of(1, [])
+  var call = call_of(1)
   call.blank(1, as_of: Int.min_value())
-  expect call.submit(1, camera(Int.min_value())) == :stale
-  send(edit call, 1, camera(Int.min_value() + 1))
+  expect call.submit(1, white_camera(Int.min_value())) == :stale
+  send(edit call, 1, white_camera(Int.min_value() + 1))
 }
 
 test "a blank tile keeps its badge" {
@@ -220,8 +170,7 @@ test "a blank tile keeps its badge" {
   _ = call.compose()
   call.blank(3)
   expect call.compose().repainted == [3] and call.is_muted(3)
-  expect bounds_of_marks(call.picture(), call.tiles()[2].area)
-    == Rect { x: 16, y: 646, width: 58, height: 58 }
+  expect badge_area(call, 2) == Rect { x: 16, y: 646, width: 58, height: 58 }
 
   call.set_muted(3, false)
   expect changes(edit call) == ([3], 16) and tile_samples(call, 3) == tile_samples(call, 2)
@@ -229,12 +178,12 @@ test "a blank tile keeps its badge" {
 
 test "only how a tile ends up counts, whatever came between two pictures" {
   var call = two_blanked_among_four()
-  send(edit call, 2, camera(200))
+  send(edit call, 2, white_camera(200))
   call.blank(2)
   expect changes(edit call) == ([], 0)
 
   call.blank(4)
-  send(edit call, 4, camera(200))
+  send(edit call, 4, white_camera(200))
   expect changes(edit call) == ([4], 0)
 }
 
@@ -243,7 +192,8 @@ test "a blank tile stays blank when it moves, and only those in the call can be 
   blank = tile_samples(call, 2)
   call.leave(1)
   _ = call.compose()
-  expect places(call) == [(2, 0, 0, 640, 360), (3, 640, 0, 640, 360), (4, 320, 360, 640, 360)]
+  expect shown(call) == [2, 3, 4]
+  expect areas(call) == [(0, 0, 640, 360), (640, 0, 640, 360), (320, 360, 640, 360)]
   expect tile_samples(call, 2) == blank
 
   expect call.blank(1) fails :unknown_caller(1)
@@ -258,7 +208,7 @@ test "a blank tile stays blank when it moves, and only those in the call can be 
 test "a blanked caller keeps the spotlight" {
   var call = screen_among_ten()
   call.blank(10)
-  expect call.spotlight() == 10 and places(call)[0] == (10, 0, 0, 1024, 720)
+  expect call.spotlight() == 10 and shown(call)[0] == 10 and areas(call)[0] == (0, 0, 1024, 720)
   expect changes(edit call) == ([10], 2368)
 }
 
@@ -266,19 +216,19 @@ test "a caller without a tile can be blanked, which shows once they have one" {
   var call = screen_among_ten()
   call.blank(10)
   _ = call.compose()
-  send(edit call, 8, camera(100))
+  send(edit call, 8, white_camera(100))
   expect changes(edit call) == ([], 0)
   call.blank(8)
   expect changes(edit call) == ([], 0)
 
   call.set_spotlight(10, first_in_strip: [8])
-  expect places(call)[1] == (8, 1024, 0, 256, 144)
+  expect shown(call)[1] == 8 and areas(call)[1] == (1024, 0, 256, 144)
   expect changes(edit call) == ([8, 1, 2, 3, 4], 0)
 }
 
 test "a blanked caller keeps their place in the spotlight's list" {
-  var call = call_of(4, [3])
+  var call = call_of(4, senders: [3])
   call.set_spotlight(1, first_in_strip: [4, 3])
   call.blank(3)
-  expect call.tiles().map(tile => tile.caller) == [1, 4, 3, 2]
+  expect shown(call) == [1, 4, 3, 2]
 }

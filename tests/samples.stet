@@ -1,8 +1,26 @@
-// Pictures for the other tests.
+// Pictures and frames for the tests. The helpers that act on a call are in calls.tests.
 
 import random
-import ../core/geometry { Side }
-import ../core/picture { Picture }
+import ../core/geometry { Rect, Side }
+import ../core/painter { Frame }
+import ../core/picture { Color, Picture }
+
+pub const white = Color.from_rgb(255, 255, 255)
+
+pub fn rect(x: Int, y: Int, width: Int, height: Int) -> Rect { Rect { x, y, width, height } }
+
+// A small camera's frame of one color.
+pub fn flat(color: Color, timestamp: Int) -> Frame {
+  Frame { picture: Picture.filled(32, 18, color), timestamp }
+}
+
+pub fn white_camera(timestamp: Int) -> Frame {
+  Frame { picture: Picture.filled(640, 360, white), timestamp }
+}
+
+pub fn screen(color: Color, timestamp: Int) -> Frame {
+  Frame { picture: Picture.filled(1920, 1080, color), timestamp, content: :screen }
+}
 
 // Every sample is random, even in the padding after each row, so any that's misplaced shows.
 pub fn noise(width: Side, height: Side, seed: u64, padding: Size = 0) -> Picture {

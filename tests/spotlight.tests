@@ -1,17 +1,12 @@
 // The spotlight, as a service sees it.
 
-import ../gallery { CallerId, Color, Content, Frame, Gallery, Picture, Rect, Shape, Style }
+import ../gallery { Color, Content, Frame, Gallery, Picture, Rect, Shape, Style }
+import ./calls { areas, badge_area, bounds, call_of, changes, samples_of, send, shown }
+import ./samples { flat, rect, screen }
 
 const green = Color { luma: 150, blue: 44, red: 21 }
 const blue = Color { luma: 60, blue: 220, red: 110 }
 const square = Shape { width: 1, height: 1 }
-
-// Callers 1 to `count` have joined, and a picture has been made.
-fn call_of(count: Int, take call: Gallery = Gallery(1280, 720)) -> Gallery {
-  for id in 1..=count { call.join(id) }
-  _ = call.compose()
-  call
-}
 
 fn three_among_five() -> Gallery {
   var call = call_of(5)
@@ -27,48 +22,6 @@ fn ten_among_ten(strip_limit: Int) -> Gallery {
   call
 }
 
-fn flat(color: Color, timestamp: Int) -> Frame {
-  Frame { picture: Picture.filled(32, 18, color), timestamp }
-}
-
-fn shown(call: Gallery) -> List<CallerId> { call.tiles().map(tile => tile.caller) }
-
-// Each tile's x, y, width and height.
-fn areas(call: Gallery) -> List<(Int, Int, Int, Int)> {
-  call.tiles().map(tile => (tile.area.x, tile.area.y, tile.area.width, tile.area.height))
-}
-
-fn samples(call: Gallery) -> List<u8> {
-  picture = call.picture()
-  picture.luma.samples + picture.blue.samples + picture.red.samples
-}
-
-fn changes_nothing(edit call: Gallery) -> Bool {
-  update = call.compose()
-  update.repainted == [] and update.changed_blocks == []
-}
-
-// The smallest rectangle around the pixels of an area whose brightness passes a test.
-fn bounds(picture: Picture, area: Rect, is_wanted: fn(u8) -> Bool) -> Rect {
-  var left = area.right(), top = area.bottom(), right = 0, bottom = 0
-  for y in area.y..area.bottom() {
-    row = picture.luma.row(y)
-    for x in area.x..area.right() {
-      if not is_wanted(row[x]) { continue }
-      (left, top, right, bottom) = (min(left, x), min(top, y), max(right, x + 1), y + 1)
-    }
-  }
-
-  Rect { x: left, y: top, width: right - left, height: bottom - top }
-}
-
-// How wide the badge is, in a tile that otherwise has just one color inside its border.
-fn badge_width(call: Gallery, index: Int, behind: Color) -> Int {
-  style = Style {}
-  area = call.tiles()[index].area
-  bounds(call.picture(), area, luma => luma != behind.luma and luma != style.border.luma).width
-}
-
 test "the spotlight's caller is large, and the others are in a strip" {
   call = three_among_five()
   expect call.spotlight() == 3 and shown(call) == [3, 1, 2, 4, 5]
@@ -77,8 +30,7 @@ test "the spotlight's caller is large, and the others are in a strip" {
 
 test "a screen is shown whole in the spotlight" {
   var call = three_among_five()
-  slides = Picture.filled(1920, 1080, green)
-  expect call.submit(3, Frame { picture: slides, timestamp: 0, content: :screen }) == :kept
+  send(edit call, 3, screen(green, 0))
   expect call.compose().repainted == [3]
   expect bounds(call.picture(), call.tiles()[0].area, luma => luma == green.luma)
     == Rect { x: 2, y: 72, width: 1020, height: 574 }
@@ -89,8 +41,8 @@ test "each tile has a badge of its own size" {
   call.set_muted(3, true)
   call.set_muted(1, true)
   expect call.compose().repainted == [3, 1]
-  expect badge_width(call, 0, Style {}.padding) == 64
-  expect badge_width(call, 1, Style {}.padding) == 22
+  expect badge_area(call, 0).width == 64
+  expect badge_area(call, 1).width == 22
 }
 
 test "moving the spotlight repaints just the tiles that change hands" {
@@ -101,7 +53,7 @@ test "moving the spotlight repaints just the tiles that change hands" {
   call.end_spotlight()
   expect call.spotlight() is none
   call.set_spotlight(2)
-  expect changes_nothing(edit call)
+  expect changes(edit call) == ([], 0)
 }
 
 test "a request that names a stranger is refused, and changes nothing" {
@@ -112,14 +64,14 @@ test "a request that names a stranger is refused, and changes nothing" {
   expect call.set_spotlight(1, first_in_strip: [4, 99]) fails :unknown_caller(99)
   expect call.set_spotlight(1, 0, [98, 99]) fails :unknown_caller(98)
   expect call.set_spotlight(97, 0, [98]) fails :unknown_caller(97)
-  expect call.spotlight() == 2 and shown(call) == [2, 1, 3, 4, 5] and changes_nothing(edit call)
+  expect call.spotlight() == 2 and shown(call) == [2, 1, 3, 4, 5] and changes(edit call) == ([], 0)
 }
 
 test "nobody has the spotlight at first, and ending it then does nothing" {
   var call = call_of(each(0, 3))
   expect call.spotlight() is none
   call.end_spotlight()
-  expect changes_nothing(edit call)
+  expect changes(edit call) == ([], 0)
 }
 
 test "listed callers come first in the strip, which stops at its limit" {
@@ -140,14 +92,14 @@ test "a request replaces the last one whole" {
 
 test "a caller without a tile still sends and mutes, which shows once they have one" {
   var call = ten_among_ten(5)
-  expect call.submit(4, flat(green, 5)) == :kept
+  send(edit call, 4, flat(green, 5))
   expect call.submit(4, flat(blue, 3)) == :stale
   call.set_muted(4, true)
-  expect changes_nothing(edit call)
+  expect changes(edit call) == ([], 0)
 
   call.leave(1)
   expect shown(call) == [10, 9, 7, 2, 3, 4] and call.compose().repainted == [2, 3, 4]
-  expect call.picture().color_at(1152, 648) == green and badge_width(call, 5, green) == 22
+  expect call.picture().color_at(1152, 648) == green and badge_area(call, 5, green).width == 22
 }
 
 test "a listed caller who leaves drops off the list for good" {
@@ -160,13 +112,13 @@ test "a listed caller who leaves drops off the list for good" {
 
 test "getting the same tile back counts as something new" {
   var call = three_among_five()
-  before = samples(call)
+  before = samples_of(call)
   call.set_spotlight(3, strip_limit: 0)
   expect shown(call) == [3] and areas(call) == [(0, 0, 1280, 720)]
   expect call.compose().repainted == [3]
 
   call.set_spotlight(3)
-  expect call.compose().repainted == [3, 1, 2, 4, 5] and samples(call) == before
+  expect call.compose().repainted == [3, 1, 2, 4, 5] and samples_of(call) == before
 }
 
 test "the spotlight ends for good when its caller leaves" {
@@ -179,7 +131,7 @@ test "the spotlight ends for good when its caller leaves" {
   expect areas(call) == corners.map(((x, y)) => (x, y, 426, 240))
 
   // Nobody has sent anything, so any call of five looks like this, background and all.
-  expect samples(call) == samples(call_of(5))
+  expect samples_of(call) == samples_of(call_of(5))
 }
 
 test "the strip's place follows the picture's proportions" {
@@ -192,13 +144,13 @@ test "the strip's place follows the picture's proportions" {
     ),
     (Gallery(1280, 720, square), [(0, 0, 1024, 720), (1024, 104, 256, 256), (1024, 360, 256, 256)]),
   )
-  var call = call_of(3, blank)
+  var call = call_of(3, call: blank)
   call.set_spotlight(1)
   expect shown(call) == [1, 2, 3] and areas(call) == expected
 }
 
 test "the spotlight doesn't affect who may join, and the strip shows those it has room for" {
-  var call = call_of(1, Gallery(10, 4, square))
+  var call = call_of(1, call: Gallery(10, 4, square))
   call.set_spotlight(1)
   expect areas(call) == [(0, 0, 10, 4)]
   for id in 2..=10 {
@@ -209,12 +161,10 @@ test "the spotlight doesn't affect who may join, and the strip shows those it ha
   expect call.join(11) fails :full(10)
   expect shown(call) == [1, 2, 3] and areas(call) == [(0, 0, 8, 4), (8, 0, 2, 2), (8, 2, 2, 2)]
 
-  var narrow = call_of(3, Gallery(8, 4, square))
+  var narrow = call_of(3, call: Gallery(8, 4, square))
   narrow.set_spotlight(1)
   expect narrow.compose().repainted == [1] and areas(narrow) == [(0, 0, 8, 4)]
 }
-
-fn rect(x: Int, y: Int, width: Int, height: Int) -> Rect { Rect { x, y, width, height } }
 
 const outside_luma = 0
 const inside_luma = 150
@@ -238,7 +188,7 @@ fn send_marked(
   color = List.filled(width * height / 4, u8(128))
   picture = Picture(width, height, luma, color, color)
   timestamp = (call.frame_of(1)?.timestamp else 0) + 1
-  expect call.submit(1, Frame { picture, timestamp, content }) == :kept
+  send(edit call, 1, Frame { picture, timestamp, content })
 }
 
 // Expects that the first tile shows just the marked part, out to its rim, with padding round it.
@@ -256,7 +206,7 @@ fn expect_video(call: Gallery, video: Rect) {
 }
 
 fn upright_among_square_tiles() -> Gallery {
-  var call = call_of(2, Gallery(1280, 720, square))
+  var call = call_of(2, call: Gallery(1280, 720, square))
   send_marked(edit call, 720, 1280, rect(0, 280, 720, 720))
   _ = call.compose()
   call
@@ -300,7 +250,7 @@ test "the spotlight still crops no screen, and no camera by more than half" {
 }
 
 test "a lone square camera stays wide in the spotlight, but for the border and rounding" {
-  var call = call_of(1, Gallery(2340, 1080))
+  var call = call_of(1, call: Gallery(2340, 1080))
   send_marked(edit call, 1080, 1080, rect(0, 236, 1080, 607))
   _ = call.compose()
   expect_video(call, rect(212, 2, 1916, 1076))
@@ -322,7 +272,7 @@ test "a camera that can't fill the tile shape either is shown whole" {
 }
 
 test "the tile shape is filled even if the whole frame would have been wider" {
-  var call = call_of(1, Gallery(2340, 1080, Shape { width: 9, height: 16 }))
+  var call = call_of(1, call: Gallery(2340, 1080, Shape { width: 9, height: 16 }))
   send_marked(edit call, 1080, 1080, rect(236, 0, 607, 1080))
   call.set_spotlight(1)
   _ = call.compose()
@@ -337,21 +287,21 @@ test "a frame that's placed differently is repainted, though its tile hasn't mov
 
   send_marked(edit call, 640, 720, rect(0, 179, 640, 361))
   _ = call.compose()
-  before = samples(call)
+  before = samples_of(call)
   call.set_spotlight(1)
   expect call.compose().repainted == [1] and areas(call) == [(0, 0, 1280, 720)]
   expect_video(call, rect(4, 2, 1272, 716))
 
   call.end_spotlight()
-  expect call.compose().repainted == [1] and samples(call) == before
+  expect call.compose().repainted == [1] and samples_of(call) == before
 }
 
 test "a tile that looks the same in the spotlight isn't repainted for it" {
   var call = call_of(1)
-  if each(false, true) { expect call.submit(1, flat(green, 0)) == :kept }
+  if each(false, true) { send(edit call, 1, flat(green, 0)) }
   _ = call.compose()
   call.set_spotlight(1)
-  expect changes_nothing(edit call)
+  expect changes(edit call) == ([], 0)
   call.end_spotlight()
-  expect changes_nothing(edit call)
+  expect changes(edit call) == ([], 0)
 }
