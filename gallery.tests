@@ -1,5 +1,5 @@
-import ./tests/calls { send }
-import ./tests/samples { flat }
+import ./tests/calls { areas, bounds, call_of, changes, samples_of, send, shown }
+import ./tests/samples { flat, rect, screen, white, white_camera }
 
 const ann = 7
 const bo = -3
@@ -48,6 +48,17 @@ test "nobody joins twice, or when there's no room" {
   expect gallery.join(cy) fails :full(2)
 }
 
+test "a full picture has room again once someone leaves, and not once they're blanked" {
+  var gallery = call_of(2, call: Gallery(4, 2, Shape { width: 1, height: 1 }))
+  expect gallery.join(1) fails :already_joined(1)
+  gallery.blank(1)
+  expect gallery.join(3) fails :full(2)
+
+  gallery.leave(1)
+  gallery.join(3)
+  expect shown(gallery) == [2, 3] and areas(gallery) == [(0, 0, 2, 2), (2, 0, 2, 2)]
+}
+
 test "a refusal says what's wrong" {
   expect "{Refusal.unknown_caller(7)}" == "caller 7 isn't in the gallery"
   expect "{Refusal.already_joined(7)}" == "caller 7 is already in the gallery"
@@ -64,6 +75,41 @@ test "the first picture is all new, even if it's empty" {
   var gallery = gallery_of([])
   expect gallery.compose().changed_blocks.size == 8 * 5
   expect gallery.picture().color_at(127, 71) == Style {}.background
+}
+
+test "the picture is in the style's colors, with a border that's thinned to fit" {
+  style = Style {
+    background: Color { luma: 1, blue: 2, red: 3 },
+    border: Color { luma: 4, blue: 5, red: 6 },
+    padding: Color { luma: 7, blue: 8, red: 9 },
+    border_width: 100,
+  }
+
+  var gallery = Gallery(1280, 720, style: style)
+  for id in [1, 2] { gallery.join(id) }
+  send(edit gallery, 1, white_camera(100))
+  for channel in Channel.all {
+    plane = gallery.picture().plane(channel)
+    expect plane.samples.all(sample => sample == style.background.sample(channel))
+  }
+
+  expect gallery.compose().changed_blocks.size == 3600
+  picture = gallery.picture()
+  expect picture.color_at(0, 179) == style.background
+  for (x, y) in [(0, 180), (89, 360), (729, 360)] { expect picture.color_at(x, y) == style.border }
+  expect picture.color_at(90, 360) == white and picture.color_at(730, 360) == style.padding
+}
+
+test "the tiles change at once, and the picture only when it's next made" {
+  var gallery = call_of(4, senders: [1, 2, 3, 4])
+  before = samples_of(gallery)
+  gallery.blank(2, as_of: 110)
+  gallery.set_muted(3, true)
+  gallery.leave(4)
+  gallery.set_spotlight(1)
+  expect samples_of(gallery) == before and shown(gallery) == [1, 2, 3]
+  expect areas(gallery) == [(0, 0, 1024, 720), (1024, 216, 256, 144), (1024, 360, 256, 144)]
+  expect gallery.compose().repainted == [1, 2, 3]
 }
 
 test "a late caller keeps their last frame, and isn't repainted" {
@@ -149,6 +195,23 @@ test "muting a late caller changes just the badge's blocks, and unmuting restore
   expect gallery.compose().changed_blocks.size == 4
   expect gallery.picture().luma.samples == before
   expect gallery.set_muted(bo, true) fails :unknown_caller(-3)
+}
+
+test "the badge lies over a screen, until its caller is unmuted" {
+  var gallery = call_of(1)
+  send(edit gallery, 1, screen(white, 100))
+  _ = gallery.compose()
+  video = rect(4, 2, 1272, 716)
+  expect bounds(gallery.picture(), rect(0, 0, 1280, 720), luma => luma == white.luma) == video
+  before = samples_of(gallery)
+
+  gallery.set_muted(1, true)
+  expect changes(edit gallery) == ([1], 20)
+  expect bounds(gallery.picture(), video, luma => luma != white.luma) == rect(18, 638, 64, 64)
+
+  gallery.set_muted(1, false)
+  _ = gallery.compose()
+  expect samples_of(gallery) == before
 }
 
 test "a mute that's undone before the next picture repaints nothing" {

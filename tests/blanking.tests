@@ -1,6 +1,6 @@
 // Blanking, as a service sees it.
 
-import ../gallery { CallerId, Channel, Frame, Gallery, Rect }
+import ../gallery { CallerId, Channel, Frame, Gallery, Rect, Style }
 import ./calls { areas, badge_area, call_of, changes, samples_of, send, shown }
 import ./samples { screen, white, white_camera }
 
@@ -231,4 +231,43 @@ test "a blanked caller keeps their place in the spotlight's list" {
   call.set_spotlight(1, first_in_strip: [4, 3])
   call.blank(3)
   expect shown(call) == [1, 4, 3, 2]
+}
+
+test "a blank caller who rejoins counts as new, even if their tile looks the same" {
+  var call = call_of(4, senders: [1, 2, 3, 4])
+  call.blank(4)
+  _ = call.compose()
+  call.leave(4)
+  call.join(4)
+  expect changes(edit call) == ([4], 0)
+
+  call.set_muted(4, true)
+  badge_blocks = call.compose().changed_blocks
+  expect badge_blocks.size == 16
+
+  call.leave(4)
+  call.join(4)
+  update = call.compose()
+  expect not call.is_muted(4) and update.repainted == [4] and update.changed_blocks == badge_blocks
+}
+
+test "blanking a caller in a copy of a call leaves the original alone" {
+  var original = call_of(4, senders: [1, 2, 3, 4])
+  var copied = copy original
+  copied.blank(2, as_of: 110)
+  expect changes(edit copied) == ([2], 920) and changes(edit original) == ([], 0)
+  send(edit original, 2, white_camera(105))
+  expect copied.submit(2, white_camera(105)) == :stale
+}
+
+test "blanking a caller leaves alone a picture that was passed on to another call" {
+  var first = call_of(4, senders: [1, 2, 3, 4])
+  var second = call_of(1, call: Gallery(1280, 720, style: Style { border_width: 0 }))
+  send(edit second, 1, Frame { picture: first.picture(), timestamp: 100, content: :screen })
+  _ = second.compose()
+  expect samples_of(second) == samples_of(first)
+
+  first.blank(1)
+  _ = first.compose()
+  expect changes(edit second) == ([], 0)
 }

@@ -2,7 +2,7 @@
 
 import ../gallery { Color, Content, Frame, Gallery, Picture, Rect, Shape, Style }
 import ./calls { areas, badge_area, bounds, call_of, changes, samples_of, send, shown }
-import ./samples { flat, rect, screen }
+import ./samples { flat, rect, screen, white }
 
 const green = Color { luma: 150, blue: 44, red: 21 }
 const blue = Color { luma: 60, blue: 220, red: 110 }
@@ -222,7 +222,20 @@ test "a camera that the spotlight's tile would pad fills the tile shape instead"
   expect_video(call, rect(154, 2, 716, 716))
 }
 
-test "its badge stays in the corner of the tile" {
+test "two upright cameras with the same frame swap the spotlight without changing a block" {
+  var call = call_of(2, call: Gallery(1280, 720, square))
+  upright = Frame { picture: Picture.filled(720, 1280, white), timestamp: 100 }
+  for id in [1, 2] { send(edit call, id, upright) }
+  call.set_spotlight(1)
+  _ = call.compose()
+  videos = call.tiles().map(tile => bounds(call.picture(), tile.area, luma => luma == white.luma))
+  expect videos == [rect(154, 2, 716, 716), rect(1026, 234, 252, 252)]
+
+  call.set_spotlight(2)
+  expect changes(edit call) == ([2, 1], 0)
+}
+
+test "the badge of a camera that fills the tile shape stays in the corner of the tile" {
   var call = upright_among_square_tiles()
   call.set_spotlight(1)
   call.set_muted(1, true)
