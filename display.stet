@@ -12,9 +12,8 @@ type Change { tile: Size, layout: Layout, has_same_layout: Bool }
 // What decides how a frame is placed, apart from the frame itself and its tile.
 type Framing { style: Style, tile_shape: Shape, spotlight: CallerId? }
 
-// The shape that a caller's camera falls back on, if their tile would pad it.
-fn Framing.fallback_for(self, id: CallerId) -> Shape? {
-  if @spotlight == id { @tile_shape } else { none }
+fn Framing.seat_of(self, id: CallerId) -> Seat {
+  if @spotlight == id { :spotlight(@tile_shape) } else { :plain }
 }
 
 type Display {
@@ -225,7 +224,7 @@ fn update_looks(
 
     caller = callers[tile.caller]
     placed = if caller.frame is some(frame) {
-      placement_in(tile.area, frame, framing.style, framing.fallback_for(tile.caller))
+      placement_in(tile.area, framing.seat_of(tile.caller), frame, framing.style)
     } else {
       none
     }

@@ -21,7 +21,7 @@ import ./core/painter {
   surround_is_same, tile_sample, window_of,
 }
 import ./core/picture
-import ./core/placement { Placement }
+import ./core/placement { Placement, Seat }
 
 pub type Coordinate = geometry.Coordinate
 pub type Side = geometry.Side

@@ -9,7 +9,7 @@ spec fn frame_in(callers: Map<CallerId, Caller>, id: CallerId) -> Frame? {
 
 spec fn placement_of(framing: Framing, frame: Frame?, tile: Tile) -> Placement? {
   if frame is some(newest) and is_tile(tile.area) {
-    placement_in(tile.area, newest, framing.style, framing.fallback_for(tile.caller))
+    placement_in(tile.area, framing.seat_of(tile.caller), newest, framing.style)
   } else {
     none
   }

@@ -90,12 +90,12 @@ pub fn step_down(edit call: Gallery) {
 // In the spotlight, if half of my camera's frame can fill the largest area of the tile shape, my
 // video is at least that large. The width and the height are that area's.
 pub fn take_the_stage(edit call: Gallery, me: CallerId, width: Side, height: Side) {
-  spec shape = (old call).tile_shape()
+  spec tile_shape = (old call).tile_shape()
   claim if call.spotlight() == me { call.last_window(me) is not none }
   claim if call.spotlight() == me
       and call.last_window(me) is some(window)
-      and is_longest_side(width, window.width, window.height, shape.width, shape.height)
-      and is_longest_side(height, window.height, window.width, shape.height, shape.width)
+      and is_longest_side(width, window.width, window.height, tile_shape.width, tile_shape.height)
+      and is_longest_side(height, window.height, window.width, tile_shape.height, tile_shape.width)
       and call.frame_of(me) is some(frame)
       and frame.content == :camera
       and 2 * frame.picture.width() * height >= width * frame.picture.height()
@@ -105,14 +105,10 @@ pub fn take_the_stage(edit call: Gallery, me: CallerId, width: Side, height: Sid
 
   _ = call.compose()
   proof if call.last_window(me) is some(window) and call.frame_of(me) is some(frame) {
-    placement.half_fills_the_shape(
-      frame.picture.width(),
-      frame.picture.height(),
-      window,
-      shape,
-      width,
-      height,
-    )
+    (across, down) = (frame.picture.width(), frame.picture.height())
+    placed = placement.place(frame.content, across, down, window, :spotlight(tile_shape))
+    prove if call.spotlight() == me { call.last_video(me) == placed.target }
+    placement.half_fills_the_shape(across, down, window, tile_shape, width, height)
   }
 }
 

@@ -7,11 +7,10 @@ import ./buffer { Buffer }
 import ./canvas { Canvas, Cores, notes_add_up }
 import ./filter { Axis, Filter }
 import ./geometry { Coordinate, EvenSide, Rect, Stride, cell, max_side }
-import ./grid { Shape }
 import ./means { scaled }
 import ./pen { Brush, Pen, band_height }
 import ./picture { Channel, Color, Picture, Spot }
-import ./placement { Content, Placement, place, room_in_spotlight }
+import ./placement { Content, Placement, Seat, place, room_for }
 import ./scaler { Scaler, stride_for }
 import ./shuffle { Shuffle }
 
@@ -97,9 +96,8 @@ pub fn Painter.new(style: Style) -> Painter {
   Painter { style, badge: Badge(2), spare_badge: Badge(2) }
 }
 
-// Where a frame goes in a tile, measured from the tile's corner. Only the spotlight's tile has a
-// shape to fall back on.
-pub fn placement_in(tile: Rect, frame: Frame, style: Style, fallback: Shape? = none) -> Placement {
+// Where a frame goes in a tile, measured from the tile's corner.
+pub fn placement_in(tile: Rect, seat: Seat, frame: Frame, style: Style) -> Placement {
   proved require is_tile(tile)
 
   spec whole = Rect { x: 0, y: 0, width: frame.picture.width(), height: frame.picture.height() }
@@ -112,20 +110,11 @@ pub fn placement_in(tile: Rect, frame: Frame, style: Style, fallback: Shape? = n
     frame.content,
     whole.width,
     whole.height,
-    if fallback is some(shape) {
-      room_in_spotlight(frame.content, whole.width, whole.height, inside, shape)
-    } else {
-      inside
-    },
+    room_for(frame.content, whole.width, whole.height, inside, seat),
   )
 
-  (width, height) = (frame.picture.width(), frame.picture.height())
-  var room = style.window(tile.width, tile.height)
-  if fallback is some(shape) {
-    room = room_in_spotlight(frame.content, width, height, room, shape)
-  }
-
-  place(frame.content, width, height, room)
+  window = style.window(tile.width, tile.height)
+  place(frame.content, frame.picture.width(), frame.picture.height(), window, seat)
 }
 
 // Paints tiles that are in reading order. All but the first have to be the same size.

@@ -11,7 +11,7 @@ fn sketch(frames: [Frame?]) -> List<Text> {
   var canvas = Canvas(20, 12, style.background), painter = Painter(style)
   for frame in frames {
     if frame is some(shown) {
-      plan = Plan(placement_in(tile, shown, style))
+      plan = Plan(placement_in(tile, :plain, shown, style))
       scene = Scene { picture: shown.picture, plan, has_surround: false }
       painter.paint(edit canvas, [Job { tile, scene, is_muted: false }])
     } else {

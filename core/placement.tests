@@ -3,7 +3,7 @@ import ../tests/samples { rect }
 const window = Rect { x: 10, y: 20, width: 320, height: 180 }
 
 fn parts(content: Content, width: Side, height: Side) -> (Rect, Rect) {
-  placement = place(content, width, height, window)
+  placement = place(content, width, height, window, :plain)
   (placement.source, placement.target)
 }
 
