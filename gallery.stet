@@ -140,10 +140,10 @@ pub fn Gallery.new(
   tile_shape: Shape = Shape { width: 16, height: 9 },
   style: Style = Style {},
 ) -> Gallery {
-  claim result.size() == 0 and result.stage == Stage { width, height, shape: tile_shape }
+  claim result.size() == 0 and result.stage == Stage { width, height, tile_shape }
   claim result.style() == style and not result.has_composed() and result.spotlight() is none
 
-  stage = Stage { width, height, shape: tile_shape }
+  stage = Stage { width, height, tile_shape }
   Gallery { stage, callers: Map(), request: none, display: Display(stage, style) }
 }
 
@@ -334,7 +334,7 @@ fn Gallery.arrangement(self, count: Size) -> Arrangement {
 }
 
 fn Gallery.framing(self) -> Framing {
-  Framing { style: @display.painter.style, tile_shape: @stage.shape, spotlight: @spotlight() }
+  Framing { style: @display.painter.style, tile_shape: @stage.tile_shape, spotlight: @spotlight() }
 }
 
 // Brings the picture up to date, and says what has changed since the last call.
@@ -376,7 +376,7 @@ pub fn Gallery.compose(edit self) -> Update {
 pub fn Gallery.picture(self) -> read Picture { @display.canvas.picture }
 
 pub spec fn Gallery.style(self) -> Style { @display.painter.style }
-pub spec fn Gallery.tile_shape(self) -> Shape { @stage.shape }
+pub spec fn Gallery.tile_shape(self) -> Shape { @stage.tile_shape }
 pub spec fn Gallery.has_composed(self) -> Bool { not @display.is_unseen() }
 
 // How a caller's tile looked in the last picture, if they were in it and haven't left since.

@@ -26,7 +26,8 @@ fn split(stage: Stage) -> (Rect, Rect) {
 
 fn has_strip_on_right(stage: Stage) -> Bool {
   // These are the picture's and the tile shape's proportions, over a common denominator.
-  (picture_ratio, tile_ratio) = (stage.width * stage.shape.height, stage.shape.width * stage.height)
+  (picture_ratio, tile_ratio) =
+    (stage.width * stage.tile_shape.height, stage.tile_shape.width * stage.height)
   picture_ratio > tile_ratio or (picture_ratio == tile_ratio and stage.width >= stage.height)
 }
 
@@ -136,7 +137,7 @@ pub proof fn tiles_never_overlap(arrangement: Arrangement, first: Int, second: I
 pub proof fn strip_takes_a_fifth(arrangement: Arrangement, fifth: Coordinate) {
   spec (stage, count) = (arrangement.stage, arrangement.count)
   spec (width, height) = (stage.width, stage.height)
-  spec spare = width * stage.shape.height - height * stage.shape.width
+  spec spare = width * stage.tile_shape.height - height * stage.tile_shape.width
   spec is_at_bottom = spare < 0 or (spare == 0 and height > width)
   spec side = if is_at_bottom { height } else { width }
 

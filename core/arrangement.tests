@@ -6,7 +6,12 @@ const square = Shape { width: 1, height: 1 }
 
 // Each tile's x, y, width and height.
 fn spotlit(width: Int, height: Int, shape: Shape, count: Size) -> List<(Int, Int, Int, Int)> {
-  arrangement = Arrangement { stage: Stage { width, height, shape }, count, has_spotlight: true }
+  arrangement = Arrangement {
+    stage: Stage { width, height, tile_shape: shape },
+    count,
+    has_spotlight: true,
+  }
+
   arrangement.tiles().map(tile => (tile.x, tile.y, tile.width, tile.height))
 }
 
@@ -34,14 +39,14 @@ test "with nobody in the strip, the spotlight is the whole picture" {
 }
 
 test strip_capacity {
-  Stage { width: 10, height: 4, shape: square }   => 2
-  Stage { width: 8, height: 4, shape: square }    => 0
-  Stage { width: 18, height: 4, shape: wide }     => 0
-  Stage { width: 1280, height: 720, shape: wide } => 25_920
+  Stage { width: 10, height: 4, tile_shape: square }   => 2
+  Stage { width: 8, height: 4, tile_shape: square }    => 0
+  Stage { width: 18, height: 4, tile_shape: wide }     => 0
+  Stage { width: 1280, height: 720, tile_shape: wide } => 25_920
 }
 
 test "the tiles and the gaps cover every pixel exactly once" {
-  stage = Stage { width: each(8, 22, 40), height: each(18, 30), shape: each(wide, square) }
+  stage = Stage { width: each(8, 22, 40), height: each(18, 30), tile_shape: each(wide, square) }
   has_spotlight = each(false, true)
   most = if has_spotlight { 1 + strip_capacity(stage) } else { stage.capacity() }
   for count in Int(has_spotlight)..=most {

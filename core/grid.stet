@@ -6,7 +6,7 @@ import ./geometry { Coordinate, EvenSide, Rect, Side, even_margin }
 pub data Shape { width: Side, height: Side }
 
 // The picture that the tiles share, and the shape that they should have.
-pub data Stage { width: EvenSide, height: EvenSide, shape: Shape }
+pub data Stage { width: EvenSide, height: EvenSide, tile_shape: Shape }
 
 pub fn Stage.area(self) -> Rect { Rect { x: 0, y: 0, width: @width, height: @height } }
 
@@ -14,11 +14,11 @@ pub fn Stage.area(self) -> Rect { Rect { x: 0, y: 0, width: @width, height: @hei
 pub fn Stage.capacity(self) -> Size { @max_columns() * @max_rows() }
 
 fn Stage.max_columns(self) -> Coordinate {
-  min(@width / 2, @width * @shape.height / (2 * @shape.width))
+  min(@width / 2, @width * @tile_shape.height / (2 * @tile_shape.width))
 }
 
 fn Stage.max_rows(self) -> Coordinate {
-  min(@height / 2, @height * @shape.width / (2 * @shape.height))
+  min(@height / 2, @height * @tile_shape.width / (2 * @tile_shape.height))
 }
 
 // Each side is that of the exact shape, rounded down to an even number. Working one side out from
@@ -26,13 +26,13 @@ fn Stage.max_rows(self) -> Coordinate {
 fn Stage.tile_width(self, columns: Int, rows: Int) -> Coordinate {
   require columns >= 1, rows >= 1
 
-  min(@width / columns, @height * @shape.width / @shape.height / rows) / 2 * 2
+  min(@width / columns, @height * @tile_shape.width / @tile_shape.height / rows) / 2 * 2
 }
 
 fn Stage.tile_height(self, columns: Int, rows: Int) -> Coordinate {
   require columns >= 1, rows >= 1
 
-  min(@height / rows, @width * @shape.height / @shape.width / columns) / 2 * 2
+  min(@height / rows, @width * @tile_shape.height / @tile_shape.width / columns) / 2 * 2
 }
 
 // The pixels in each tile, when `count` tiles are put in this many columns.
@@ -120,7 +120,7 @@ pub proof fn tiles_have_shape(stage: Stage, count: Size) {
 
   spec chosen = choose(stage, count)
   spec (width, height) = (chosen.tile_width, chosen.tile_height)
-  spec (across, down) = (stage.shape.width, stage.shape.height)
+  spec (across, down) = (stage.tile_shape.width, stage.tile_shape.height)
   claim width * down < (height + 2) * across and height * across < (width + 2) * down
 
   (columns, rows) = (chosen.columns, chosen.rows)
@@ -135,7 +135,7 @@ pub proof fn sharing_halves_a_side(stage: Stage, count: Size) {
   require 2 <= count <= stage.capacity()
 
   spec chosen = choose(stage, count)
-  spec (across, down) = (stage.shape.width, stage.shape.height)
+  spec (across, down) = (stage.tile_shape.width, stage.tile_shape.height)
   claim if stage.width * down >= stage.height * across { 2 * chosen.tile_width <= stage.width }
   claim if stage.width * down <= stage.height * across { 2 * chosen.tile_height <= stage.height }
 
@@ -196,7 +196,7 @@ proof fn widest_grid_fits(stage: Stage, count: Size) {
   prove rows <= stage.max_rows()
 
   // An importer proves this again without the saved proofs, so each division has a step of its own.
-  (across, down) = (stage.shape.width, stage.shape.height)
+  (across, down) = (stage.tile_shape.width, stage.tile_shape.height)
   halves_fit(stage.width, 1, 1, columns)
   halves_fit(stage.height, 1, 1, rows)
   halves_fit(stage.width, down, across, columns)
@@ -329,10 +329,10 @@ pub proof fn tiles_are_centered(grid: Grid, row: Int) {
 // A stage is only full if no grid has room for more, even with tiles of 2 by 2 pixels. Those stand
 // for an exact shape whose shorter side is 2.
 pub proof fn no_grid_holds_more(stage: Stage, columns: Side, rows: Side) {
-  spec shorter = min(stage.shape.width, stage.shape.height)
+  spec shorter = min(stage.tile_shape.width, stage.tile_shape.height)
 
-  require columns * 2 * stage.shape.width <= stage.width * shorter
-  require rows * 2 * stage.shape.height <= stage.height * shorter
+  require columns * 2 * stage.tile_shape.width <= stage.width * shorter
+  require rows * 2 * stage.tile_shape.height <= stage.height * shorter
 
   claim columns * rows <= stage.capacity()
 }
@@ -350,7 +350,7 @@ pub proof fn no_larger_tile_fits(
 ) {
   require 1 <= count <= stage.capacity(), count <= columns * rows
   require columns * width <= stage.width, rows * height <= stage.height
-  require width * stage.shape.height == height * stage.shape.width
+  require width * stage.tile_shape.height == height * stage.tile_shape.width
 
   claim width * height <= choose(stage, count).tile_width * choose(stage, count).tile_height
 
@@ -358,12 +358,12 @@ pub proof fn no_larger_tile_fits(
   used_rows = count.ceil_div(used_columns)
   prove used_rows <= rows
   side_fits(
-    width, used_columns, stage.width, height, used_rows, stage.height, stage.shape.width,
-    stage.shape.height,
+    width, used_columns, stage.width, height, used_rows, stage.height, stage.tile_shape.width,
+    stage.tile_shape.height,
   )
   side_fits(
-    height, used_rows, stage.height, width, used_columns, stage.width, stage.shape.height,
-    stage.shape.width,
+    height, used_rows, stage.height, width, used_columns, stage.width, stage.tile_shape.height,
+    stage.tile_shape.width,
   )
   prove width <= stage.tile_width(used_columns, used_rows)
   prove height <= stage.tile_height(used_columns, used_rows)
