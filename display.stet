@@ -9,11 +9,22 @@ type Look { layout: Layout, timestamp: Int? }
 // A tile that has to be repainted. If its layout is as it was, only its frame has to be.
 type Change { tile: Size, layout: Layout, has_same_layout: Bool }
 
-// What decides how a frame is placed, apart from the frame itself and its tile.
-type Framing { style: Style, tile_shape: Shape, spotlight: CallerId? }
+// Who is in the next picture, and where. It borrows the callers, so no frame is copied.
+type Lineup {
+  stage: Stage,
+  spotlight: CallerId?,
+  callers: read Map<CallerId, Caller>,
+  tiles: [Tile],
+}
 
-fn Framing.seat_of(self, id: CallerId) -> Seat {
-  if @spotlight == id { :spotlight(@tile_shape) } else { :plain }
+fn Lineup.arrangement(self) -> Arrangement {
+  proved require can_arrange(@stage, @tiles.size, @spotlight is not none)
+
+  Arrangement { stage: @stage, count: @tiles.size, has_spotlight: @spotlight is not none }
+}
+
+fn Lineup.seat_of(self, id: CallerId) -> Seat {
+  if @spotlight == id { :spotlight(@stage.tile_shape) } else { :plain }
 }
 
 type Display {
@@ -44,20 +55,13 @@ fn Display.new(stage: Stage, style: Style) -> Display {
   Display { looks: Map(), plans: Map(), canvas, painter: Painter(style), painted }
 }
 
-fn Display.update(
-  edit self,
-  arrangement: Arrangement,
-  framing: Framing,
-  callers: Map<CallerId, Caller>,
-  tiles: [Tile],
-) -> Update {
-  spec stage = arrangement.stage
-  proved require @is_sound(stage, callers), are_tiles_of(tiles, arrangement, callers)
-  proved require framing.style == @painter.style
+fn Display.update(edit self, lineup: Lineup) -> Update {
+  proved require @is_sound(lineup.stage, lineup.callers), lineup.is_sound()
 
   spec style = (old self).painter.style
-  claim @is_sound(stage, callers) and @painter.style == style
-  claim shows(tiles, framing, callers, @canvas.picture)
+  spec tiles = lineup.tiles
+  claim @is_sound(lineup.stage, lineup.callers) and @painter.style == style
+  claim lineup.is_shown_in(@canvas.picture, style)
   claim not @is_unseen()
 
   // The painter is given no other work.
@@ -71,12 +75,13 @@ fn Display.update(
   )
   claim result.repainted
     == tiles
-      .filter(tile => is_new(tile, (old @looks).get(tile.caller), framing, callers))
+      .filter(tile => lineup.is_new(tile, style, (old @looks).get(tile.caller)))
       .map(tile => tile.caller)
-  claim every tile in tiles { @looks.get(tile.caller) == look_of(framing, callers, tile) }
+  claim every tile in tiles { @looks.get(tile.caller) == lineup.look_of(tile, style) }
   claim every id, _ in @looks { has_tile(tiles, id) }
 
-  proof tiles_are_laid_out(tiles, arrangement, callers)
+  proof tiles_are_laid_out(lineup)
+  arrangement = lineup.arrangement()
   is_rearranged = @painted != arrangement
   if is_rearranged {
     paint_background(edit @canvas, arrangement, @painter.style.background)
@@ -84,52 +89,38 @@ fn Display.update(
   }
 
   spec filled = @canvas
-  changes = update_looks(edit @looks, framing, callers, tiles)
-  if arrangement.has_spotlight { forget_hidden(edit @looks, tiles) }
+  changes = update_looks(edit @looks, lineup, @painter.style)
+  if arrangement.has_spotlight { forget_hidden(edit @looks, lineup.tiles) }
 
   // The looks are now just those of the tiles.
   prove every id, _ in @looks { has_tile(tiles, id) }
-  prove every tile in tiles { @looks.get(tile.caller) == look_of(framing, callers, tile) }
+  prove every tile in tiles { @looks.get(tile.caller) == lineup.look_of(tile, style) }
   prove every id, look in @looks {
-    any tile in tiles {
-      tile.caller == id and look == look_of(framing, callers, tile)
-    }
+    any tile in tiles { tile.caller == id and look == lineup.look_of(tile, style) }
   }
 
   if is_rearranged or changes.any(change => not change.has_same_layout) {
     update_plans(edit @plans, @looks)
   } else {
     prove every tile in tiles {
-      (old @looks).get(tile.caller)?.layout == look_of(framing, callers, tile).layout
+      (old @looks).get(tile.caller)?.layout == lineup.look_of(tile, style).layout
     }
   }
 
   prove are_plans_for(@plans, @looks)
-  jobs = jobs_for(changes, callers, tiles, @plans)
-  proof jobs_are_in_order(jobs, changes, old @looks, framing, arrangement, callers, tiles)
+  jobs = jobs_for(changes, lineup, @plans)
+  proof jobs_are_in_order(jobs, changes, old @looks, lineup, style)
   @painter.paint(edit @canvas, jobs)
   prove are_painted(jobs, style, filled.picture, @canvas.picture)
   prove every at, tile in tiles {
     every spot: Spot {
       if spot.is_in(tile.area) {
-        @canvas.picture.at(spot) == sample_in(framing, callers, tile, spot)
+        @canvas.picture.at(spot) == lineup.sample_in(tile, style, spot)
       }
     }
   } by {
     prove is_tiled(arrangement, spot) and @canvas.picture.has(spot)
-    sample_is_right(
-      old self,
-      filled.picture,
-      @canvas.picture,
-      jobs,
-      changes,
-      arrangement,
-      framing,
-      callers,
-      tiles,
-      at,
-      spot,
-    )
+    sample_is_right(old self, filled.picture, @canvas.picture, jobs, changes, lineup, at, spot)
   }
 
   prove every spot: Spot {
@@ -141,22 +132,14 @@ fn Display.update(
   }
 
   prove every tile in tiles {
-    still_shows(@canvas.picture, style, look_of(framing, callers, tile), callers[tile.caller])
+    still_shows(@canvas.picture, style, lineup.look_of(tile, style), lineup.callers[tile.caller])
   } by {
-    look_is_shown(@canvas.picture, framing, callers, tile)
+    look_is_shown(@canvas.picture, lineup, style, tile)
   }
 
   proof notes_add_up(old @canvas, filled, @canvas)
-  proof changes_are_what_is_new(
-    old @looks,
-    changes,
-    framing,
-    callers,
-    tiles,
-    tiles.size,
-    changes.size,
-  )
-  repainted = changes.map(change => tiles[change.tile].caller)
+  proof changes_are_what_is_new(old @looks, changes, lineup, style, tiles.size, changes.size)
+  repainted = changes.map(change => lineup.tiles[change.tile].caller)
   Update { changed_blocks: @canvas.take_changed_blocks(), repainted }
 }
 
@@ -197,34 +180,30 @@ fn paint_background(edit canvas: Canvas, arrangement: Arrangement, color: Color)
 }
 
 // Records how every tile is about to look, and returns those for which that's new.
-fn update_looks(
-  edit looks: Map<CallerId, Look>,
-  framing: Framing,
-  callers: Map<CallerId, Caller>,
-  tiles: [Tile],
-) -> List<Change> {
-  proved require every tile in tiles { callers.has(tile.caller) and is_tile(tile.area) }
+fn update_looks(edit looks: Map<CallerId, Look>, lineup: Lineup, style: Style) -> List<Change> {
+  spec tiles = lineup.tiles
+  proved require every tile in tiles { lineup.callers.has(tile.caller) and is_tile(tile.area) }
   proved require every later in 0..tiles.size {
     every earlier in 0..later { tiles[earlier].caller != tiles[later].caller }
   }
 
-  claim are_changes(result, old looks, framing, callers, tiles, tiles.size)
-  claim every tile in tiles { looks.get(tile.caller) == look_of(framing, callers, tile) }
-  claim every id, _ in looks { (old looks).has(id) or callers.has(id) }
+  claim are_changes(result, old looks, lineup, style, tiles.size)
+  claim every tile in tiles { looks.get(tile.caller) == lineup.look_of(tile, style) }
+  claim every id, _ in looks { (old looks).has(id) or lineup.callers.has(id) }
 
   var changes = List<Change>()
-  for at, tile in tiles {
+  for at, tile in lineup.tiles {
     invariant every done in 0..at {
-      looks.get(tiles[done].caller) == look_of(framing, callers, tiles[done])
+      looks.get(tiles[done].caller) == lineup.look_of(tiles[done], style)
     }
 
     invariant every later in at..tiles.size {
       looks.get(tiles[later].caller) == (old looks).get(tiles[later].caller)
     }
 
-    caller = callers[tile.caller]
+    caller = lineup.callers[tile.caller]
     placed = if caller.frame is some(frame) {
-      placement_in(tile.area, framing.seat_of(tile.caller), frame, framing.style)
+      placement_in(tile.area, lineup.seat_of(tile.caller), frame, style)
     } else {
       none
     }
@@ -264,32 +243,27 @@ fn update_plans(edit plans: Map<Placement, Plan>, looks: Map<CallerId, Look>) {
   }
 }
 
-fn jobs_for(
-  changes: [Change],
-  callers: Map<CallerId, Caller>,
-  tiles: [Tile],
-  plans: Map<Placement, Plan>,
-) -> List<Job> {
+fn jobs_for(changes: [Change], lineup: Lineup, plans: Map<Placement, Plan>) -> List<Job> {
   proved require every placed, plan in plans { plan.placement == placed }
   proved require every change in changes {
-    change.tile < tiles.size
-      and callers.has(tiles[change.tile].caller)
+    change.tile < lineup.tiles.size
+      and lineup.callers.has(lineup.tiles[change.tile].caller)
       and if change.layout.placement is some(placed) {
-        plans.has(placed) and frame_in(callers, tiles[change.tile].caller) is not none
+        plans.has(placed) and lineup.frame_in(lineup.tiles[change.tile]) is not none
       } else {
-        frame_in(callers, tiles[change.tile].caller) is none
+        lineup.frame_in(lineup.tiles[change.tile]) is none
       }
   }
 
-  claim are_jobs_for(result, changes, callers, tiles)
+  claim are_jobs_for(result, changes, lineup)
 
   var jobs = List<Job>()
   for at, change in changes {
-    invariant are_jobs_for(jobs, changes[..at], callers, tiles)
+    invariant are_jobs_for(jobs, changes[..at], lineup)
 
+    caller = lineup.callers[lineup.tiles[change.tile].caller]
     layout = change.layout
-    scene = if callers[tiles[change.tile].caller].frame is some(frame)
-        and layout.placement is some(placed) {
+    scene = if caller.frame is some(frame) and layout.placement is some(placed) {
       Scene { picture: frame.picture, plan: plans[placed], has_surround: change.has_same_layout }
     } else {
       none

@@ -318,8 +318,9 @@ pub fn Gallery.tiles(self) -> List<Tile> {
   )
 
   ids = if @request is some(request) { request.shown(@stage, @callers) } else { @callers.keys() }
-  areas = @arrangement(ids.size).tiles()
-  proof spotlight_is_no_smaller(@arrangement(ids.size), @size())
+  arrangement = Arrangement { stage: @stage, count: ids.size, has_spotlight: @request is not none }
+  areas = arrangement.tiles()
+  proof spotlight_is_no_smaller(arrangement, @size())
   tiles = List.filled_by(ids.size, index => Tile { caller: ids[index], area: areas[index] })
 
   // What's known of the ids is then known of the tiles.
@@ -327,25 +328,17 @@ pub fn Gallery.tiles(self) -> List<Tile> {
   tiles
 }
 
-fn Gallery.arrangement(self, count: Size) -> Arrangement {
-  proved require can_arrange(@stage, count, @request is not none)
-
-  Arrangement { stage: @stage, count, has_spotlight: @request is not none }
-}
-
-fn Gallery.framing(self) -> Framing {
-  Framing { style: @display.painter.style, tile_shape: @stage.tile_shape, spotlight: @spotlight() }
-}
-
 // Brings the picture up to date, and says what has changed since the last call.
 pub fn Gallery.compose(edit self) -> Update {
+  spec lineup = (old self).lineup((old self).tiles())
+  spec style = (old self).style()
   claim never panics
   claim terminates
   claim identical(@callers, old @callers)
 
   // Each sample of a tile depends on nothing but the tile's area, the style, and its own caller's
   // frame and mute, and in the spotlight on the tile shape. Every other sample is background.
-  claim shows((old self).tiles(), @framing(), @callers, @picture())
+  claim lineup.is_shown_in(@picture(), style)
 
   claim @has_composed()
   claim lists_changes(
@@ -358,18 +351,16 @@ pub fn Gallery.compose(edit self) -> Update {
   // A tile is repainted if it's new, has moved, has lost its frame, has a newer frame or another
   // mute, or has its frame placed differently. Only then.
   claim result.repainted
-    == (old self).tiles()
-      .filter(tile => is_new(tile, (old self).last_look(tile.caller), @framing(), @callers))
+    == lineup.tiles
+      .filter(tile => lineup.is_new(tile, style, (old self).last_look(tile.caller)))
       .map(tile => tile.caller)
-  claim every tile in (old self).tiles() {
-    @last_look(tile.caller) == look_of(@framing(), @callers, tile)
-  }
+  claim every tile in lineup.tiles { @last_look(tile.caller) == lineup.look_of(tile, style) }
 
   // So whoever gets a tile back has something new to show.
-  claim every id: CallerId { has_tile((old self).tiles(), id) or @last_look(id) is none }
+  claim every id: CallerId { has_tile(lineup.tiles, id) or @last_look(id) is none }
 
   tiles = @tiles()
-  @display.update(@arrangement(tiles.size), @framing(), @callers, tiles)
+  @display.update(Lineup { stage: @stage, spotlight: @spotlight(), callers: @callers, tiles })
 }
 
 // The picture as `compose` last left it. It's lent, and not copied, and its rows aren't padded.

@@ -3,54 +3,47 @@
 
 part of gallery
 
-spec fn frame_in(callers: Map<CallerId, Caller>, id: CallerId) -> Frame? {
-  if callers.get(id) is some(caller) { caller.frame } else { none }
+spec fn has_tile(tiles: [Tile], id: CallerId) -> Bool {
+  any tile in tiles { tile.caller == id }
 }
 
-spec fn placement_of(framing: Framing, frame: Frame?, tile: Tile) -> Placement? {
-  if frame is some(newest) and is_tile(tile.area) {
-    placement_in(tile.area, framing.seat_of(tile.caller), newest, framing.style)
+spec fn Gallery.lineup(self, tiles: [Tile]) -> Lineup {
+  Lineup { stage: @stage, spotlight: @spotlight(), callers: @callers, tiles }
+}
+
+spec fn Lineup.frame_in(self, tile: Tile) -> Frame? {
+  if @callers.get(tile.caller) is some(caller) { caller.frame } else { none }
+}
+
+spec fn Lineup.placement_of(self, tile: Tile, style: Style) -> Placement? {
+  if @frame_in(tile) is some(newest) and is_tile(tile.area) {
+    placement_in(tile.area, @seat_of(tile.caller), newest, style)
   } else {
     none
   }
 }
 
-spec fn has_tile(tiles: [Tile], id: CallerId) -> Bool {
-  any tile in tiles { tile.caller == id }
-}
-
 // How a tile should look now.
-spec fn look_of(framing: Framing, callers: Map<CallerId, Caller>, tile: Tile) -> Look {
-  frame = frame_in(callers, tile.caller)
-  is_muted = callers.get(tile.caller) is some(caller) and caller.is_muted
-  layout = Layout { area: tile.area, placement: placement_of(framing, frame, tile), is_muted }
-  Look { layout, timestamp: frame?.timestamp }
+spec fn Lineup.look_of(self, tile: Tile, style: Style) -> Look {
+  is_muted = @callers.get(tile.caller) is some(caller) and caller.is_muted
+  layout = Layout { area: tile.area, placement: @placement_of(tile, style), is_muted }
+  Look { layout, timestamp: @frame_in(tile)?.timestamp }
 }
 
-spec fn sample_in(framing: Framing, callers: Map<CallerId, Caller>, tile: Tile, spot: Spot) -> u8 {
-  tile_sample(
-    framing.style,
-    look_of(framing, callers, tile).layout,
-    frame_in(callers, tile.caller)?.picture,
-    spot,
-  )
+spec fn Lineup.sample_in(self, tile: Tile, style: Style, spot: Spot) -> u8 {
+  tile_sample(style, @look_of(tile, style).layout, @frame_in(tile)?.picture, spot)
 }
 
 // Whether every sample of a picture is right for these tiles.
-spec fn shows(
-  tiles: [Tile],
-  framing: Framing,
-  callers: Map<CallerId, Caller>,
-  shown: Picture,
-) -> Bool {
-  (every tile in tiles {
+spec fn Lineup.is_shown_in(self, shown: Picture, style: Style) -> Bool {
+  (every tile in @tiles {
     every spot: Spot {
-      if spot.is_in(tile.area) { shown.at(spot) == sample_in(framing, callers, tile, spot) }
+      if spot.is_in(tile.area) { shown.at(spot) == @sample_in(tile, style, spot) }
     }
   })
     and every spot: Spot {
-      if shown.has(spot) and every tile in tiles { not spot.is_in(tile.area) } {
-        shown.at(spot) == framing.style.background.sample(spot.channel)
+      if shown.has(spot) and every tile in @tiles { not spot.is_in(tile.area) } {
+        shown.at(spot) == style.background.sample(spot.channel)
       }
     }
 }
@@ -99,10 +92,10 @@ spec fn are_front_of(ids: [CallerId], queue: [CallerId]) -> Bool {
 }
 
 // Whether a tile has something to show that its caller's last look didn't.
-spec fn is_new(tile: Tile, last: Look?, framing: Framing, callers: Map<CallerId, Caller>) -> Bool {
+spec fn Lineup.is_new(self, tile: Tile, style: Style, last: Look?) -> Bool {
   look = last else return true
   look.layout.area != tile.area
-    or look.layout.is_muted != (callers.get(tile.caller)?.is_muted else false)
-    or look.timestamp != frame_in(callers, tile.caller)?.timestamp
-    or look.layout.placement != placement_of(framing, frame_in(callers, tile.caller), tile)
+    or look.layout.is_muted != (@callers.get(tile.caller)?.is_muted else false)
+    or look.timestamp != @frame_in(tile)?.timestamp
+    or look.layout.placement != @placement_of(tile, style)
 }

@@ -4,6 +4,7 @@
 must not panic
 
 import ./core/canvas { Block }
+import ./core/painter { is_tile, window_of }
 import ./core/placement { is_longest_side }
 import ./gallery { CallerId, Content, Frame, Gallery, Picture, Receipt, Side, Spot, Tile, Update }
 
@@ -103,7 +104,15 @@ pub fn take_the_stage(edit call: Gallery, me: CallerId, width: Side, height: Sid
     call.last_video(me) is some(video) and video.width >= width and video.height >= height
   }
 
+  // `tiles` could run out of memory, so the proof needs a real call of it.
+  tiles = call.tiles()
   _ = call.compose()
+  prove if call.spotlight() == me {
+    tiles[0].caller == me
+      and is_tile(tiles[0].area)
+      and call.last_window(me) == window_of(tiles[0].area, call.style())
+  }
+
   proof if call.last_window(me) is some(window) and call.frame_of(me) is some(frame) {
     (across, down) = (frame.picture.width(), frame.picture.height())
     placed = placement.place(frame.content, across, down, window, :spotlight(tile_shape))

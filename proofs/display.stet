@@ -58,18 +58,13 @@ spec fn still_shows(canvas: Picture, style: Style, look: Look, caller: Caller) -
 }
 
 // A tile whose samples are all right shows its look.
-proof fn look_is_shown(
-  canvas: Picture,
-  framing: Framing,
-  callers: Map<CallerId, Caller>,
-  tile: Tile,
-) {
-  require callers.has(tile.caller)
+proof fn look_is_shown(canvas: Picture, lineup: Lineup, style: Style, tile: Tile) {
+  require lineup.callers.has(tile.caller)
   require every spot: Spot {
-    if spot.is_in(tile.area) { canvas.at(spot) == sample_in(framing, callers, tile, spot) }
+    if spot.is_in(tile.area) { canvas.at(spot) == lineup.sample_in(tile, style, spot) }
   }
 
-  claim still_shows(canvas, framing.style, look_of(framing, callers, tile), callers[tile.caller])
+  claim still_shows(canvas, style, lineup.look_of(tile, style), lineup.callers[tile.caller])
 }
 
 // A look is kept when a caller's frame stays, is dropped or is replaced by a newer one, so long as
@@ -92,8 +87,8 @@ proof fn look_is_kept(before: Gallery, id: CallerId, after: Caller) {
 // A picture that's right depends on nothing but the tiles, the style, the frames and mutes, and
 // how the spotlight's camera is framed.
 internal proof fn pictures_are_alike(one: Gallery, other: Gallery, tiles: [Tile]) {
-  require shows(tiles, one.framing(), one.callers, one.picture())
-  require shows(tiles, other.framing(), other.callers, other.picture())
+  require one.lineup(tiles).is_shown_in(one.picture(), one.style())
+  require other.lineup(tiles).is_shown_in(other.picture(), other.style())
   require one.style() == other.style()
   require every id: CallerId {
     identical(one.frame_of(id), other.frame_of(id))
@@ -109,8 +104,8 @@ internal proof fn pictures_are_alike(one: Gallery, other: Gallery, tiles: [Tile]
 
   prove every tile in tiles {
     every spot: Spot {
-      sample_in(one.framing(), one.callers, tile, spot)
-        == sample_in(other.framing(), other.callers, tile, spot)
+      one.lineup(tiles).sample_in(tile, one.style(), spot)
+        == other.lineup(tiles).sample_in(tile, other.style(), spot)
     }
   } by {
     tiles_are_alike(one, other, tile)
@@ -119,15 +114,15 @@ internal proof fn pictures_are_alike(one: Gallery, other: Gallery, tiles: [Tile]
 
 // The same goes for one tile, and just its own caller.
 internal proof fn tiles_are_alike(one: Gallery, other: Gallery, tile: Tile) {
-  spec id = tile.caller
+  spec (id, tiles) = (tile.caller, [tile])
   claim if one.style() == other.style()
       and identical(one.frame_of(id), other.frame_of(id))
       and one.is_muted(id) == other.is_muted(id)
       and one.is_framed_like(other, id) {
-    look_of(one.framing(), one.callers, tile) == look_of(other.framing(), other.callers, tile)
+    one.lineup(tiles).look_of(tile, one.style()) == other.lineup(tiles).look_of(tile, other.style())
       and every spot: Spot {
-        sample_in(one.framing(), one.callers, tile, spot)
-          == sample_in(other.framing(), other.callers, tile, spot)
+        one.lineup(tiles).sample_in(tile, one.style(), spot)
+          == other.lineup(tiles).sample_in(tile, other.style(), spot)
       }
   }
 }
@@ -149,12 +144,15 @@ spec fn are_tiles_of(
     and (arrangement.has_spotlight or every id, _ in callers { has_tile(tiles, id) })
 }
 
+spec fn Lineup.is_sound(self) -> Bool {
+  can_arrange(@stage, @tiles.size, @spotlight is not none)
+    and are_tiles_of(@tiles, @arrangement(), @callers)
+}
+
 // All that the rest of the proof needs to know about those.
-spec fn are_laid_out(
-  tiles: [Tile],
-  arrangement: Arrangement,
-  callers: Map<CallerId, Caller>,
-) -> Bool {
+spec fn Lineup.is_laid_out(self) -> Bool {
+  if not can_arrange(@stage, @tiles.size, @spotlight is not none) { return false }
+  (tiles, arrangement, callers) = (@tiles, @arrangement(), @callers)
   (every tile in tiles {
     callers.has(tile.caller) and is_tile(tile.area) and arrangement.stage.area().contains(tile.area)
   })
@@ -174,15 +172,12 @@ spec fn are_laid_out(
     }
 }
 
-proof fn tiles_are_laid_out(
-  tiles: [Tile],
-  arrangement: Arrangement,
-  callers: Map<CallerId, Caller>,
-) {
-  require are_tiles_of(tiles, arrangement, callers)
+proof fn tiles_are_laid_out(lineup: Lineup) {
+  require lineup.is_sound()
 
-  claim are_laid_out(tiles, arrangement, callers)
+  claim lineup.is_laid_out()
 
+  (tiles, arrangement) = (lineup.tiles, lineup.arrangement())
   prove every later in 0..tiles.size {
     every earlier in 0..later {
       tiles[earlier].area.y <= tiles[later].area.y
@@ -209,16 +204,16 @@ proof fn tiles_are_laid_out(
 spec fn are_changes(
   changes: [Change],
   looks: Map<CallerId, Look>,
-  framing: Framing,
-  callers: Map<CallerId, Caller>,
-  tiles: [Tile],
+  lineup: Lineup,
+  style: Style,
   count: Int,
 ) -> Bool {
+  tiles = lineup.tiles
   0 <= count <= tiles.size
     and (every change in changes {
       change.tile < count and {
         tile = tiles[change.tile]
-        look = look_of(framing, callers, tile)
+        look = lineup.look_of(tile, style)
         looks.get(tile.caller) != look
           and change.layout == look.layout
           and change.has_same_layout == (looks.get(tile.caller)?.layout == look.layout)
@@ -228,7 +223,7 @@ spec fn are_changes(
       every earlier in 0..later { changes[earlier].tile < changes[later].tile }
     })
     and every at in 0..count {
-      looks.get(tiles[at].caller) == look_of(framing, callers, tiles[at])
+      looks.get(tiles[at].caller) == lineup.look_of(tiles[at], style)
         or any change in changes { change.tile == at }
     }
 }
@@ -244,15 +239,10 @@ spec fn is_job_for(job: Job, change: Change, frame: Frame?) -> Bool {
     }
 }
 
-spec fn are_jobs_for(
-  jobs: [Job],
-  changes: [Change],
-  callers: Map<CallerId, Caller>,
-  tiles: [Tile],
-) -> Bool {
+spec fn are_jobs_for(jobs: [Job], changes: [Change], lineup: Lineup) -> Bool {
   jobs.size == changes.size and every at, change in changes {
-    change.tile < tiles.size
-      and is_job_for(jobs[at], change, frame_in(callers, tiles[change.tile].caller))
+    change.tile < lineup.tiles.size
+      and is_job_for(jobs[at], change, lineup.frame_in(lineup.tiles[change.tile]))
   }
 }
 
@@ -260,19 +250,19 @@ proof fn jobs_are_in_order(
   jobs: [Job],
   changes: [Change],
   looks: Map<CallerId, Look>,
-  framing: Framing,
-  arrangement: Arrangement,
-  callers: Map<CallerId, Caller>,
-  tiles: [Tile],
+  lineup: Lineup,
+  style: Style,
 ) {
-  require are_laid_out(tiles, arrangement, callers), are_jobs_for(jobs, changes, callers, tiles)
-  require are_changes(changes, looks, framing, callers, tiles, tiles.size)
+  spec tiles = lineup.tiles
 
-  claim are_in_order(jobs, framing.style, arrangement.stage.width) and are_alike(jobs, 1)
+  require lineup.is_laid_out(), are_jobs_for(jobs, changes, lineup)
+  require are_changes(changes, looks, lineup, style, tiles.size)
+
+  claim are_in_order(jobs, style, lineup.stage.width) and are_alike(jobs, 1)
   claim every at, job in jobs { job.tile == tiles[changes[at].tile].area }
 
   prove every at, job in jobs {
-    job.tile == tiles[changes[at].tile].area and job.is_sound(framing.style)
+    job.tile == tiles[changes[at].tile].area and job.is_sound(style)
   }
 }
 
@@ -283,34 +273,30 @@ proof fn sample_is_right(
   painted: Picture,
   jobs: [Job],
   changes: [Change],
-  arrangement: Arrangement,
-  framing: Framing,
-  callers: Map<CallerId, Caller>,
-  tiles: [Tile],
+  lineup: Lineup,
   at: Int,
   spot: Spot,
 ) {
-  spec style = last.painter.style
+  spec (style, tiles) = (last.painter.style, lineup.tiles)
 
-  require framing.style == style
-  require last.is_sound(arrangement.stage, callers), are_laid_out(tiles, arrangement, callers)
-  require are_changes(changes, last.looks, framing, callers, tiles, tiles.size)
-  require are_jobs_for(jobs, changes, callers, tiles), are_painted(jobs, style, filled, painted)
+  require last.is_sound(lineup.stage, lineup.callers), lineup.is_laid_out()
+  require are_changes(changes, last.looks, lineup, style, tiles.size)
+  require are_jobs_for(jobs, changes, lineup), are_painted(jobs, style, filled, painted)
   require 0 <= at < tiles.size,
     spot.is_in(tiles[at].area),
     painted.has(spot),
     filled.at(spot) == last.canvas.picture.at(spot)
 
-  claim painted.at(spot) == sample_in(framing, callers, tiles[at], spot)
+  claim painted.at(spot) == lineup.sample_in(tiles[at], style, spot)
 
-  (tile, frame) = (tiles[at], frame_in(callers, tiles[at].caller))
-  look = look_of(framing, callers, tile)
+  (tile, frame) = (tiles[at], lineup.frame_in(tiles[at]))
+  look = lineup.look_of(tile, style)
   prove every number, job in jobs {
     if job.covers(spot) { changes[number].tile == at }
   }
 
   if last.looks.get(tile.caller) is some(earlier) {
-    prove still_shows(last.canvas.picture, style, earlier, callers[tile.caller])
+    prove still_shows(last.canvas.picture, style, earlier, lineup.callers[tile.caller])
   }
 
   if changes.find_where(change => change.tile == at) is some(number) {
@@ -332,20 +318,21 @@ proof fn sample_is_right(
 proof fn changes_are_what_is_new(
   looks: Map<CallerId, Look>,
   changes: [Change],
-  framing: Framing,
-  callers: Map<CallerId, Caller>,
-  tiles: [Tile],
+  lineup: Lineup,
+  style: Style,
   count: Int,
   changed: Int,
 ) {
-  require are_changes(changes, looks, framing, callers, tiles, tiles.size)
+  spec tiles = lineup.tiles
+
+  require are_changes(changes, looks, lineup, style, tiles.size)
   require 0 <= count <= tiles.size, 0 <= changed <= changes.size
   require every number, change in changes { (change.tile < count) == (number < changed) }
   decreases count
 
   claim changes[..changed].map(change => tiles[change.tile].caller)
     == tiles[..count]
-      .filter(tile => is_new(tile, looks.get(tile.caller), framing, callers))
+      .filter(tile => lineup.is_new(tile, style, looks.get(tile.caller)))
       .map(tile => tile.caller)
 
   if count > 0 {
@@ -353,9 +340,8 @@ proof fn changes_are_what_is_new(
     changes_are_what_is_new(
       looks,
       changes,
-      framing,
-      callers,
-      tiles,
+      lineup,
+      style,
       count - 1,
       if is_changed { changed - 1 } else { changed },
     )
