@@ -55,6 +55,7 @@ fn Display.new(stage: Stage, style: Style) -> Display {
   Display { looks: Map(), plans: Map(), canvas, painter: Painter(style), painted }
 }
 
+// Paints what has changed since the last lineup, and says what that was.
 fn Display.update(edit self, lineup: Lineup) -> Update {
   proved require @is_sound(lineup.stage, lineup.callers), lineup.is_sound()
 
@@ -63,10 +64,6 @@ fn Display.update(edit self, lineup: Lineup) -> Update {
   claim @is_sound(lineup.stage, lineup.callers) and @painter.style == style
   claim lineup.is_shown_in(@canvas.picture, style)
   claim not @is_unseen()
-
-  // The painter is given no other work.
-  claim every Painter.paint(_, _, jobs) returned _ { jobs.size == result.repainted.size }
-  claim Painter.paint.calls.size == 1
   claim lists_changes(
     result.changed_blocks,
     (old self).is_unseen(),
@@ -77,8 +74,11 @@ fn Display.update(edit self, lineup: Lineup) -> Update {
     == tiles
       .filter(tile => lineup.is_new(tile, style, (old @looks).get(tile.caller)))
       .map(tile => tile.caller)
-  claim every tile in tiles { @looks.get(tile.caller) == lineup.look_of(tile, style) }
-  claim every id, _ in @looks { has_tile(tiles, id) }
+  claim lineup.has_looks(@looks, style)
+
+  // The painter is given no other work.
+  claim every Painter.paint(_, _, jobs) returned _ { jobs.size == result.repainted.size }
+  claim Painter.paint.calls.size == 1
 
   proof tiles_are_laid_out(lineup)
   arrangement = lineup.arrangement()
@@ -88,57 +88,26 @@ fn Display.update(edit self, lineup: Lineup) -> Update {
     @painted = arrangement
   }
 
-  spec filled = @canvas
   changes = update_looks(edit @looks, lineup, @painter.style)
   if arrangement.has_spotlight { forget_hidden(edit @looks, lineup.tiles) }
-
-  // The looks are now just those of the tiles.
-  prove every id, _ in @looks { has_tile(tiles, id) }
-  prove every tile in tiles { @looks.get(tile.caller) == lineup.look_of(tile, style) }
-  prove every id, look in @looks {
-    any tile in tiles { tile.caller == id and look == lineup.look_of(tile, style) }
-  }
+  prove lineup.has_looks(@looks, style)
 
   if is_rearranged or changes.any(change => not change.has_same_layout) {
     update_plans(edit @plans, @looks)
   } else {
-    prove every tile in tiles {
-      (old @looks).get(tile.caller)?.layout == lineup.look_of(tile, style).layout
-    }
+    proof plans_still_serve(old self, lineup, changes, @looks)
   }
 
-  prove are_plans_for(@plans, @looks)
   jobs = jobs_for(changes, lineup, @plans)
-  proof jobs_are_in_order(jobs, changes, old @looks, lineup, style)
+  spec filled = @canvas
+  proof jobs_are_in_order(old self, lineup, changes, jobs)
   @painter.paint(edit @canvas, jobs)
-  prove are_painted(jobs, style, filled.picture, @canvas.picture)
-  prove every at, tile in tiles {
-    every spot: Spot {
-      if spot.is_in(tile.area) {
-        @canvas.picture.at(spot) == lineup.sample_in(tile, style, spot)
-      }
-    }
-  } by {
-    prove is_tiled(arrangement, spot) and @canvas.picture.has(spot)
-    sample_is_right(old self, filled.picture, @canvas.picture, jobs, changes, lineup, at, spot)
-  }
 
-  prove every spot: Spot {
-    if filled.picture.has(spot) and not is_tiled(arrangement, spot) {
-      @canvas.picture.at(spot) == filled.picture.at(spot)
-    }
-  } by {
-    prove every job in jobs { not job.covers(spot) }
-  }
+  // That has made the whole picture right, and repainted just what's new.
+  spec repaint = Repaint { last: old self, lineup, changes, jobs, filled, painted: @canvas }
+  proof picture_is_right(repaint)
+  proof changes_are_what_is_new(old self, lineup, changes, tiles.size, changes.size)
 
-  prove every tile in tiles {
-    still_shows(@canvas.picture, style, lineup.look_of(tile, style), lineup.callers[tile.caller])
-  } by {
-    look_is_shown(@canvas.picture, lineup, style, tile)
-  }
-
-  proof notes_add_up(old @canvas, filled, @canvas)
-  proof changes_are_what_is_new(old @looks, changes, lineup, style, tiles.size, changes.size)
   repainted = changes.map(change => lineup.tiles[change.tile].caller)
   Update { changed_blocks: @canvas.take_changed_blocks(), repainted }
 }
@@ -147,12 +116,7 @@ fn Display.update(edit self, lineup: Lineup) -> Update {
 fn paint_background(edit canvas: Canvas, arrangement: Arrangement, color: Color) {
   proved require canvas.area() == arrangement.stage.area()
 
-  claim canvas.has_noted_since(old canvas) and has_background(canvas.picture, arrangement, color)
-  claim every spot: Spot {
-    if canvas.picture.has(spot) and is_tiled(arrangement, spot) {
-      canvas.picture.at(spot) == (old canvas).picture.at(spot)
-    }
-  }
+  claim is_filled_around(arrangement, color, old canvas, canvas)
 
   gaps = arrangement.gaps()
   prove every spot: Spot {

@@ -31,6 +31,22 @@ spec fn has_background(canvas: Picture, arrangement: Arrangement, color: Color) 
   }
 }
 
+// Whether a canvas has been given its background, and its tiles were left alone.
+spec fn is_filled_around(
+  arrangement: Arrangement,
+  color: Color,
+  before: Canvas,
+  after: Canvas,
+) -> Bool {
+  after.has_noted_since(before)
+    and has_background(after.picture, arrangement, color)
+    and every spot: Spot {
+      if after.picture.has(spot) and is_tiled(arrangement, spot) {
+        after.picture.at(spot) == before.picture.at(spot)
+      }
+    }
+}
+
 spec fn are_plans_for(plans: Map<Placement, Plan>, looks: Map<CallerId, Look>) -> Bool {
   (every placed, plan in plans { plan.placement == placed }) and every _, look in looks {
     if look.layout.placement is some(placed) { plans.has(placed) }
@@ -200,6 +216,12 @@ proof fn tiles_are_laid_out(lineup: Lineup) {
   }
 }
 
+// Whether the looks are just those of the tiles.
+spec fn Lineup.has_looks(self, looks: Map<CallerId, Look>, style: Style) -> Bool {
+  (every tile in @tiles { looks.get(tile.caller) == @look_of(tile, style) })
+    and every id, _ in looks { has_tile(@tiles, id) }
+}
+
 // Whether these are the changes for the first `count` tiles, given their last looks.
 spec fn are_changes(
   changes: [Change],
@@ -228,6 +250,26 @@ spec fn are_changes(
     }
 }
 
+// If no tile has a new layout, no new plan is needed.
+proof fn plans_still_serve(
+  last: Display,
+  lineup: Lineup,
+  changes: [Change],
+  looks: Map<CallerId, Look>,
+) {
+  spec style = last.painter.style
+
+  require are_plans_for(last.plans, last.looks), lineup.has_looks(looks, style)
+  require are_changes(changes, last.looks, lineup, style, lineup.tiles.size)
+  require every change in changes { change.has_same_layout }
+
+  claim are_plans_for(last.plans, looks)
+
+  prove every tile in lineup.tiles {
+    last.looks.get(tile.caller)?.layout == lineup.look_of(tile, style).layout
+  }
+}
+
 spec fn is_job_for(job: Job, change: Change, frame: Frame?) -> Bool {
   job.layout() == change.layout
     and if job.scene is some(scene) {
@@ -246,17 +288,11 @@ spec fn are_jobs_for(jobs: [Job], changes: [Change], lineup: Lineup) -> Bool {
   }
 }
 
-proof fn jobs_are_in_order(
-  jobs: [Job],
-  changes: [Change],
-  looks: Map<CallerId, Look>,
-  lineup: Lineup,
-  style: Style,
-) {
-  spec tiles = lineup.tiles
+proof fn jobs_are_in_order(last: Display, lineup: Lineup, changes: [Change], jobs: [Job]) {
+  spec (style, tiles) = (last.painter.style, lineup.tiles)
 
   require lineup.is_laid_out(), are_jobs_for(jobs, changes, lineup)
-  require are_changes(changes, looks, lineup, style, tiles.size)
+  require are_changes(changes, last.looks, lineup, style, tiles.size)
 
   claim are_in_order(jobs, style, lineup.stage.width) and are_alike(jobs, 1)
   claim every at, job in jobs { job.tile == tiles[changes[at].tile].area }
@@ -266,30 +302,83 @@ proof fn jobs_are_in_order(
   }
 }
 
-// A tile's sample is right, whether its tile was painted whole, just in its frame or not at all.
-proof fn sample_is_right(
+// What one update has done. The canvas was `filled` with the background, and then `painted` by the
+// jobs.
+spec data Repaint {
   last: Display,
-  filled: Picture,
-  painted: Picture,
-  jobs: [Job],
-  changes: [Change],
   lineup: Lineup,
-  at: Int,
-  spot: Spot,
-) {
-  spec (style, tiles) = (last.painter.style, lineup.tiles)
+  changes: [Change],
+  jobs: [Job],
+  filled: Canvas,
+  painted: Canvas,
+}
 
-  require last.is_sound(lineup.stage, lineup.callers), lineup.is_laid_out()
-  require are_changes(changes, last.looks, lineup, style, tiles.size)
-  require are_jobs_for(jobs, changes, lineup), are_painted(jobs, style, filled, painted)
-  require 0 <= at < tiles.size,
-    spot.is_in(tiles[at].area),
-    painted.has(spot),
-    filled.at(spot) == last.canvas.picture.at(spot)
+// Whether each step did its part.
+spec fn Repaint.is_sound(self) -> Bool {
+  style = @last.painter.style
+  @last.is_sound(@lineup.stage, @lineup.callers)
+    and @lineup.is_laid_out()
+    and is_filled_around(@lineup.arrangement(), style.background, @last.canvas, @filled)
+    and are_changes(@changes, @last.looks, @lineup, style, @lineup.tiles.size)
+    and are_jobs_for(@jobs, @changes, @lineup)
+    and are_painted(@jobs, style, @filled.picture, @painted.picture)
+    and @painted.has_noted_since(@filled)
+}
 
-  claim painted.at(spot) == lineup.sample_in(tiles[at], style, spot)
+// Together, the steps leave every sample right, and flag just the blocks that differ.
+proof fn picture_is_right(repaint: Repaint) {
+  spec (lineup, style) = (repaint.lineup, repaint.last.painter.style)
+  spec (filled, painted) = (repaint.filled.picture, repaint.painted.picture)
 
-  (tile, frame) = (tiles[at], lineup.frame_in(tiles[at]))
+  require repaint.is_sound()
+
+  claim lineup.is_shown_in(painted, style)
+  claim has_background(painted, lineup.arrangement(), style.background)
+  claim every tile in lineup.tiles {
+    still_shows(painted, style, lineup.look_of(tile, style), lineup.callers[tile.caller])
+  }
+
+  claim repaint.painted.has_noted_since(repaint.last.canvas)
+
+  jobs_are_in_order(repaint.last, lineup, repaint.changes, repaint.jobs)
+  prove every at, tile in lineup.tiles {
+    every spot: Spot {
+      if spot.is_in(tile.area) { painted.at(spot) == lineup.sample_in(tile, style, spot) }
+    }
+  } by {
+    sample_is_right(repaint, at, spot)
+  }
+
+  prove every spot: Spot {
+    if filled.has(spot) and not is_tiled(lineup.arrangement(), spot) {
+      painted.at(spot) == filled.at(spot)
+    }
+  } by {
+    prove every job in repaint.jobs { not job.covers(spot) }
+  }
+
+  prove every tile in lineup.tiles {
+    still_shows(painted, style, lineup.look_of(tile, style), lineup.callers[tile.caller])
+  } by {
+    look_is_shown(painted, lineup, style, tile)
+  }
+
+  notes_add_up(repaint.last.canvas, repaint.filled, repaint.painted)
+}
+
+// A tile's sample is right, whether its tile was painted whole, just in its frame or not at all.
+proof fn sample_is_right(repaint: Repaint, at: Int, spot: Spot) {
+  spec (last, lineup, painted) = (repaint.last, repaint.lineup, repaint.painted.picture)
+  spec style = last.painter.style
+
+  require repaint.is_sound(), 0 <= at < lineup.tiles.size, spot.is_in(lineup.tiles[at].area)
+
+  claim painted.at(spot) == lineup.sample_in(lineup.tiles[at], style, spot)
+
+  (changes, jobs, tile) = (repaint.changes, repaint.jobs, lineup.tiles[at])
+  prove is_tiled(lineup.arrangement(), spot) and painted.has(spot)
+  prove repaint.filled.picture.at(spot) == last.canvas.picture.at(spot)
+  frame = lineup.frame_in(tile)
   look = lineup.look_of(tile, style)
   prove every number, job in jobs {
     if job.covers(spot) { changes[number].tile == at }
@@ -316,14 +405,13 @@ proof fn sample_is_right(
 
 // Says it of the first `count` tiles, which have the first `changed` changes.
 proof fn changes_are_what_is_new(
-  looks: Map<CallerId, Look>,
-  changes: [Change],
+  last: Display,
   lineup: Lineup,
-  style: Style,
+  changes: [Change],
   count: Int,
   changed: Int,
 ) {
-  spec tiles = lineup.tiles
+  spec (looks, style, tiles) = (last.looks, last.painter.style, lineup.tiles)
 
   require are_changes(changes, looks, lineup, style, tiles.size)
   require 0 <= count <= tiles.size, 0 <= changed <= changes.size
@@ -337,14 +425,8 @@ proof fn changes_are_what_is_new(
 
   if count > 0 {
     is_changed = changed > 0 and changes[changed - 1].tile == count - 1
-    changes_are_what_is_new(
-      looks,
-      changes,
-      lineup,
-      style,
-      count - 1,
-      if is_changed { changed - 1 } else { changed },
-    )
+    earlier = if is_changed { changed - 1 } else { changed }
+    changes_are_what_is_new(last, lineup, changes, count - 1, earlier)
   } else {
     prove changed == 0 or changes[0].tile >= 0
   }
