@@ -166,14 +166,14 @@ fn update_looks(edit looks: Map<CallerId, Look>, lineup: Lineup, style: Style) -
     }
 
     caller = lineup.callers[tile.caller]
-    placed = if caller.frame is some(frame) {
+    placed = if caller.frame() is some(frame) {
       placement_in(tile.area, lineup.seat_of(tile.caller), frame, style)
     } else {
       none
     }
 
     layout = Layout { area: tile.area, placement: placed, is_muted: caller.is_muted }
-    look = Look { layout, timestamp: caller.frame?.timestamp }
+    look = Look { layout, timestamp: caller.frame()?.timestamp }
     last = looks.put(tile.caller, look)
     if last != look {
       changes.push(Change { tile: at, layout, has_same_layout: last?.layout == layout })
@@ -227,7 +227,7 @@ fn jobs_for(changes: [Change], lineup: Lineup, plans: Map<Placement, Plan>) -> L
 
     caller = lineup.callers[lineup.tiles[change.tile].caller]
     layout = change.layout
-    scene = if caller.frame is some(frame) and layout.placement is some(placed) {
+    scene = if caller.frame() is some(frame) and layout.placement is some(placed) {
       Scene { picture: frame.picture, plan: plans[placed], has_surround: change.has_same_layout }
     } else {
       none

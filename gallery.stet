@@ -72,16 +72,24 @@ pub data Update {
   repainted: List<CallerId>,
 }
 
-type Caller {
-  frame: Frame? = none,
-  // The latest time that a blanking gave or a dropped frame had, so that a delayed frame can't
-  // bring the video back.
-  hidden_until: Int? = none,
-  is_muted: Bool = false,
+// A caller has a frame, or else the latest time that a blanking gave or a dropped frame had, if
+// any. That time keeps a delayed frame from bringing the video back.
+type Video = on(Frame) | off(Int?)
+
+type Caller { video: Video = :off(none), is_muted: Bool = false }
+
+fn Caller.frame(self) -> read Frame? {
+  :on(frame) = @video else return none
+  frame
 }
 
-// What the caller's next frame has to be newer than.
-fn Caller.last_timestamp(self) -> Int? { @frame?.timestamp else @hidden_until }
+// A frame from this time or earlier is stale.
+fn Caller.stale_until(self) -> Int? {
+  match @video {
+    :on(frame) => frame.timestamp
+    :off(time) => time
+  }
+}
 
 // The callers are in the order in which they joined, which is the order of the plain grid.
 pub type Gallery {
@@ -120,7 +128,7 @@ pub type Gallery {
   claim every pub method except [submit, blank] {
     every id: CallerId {
       ((old self).frame_of(id) is not none or @frame_of(id) is none)
-        and @last_timestamp(id) == if @has(id) { (old self).last_timestamp(id) } else { none }
+        and @stale_until(id) == if @has(id) { (old self).stale_until(id) } else { none }
     }
   }
 
@@ -163,7 +171,7 @@ pub fn Gallery.has(self, id: CallerId) -> Bool { @callers.has(id) }
 // The newest frame that a caller has sent since they joined, unless they've been blanked since.
 pub fn Gallery.frame_of(self, id: CallerId) -> read Frame? {
   caller = try @callers.get(id)
-  try caller.frame
+  caller.frame()
 }
 
 pub fn Gallery.is_muted(self, id: CallerId) -> Bool {
@@ -208,7 +216,7 @@ pub fn Gallery.leave(edit self, id: CallerId) fails Refusal {
 // Takes over a frame without copying it, and keeps it until a newer one comes. No scaling is done
 // yet, so a frame that's replaced before the next picture costs almost nothing.
 pub fn Gallery.submit(edit self, id: CallerId, take frame: Frame) -> Receipt fails Refusal {
-  spec is_stale = (old self).last_timestamp(id) is some(last) and (old frame).timestamp <= last
+  spec is_stale = (old self).stale_until(id) is some(time) and (old frame).timestamp <= time
   claim fails == not (old self).has(id)
   claim if succeeds { (result == :stale) == is_stale }
   claim if fails or is_stale {
@@ -221,8 +229,8 @@ pub fn Gallery.submit(edit self, id: CallerId, take frame: Frame) -> Receipt fai
   claim @order() == (old self).order()
 
   edit caller = @callers.get(id) else fail :unknown_caller(id)
-  if caller.last_timestamp() is some(last) and frame.timestamp <= last { return :stale }
-  caller.frame = frame
+  if caller.stale_until() is some(time) and frame.timestamp <= time { return :stale }
+  caller.video = :on(frame)
   proof look_is_kept(old self, id, caller)
   :kept
 }
@@ -231,13 +239,13 @@ pub fn Gallery.submit(edit self, id: CallerId, take frame: Frame) -> Receipt fai
 // picture on, until they send a frame that's newer than the dropped one. Give the time at which
 // their video went off, on the clock of their frames. Any from then or earlier is then stale too.
 pub fn Gallery.blank(edit self, id: CallerId, as_of: Int? = none) fails Refusal {
-  spec before = (old self).last_timestamp(id)
-  spec is_later = as_of is some(time) and if before is some(last) { last < time }
+  spec before = (old self).stale_until(id)
+  spec is_later = as_of is some(time) and if before is some(until) { until < time }
   claim fails == not (old self).has(id)
   claim @frame_of(id) is none
   claim if succeeds and as_of is some(time) { @hides(id, time) }
   claim if succeeds {
-    @last_timestamp(id) == if is_later { as_of } else { before }
+    @stale_until(id) == if is_later { as_of } else { before }
   }
 
   claim if fails or ((old self).frame_of(id) is none and not is_later) { identical(self, old self) }
@@ -245,13 +253,12 @@ pub fn Gallery.blank(edit self, id: CallerId, as_of: Int? = none) fails Refusal 
   claim @order() == (old self).order()
 
   edit caller = @callers.get(id) else fail :unknown_caller(id)
-  caller.hidden_until = caller.last_timestamp()
-  if as_of is some(time) {
-    caller.hidden_until = max(time, caller.hidden_until else time)
-  }
-
-  caller.frame = none
+  caller.video = :off(later_of(caller.stale_until(), as_of))
   proof look_is_kept(old self, id, caller)
+}
+
+fn later_of(one: Int?, other: Int?) -> Int? {
+  if one is some(first) and other is some(second) { max(first, second) } else { one else other }
 }
 
 // Shows or hides a caller's mute badge. That doesn't wait for their next frame.
@@ -390,13 +397,13 @@ pub spec fn Gallery.is_framed_like(self, other: Gallery, id: CallerId) -> Bool {
     or (@spotlight() == other.spotlight() and @tile_shape() == other.tile_shape())
 }
 
-// The latest that a frame or a blanking has had since the caller joined, even a dropped frame.
-spec fn Gallery.last_timestamp(self, id: CallerId) -> Int? { @callers.get(id)?.last_timestamp() }
+// The latest time that a frame or a blanking has had since the caller joined, even a dropped frame.
+spec fn Gallery.stale_until(self, id: CallerId) -> Int? { @callers.get(id)?.stale_until() }
 
 // Whether a caller has no frame from this time or earlier, and any that they sent would be stale.
 pub spec fn Gallery.hides(self, id: CallerId, time: Int) -> Bool {
-  @last_timestamp(id) is some(last)
-    and time <= last
+  @stale_until(id) is some(until)
+    and time <= until
     and if @frame_of(id) is some(frame) { time < frame.timestamp }
 }
 

@@ -12,7 +12,7 @@ spec fn Gallery.lineup(self, tiles: [Tile]) -> Lineup {
 }
 
 spec fn Lineup.frame_in(self, tile: Tile) -> Frame? {
-  if @callers.get(tile.caller) is some(caller) { caller.frame } else { none }
+  if @callers.get(tile.caller) is some(caller) { caller.frame() } else { none }
 }
 
 spec fn Lineup.placement_of(self, tile: Tile, style: Style) -> Placement? {

@@ -58,10 +58,10 @@ spec fn are_plans_for(plans: Map<Placement, Plan>, looks: Map<CallerId, Look>) -
 spec fn still_shows(canvas: Picture, style: Style, look: Look, caller: Caller) -> Bool {
   opaque
 
-  frame = caller.frame
+  frame = caller.frame()
   is_current = look.timestamp == frame?.timestamp
   (if look.timestamp is some(painted) {
-    caller.last_timestamp() is some(last) and painted <= last
+    caller.stale_until() is some(until) and painted <= until
   } else {
     look.layout.placement is none
   })
@@ -84,15 +84,13 @@ proof fn look_is_shown(canvas: Picture, lineup: Lineup, style: Style, tile: Tile
 }
 
 // A look is kept when a caller's frame stays, is dropped or is replaced by a newer one, so long as
-// their last timestamp doesn't go back.
+// no frame that was stale stops being so.
 proof fn look_is_kept(before: Gallery, id: CallerId, after: Caller) {
-  require if after.frame is some(frame) {
-    identical(after.frame, before.frame_of(id))
-      or if before.last_timestamp(id) is some(last) { last < frame.timestamp }
+  require if after.frame() is some(frame) {
+    identical(after.frame(), before.frame_of(id))
+      or if before.stale_until(id) is some(until) { until < frame.timestamp }
   } else {
-    if before.last_timestamp(id) is some(last) {
-      after.last_timestamp() is some(next) and last <= next
-    }
+    if before.stale_until(id) is some(until) { after.stale_until() is some(next) and until <= next }
   }
 
   claim if before.last_look(id) is some(look) {
