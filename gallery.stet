@@ -372,46 +372,3 @@ pub fn Gallery.compose(edit self) -> Update {
 
 // The picture as `compose` last left it. It's lent, and not copied, and its rows aren't padded.
 pub fn Gallery.picture(self) -> read Picture { @display.canvas.picture }
-
-pub spec fn Gallery.style(self) -> Style { @display.painter.style }
-pub spec fn Gallery.tile_shape(self) -> Shape { @stage.tile_shape }
-pub spec fn Gallery.has_composed(self) -> Bool { not @display.is_unseen() }
-
-// How a caller's tile looked in the last picture, if they were in it and haven't left since.
-spec fn Gallery.last_look(self, id: CallerId) -> Look? { @display.looks.get(id) }
-
-// What was inside a caller's border in the last picture, and the part of it that their video took.
-pub spec fn Gallery.last_window(self, id: CallerId) -> Rect? {
-  if @last_look(id) is some(look) { window_of(look.layout.area, @style()) } else { none }
-}
-
-pub spec fn Gallery.last_video(self, id: CallerId) -> Rect? {
-  @last_look(id)?.layout.placement?.target
-}
-
-// Whether a caller is framed alike in two calls. That only matters for a camera, which has to have
-// the spotlight in neither, or else in both with the same tile shape.
-pub spec fn Gallery.is_framed_like(self, other: Gallery, id: CallerId) -> Bool {
-  @frame_of(id)?.content != Content.camera
-    or (@spotlight() != id and other.spotlight() != id)
-    or (@spotlight() == other.spotlight() and @tile_shape() == other.tile_shape())
-}
-
-// The latest time that a frame or a blanking has had since the caller joined, even a dropped frame.
-spec fn Gallery.stale_until(self, id: CallerId) -> Int? { @callers.get(id)?.stale_until() }
-
-// Whether a caller has no frame from this time or earlier, and any that they sent would be stale.
-pub spec fn Gallery.hides(self, id: CallerId, time: Int) -> Bool {
-  @stale_until(id) is some(until)
-    and time <= until
-    and if @frame_of(id) is some(frame) { time < frame.timestamp }
-}
-
-// The callers, in the order in which they joined.
-spec fn Gallery.order(self) -> [CallerId] { @callers.keys() }
-
-spec fn Gallery.differs_only_in(self, id: CallerId, before: Gallery) -> Bool {
-  every other: CallerId {
-    other == id or identical(@callers.get(other), before.callers.get(other))
-  }
-}
