@@ -216,6 +216,9 @@ fn draw_stripes<B: Brush>(
   edit red = all_red[first * color_size..]
   flag_count = stripe_blocks * padded_blocks(width)
 
+  // A small drawing isn't worth waking the other cores for, so there are two loops, whose bodies
+  // have to stay the same. They can't share one, since a parallel loop has to cut its own chunks
+  // out of what it edits, and only std can pass on a closure that does that.
   if cores == :several {
     parallel.each_index(count, at => {
       invariant has_drawn(brush, original, first, at, old flags, Buffers { luma, blue, red, flags })

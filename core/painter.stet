@@ -117,7 +117,9 @@ pub fn placement_in(tile: Rect, seat: Seat, frame: Frame, style: Style) -> Place
   place(frame.content, frame.picture.width(), frame.picture.height(), window, seat)
 }
 
-// Paints tiles that are in reading order. All but the first have to be the same size.
+// Paints tiles that are in reading order. They're all the same size, except that the first may be
+// the spotlight's. That one is painted by itself, since one drawing has one size of border and
+// badge.
 pub fn Painter.paint(edit self, edit canvas: Canvas, jobs: [Job]) {
   proved require are_in_order(jobs, @style, canvas.picture.width()), are_alike(jobs, 1)
   proved require every job in jobs { job.tile.bottom() <= canvas.picture.height() }
@@ -125,7 +127,8 @@ pub fn Painter.paint(edit self, edit canvas: Canvas, jobs: [Job]) {
   claim @style == old @style and canvas.has_noted_since(old canvas)
   claim are_painted(jobs, @style, (old canvas).picture, canvas.picture)
 
-  if jobs.size >= 2 and jobs[0].tile.size() != jobs[1].tile.size() {
+  starts_with_spotlight = jobs.size >= 2 and jobs[0].tile.size() != jobs[1].tile.size()
+  if starts_with_spotlight {
     @paint_alike(edit canvas, jobs[..1])
     spec between = canvas
     @paint_alike(edit canvas, jobs[1..])
