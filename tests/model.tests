@@ -1,8 +1,12 @@
+// Plays calls on a gallery and on the model, and compares every picture, changed block and repaint.
+
 type Id = Int where 0 <= it <= 4
 type HalfSide = Int where 3 <= it <= 36
 type HalfBorder = Int where 0 <= it <= 2
 type Timestamp = Int where 0 <= it <= 5
 type FrameSide = Int where 1 <= it <= 70
+type Limit = Int where 0 <= it <= 5
+type Listed = List<Id> where it.size <= 3
 
 data SmallShot {
   width: FrameSide,
@@ -12,16 +16,24 @@ data SmallShot {
   seed: u8,
 }
 
+// The model's steps, with numbers so small that generated ones often meet.
 type SmallStep =
   | join(Id)
   | leave(Id)
   | mute(Id, Bool)
   | submit(Id, SmallShot)
   | blank(Id, Timestamp?)
+  | spotlight(Id, Limit, Listed)
+  | end_spotlight
 
-type Round = List<SmallStep> where it.size <= 6
-type Rounds = List<Round> where it.size <= 6
+type Round = List<SmallStep> where it.size <= 9
+type Rounds = List<Round> where it.size <= 8
 
+fn shot(width: Int, height: Int, content: Content, timestamp: Int) -> Shot {
+  Shot { width, height, content, timestamp, seed: u8(width + timestamp) }
+}
+
+// Makes the frame `down` times as high.
 fn SmallShot.stretched(self, down: Int) -> Shot {
   Shot {
     width: @width,
@@ -32,13 +44,6 @@ fn SmallShot.stretched(self, down: Int) -> Shot {
   }
 }
 
-// Makes each frame `down` times as high.
-fn steps_of(rounds: Rounds, down: Int = 1) -> List<List<Step>> {
-  // Most generated steps would do nothing in an empty call.
-  opening: List<Step> = [:join(0), :join(1), :join(2)]
-  [opening] + rounds.map(round => round.map(step => step.stretched(down)))
-}
-
 fn SmallStep.stretched(self, down: Int) -> Step {
   match self {
     :join(id) => :join(id)
@@ -46,10 +51,31 @@ fn SmallStep.stretched(self, down: Int) -> Step {
     :mute(id, is_muted) => :mute(id, is_muted)
     :submit(id, small) => :submit(id, small.stretched(down))
     :blank(id, time) => :blank(id, time)
+    :spotlight(id, limit, listed) => :spotlight(Request { id, limit, listed })
+    :end_spotlight => :end_spotlight
   }
 }
 
-test "every picture, changed block and repaint agrees with the model" (
+// A call in the plain grid skips the spotlight's steps.
+type CallKind = plain_grid | spotlight
+
+fn steps_of(kind: CallKind, rounds: Rounds, down: Int = 1) -> List<List<Step>> {
+  // Most generated steps would do nothing in an empty call. For the spotlight, everyone also sends
+  // a frame, so that a tile with the wrong caller in it shows.
+  opening: List<Step> = match kind {
+    :plain_grid => [:join(0), :join(1), :join(2)]
+    :spotlight => [0, 1, 2, 3].flat_map(id => {
+      [Step.join(id), Step.submit(id, shot(20 + id, 15 * down, Content.all[id % 2], 0))]
+    })
+  }
+
+  [opening] + rounds.map(round => round.filter_map(step => {
+    is_skipped = kind == :plain_grid and step is :spotlight(_, _, _) | :end_spotlight
+    if is_skipped { none } else { step.stretched(down) }
+  }))
+}
+
+test "any call in the plain grid agrees with the model" (
   half_width: HalfSide,
   half_height: HalfSide,
   half_border: HalfBorder,
@@ -58,64 +84,46 @@ test "every picture, changed block and repaint agrees with the model" (
 ) {
   shape = if is_square { Shape { width: 1, height: 1 } } else { Shape { width: 4, height: 3 } }
   style = Style { border_width: 2 * half_border }
-  check_call(2 * half_width, 2 * half_height, shape, style, steps_of(rounds))
+  check_call(2 * half_width, 2 * half_height, shape, style, steps_of(:plain_grid, rounds))
 }
 
 type HalfLength = Int where 49 <= it <= 210
 
-test "so does any call that's several stripes high" (
+test "any plain grid that's several stripes high agrees with the model" (
   half_height: HalfLength,
   half_border: HalfBorder,
   rounds: Rounds,
 ) {
+  shape = Shape { width: 1, height: 7 }
   style = Style { border_width: 2 * half_border }
-  check_call(24, 2 * half_height, Shape { width: 1, height: 7 }, style, steps_of(rounds, down: 5))
+  check_call(24, 2 * half_height, shape, style, steps_of(:plain_grid, rounds, down: 5))
 }
 
-type Limit = Int where 0 <= it <= 5
-type Listed = List<Id> where it.size <= 3
-type SpotlightStep = plain(SmallStep) | spotlight(Id, Limit, Listed) | end_spotlight
-type SpotlightRound = List<SpotlightStep> where it.size <= 4
-type SpotlightRounds = List<SpotlightRound> where it.size <= 8
-
-// Four callers have joined and sent a frame, so that a tile with the wrong caller in it shows.
-fn spotlight_steps_of(rounds: SpotlightRounds, down: Int = 1) -> List<List<Step>> {
-  opening = [0, 1, 2, 3].flat_map(id => {
-    [Step.join(id), Step.submit(id, shot(20 + id, 15 * down, Content.all[id % 2], 0))]
-  })
-
-  [opening] + rounds.map(round => round.map(step => match step {
-    :plain(small) => small.stretched(down)
-    :spotlight(id, limit, listed) => Step.spotlight(Request { id, limit, listed })
-    :end_spotlight => Step.end_spotlight
-  }))
-}
-
-test "so does any call in which the spotlight moves" (
+test "any call in which the spotlight moves agrees with the model" (
   half_width: HalfSide,
   half_height: HalfSide,
   half_border: HalfBorder,
   is_square: Bool,
-  rounds: SpotlightRounds,
+  rounds: Rounds,
 ) {
   shape = if is_square { Shape { width: 1, height: 1 } } else { Shape { width: 4, height: 3 } }
   style = Style { border_width: 2 * half_border }
-  check_call(2 * half_width, 2 * half_height, shape, style, spotlight_steps_of(rounds))
+  check_call(2 * half_width, 2 * half_height, shape, style, steps_of(:spotlight, rounds))
 }
 
-test "so does one whose spotlight and strip are several stripes high" (
+test "any spotlight and strip that are several stripes high agree with the model" (
   half_height: HalfLength,
-  rounds: SpotlightRounds,
+  rounds: Rounds,
 ) {
   // This shape puts the strip on the right of the shorter pictures, and under the taller ones.
   shape = Shape { width: 1, height: 10 }
-  check_call(24, 2 * half_height, shape, Style {}, spotlight_steps_of(rounds, down: 5))
+  check_call(24, 2 * half_height, shape, Style {}, steps_of(:spotlight, rounds, down: 5))
 }
 
 type Share = Int where 1 <= it <= 9
 
 // With one caller the tile needn't move, and the thinnest shapes leave no area inside a border.
-test "so does any frame in a spotlight that comes and goes, whatever the tile shape" (
+test "any frame in a spotlight that comes and goes agrees with the model, at any tile shape" (
   half_width: HalfSide,
   half_height: HalfSide,
   half_border: HalfBorder,
@@ -136,7 +144,7 @@ test "so does any frame in a spotlight that comes and goes, whatever the tile sh
   ])
 }
 
-test "so does every small camera in a spotlight, on both sides of losing half" {
+test "every small camera in a spotlight agrees with the model, on both sides of losing half" {
   shape = each(
     Shape { width: 1, height: 1 },
     Shape { width: 2, height: 3 },
@@ -150,11 +158,7 @@ test "so does every small camera in a spotlight, on both sides of losing half" {
   ])
 }
 
-fn shot(width: Int, height: Int, content: Content, timestamp: Int) -> Shot {
-  Shot { width, height, content, timestamp, seed: u8(width + timestamp) }
-}
-
-test "so does a call whose tiles are several bands high" {
+test "a call whose tiles are several bands high agrees with the model" {
   check_call(262, 150, Shape { width: 16, height: 9 }, Style {}, [
     [:join(0), :submit(0, shot(70, 53, :camera, 1)), :mute(0, true)],
     [:join(1), :submit(1, shot(69, 70, :screen, 1))],
@@ -165,7 +169,7 @@ test "so does a call whose tiles are several bands high" {
   ])
 }
 
-test "so does a call in which frames keep their size, and only they are repainted" {
+test "a call agrees with the model when frames keep their size, and only they are repainted" {
   (width, height) = each((70, 40), (21, 70), (70, 9))
   sends = List.filled_by(4, tick => Step.submit(tick / 3, shot(width, height, :camera, tick)))
   check_call(each(132, 420), 236, Shape { width: 16, height: 9 }, Style {}, [
@@ -177,7 +181,7 @@ test "so does a call in which frames keep their size, and only they are repainte
 }
 
 // Generated steps are spread over five callers, so they seldom pile up on one like this.
-test "so does any run of four steps around one caller's blanking, wherever the pictures fall" {
+test "any four steps around one caller's blanking agree with the model, wherever pictures fall" {
   choices: List<Step> = [
     :blank(1, none),
     :submit(1, shot(9, 7, :camera, 1)),
@@ -198,7 +202,7 @@ test "so does any run of four steps around one caller's blanking, wherever the p
   expect check_call(16, 8, Shape { width: 1, height: 1 }, Style {}, rounds) succeeds
 }
 
-test "so does a call that's too wide for the scratch space on the stack" {
+test "a call that's too wide for the scratch space on the stack agrees with the model" {
   wide = Shape { width: 2800, height: 4 }
   check_call(wide.width, wide.height, wide, Style {}, [
     [:join(0), :submit(0, shot(70, 1, :screen, 1))],
