@@ -40,6 +40,14 @@ const kinds = [
   },
 ]
 
+// What happens in a call, besides joining, muting, sending and leaving.
+table Plot               | has_spotlight: Bool | has_blanking: Bool {
+  plain                  | false               | false
+  spotlight              | true                | false
+  blanking               | false               | true
+  spotlight_and_blanking | true                | true
+}
+
 fn pick(edit rng: Rng, range: Range) -> Int { rng.between(range.0, range.1) }
 
 fn any_shot(edit rng: Rng, kind: Kind) -> Shot {
@@ -79,19 +87,19 @@ fn any_spotlight(edit rng: Rng, kind: Kind) -> Step {
   :spotlight(Request { id: rng.below(kind.callers), limit: rng.below(kind.callers), listed })
 }
 
-fn play(seed: Int, has_spotlight: Bool, has_blanking: Bool = false) {
+fn play(seed: Int, plot: Plot) {
   var rng = random.new(seed)
   kind = kinds[seed % kinds.size]
   (width, height) = (pick(edit rng, kind.width) / 2 * 2, pick(edit rng, kind.height) / 2 * 2)
   shape = Shape { width: width + rng.below(width) - width / 2, height }
   style = Style { border_width: 2 * rng.below(4) }
   var rounds = any_rounds(edit rng, kind)
-  if has_spotlight {
+  if plot.has_spotlight {
     // In the other rounds it stays, so that just some of the frames are repainted.
     for round in [0, 2] { rounds[round].push(any_spotlight(edit rng, kind)) }
   }
 
-  if has_blanking {
+  if plot.has_blanking {
     for edit steps in rounds[1..] {
       for id in 0..kind.callers {
         time: Int? = if rng.chance(0.5) { rng.below(5) } else { none }
@@ -103,15 +111,23 @@ fn play(seed: Int, has_spotlight: Bool, has_blanking: Bool = false) {
   check_call(width, height, shape, style, rounds) catch e { panic("{e}") }
 }
 
+// Seeds take the kinds in turn, so these calls, in a row, play each kind `times` times.
+fn for_each_kind(plot: Plot, times: Size) -> List<Plot> { List.filled(times * kinds.size, plot) }
+
 fn main() {
   // A call that's by itself gets all the cores.
-  for seed in 0..12 {
+  lone_seeds = 4 * kinds.size
+  for seed in 0..lone_seeds {
     Log.line("call {seed}")
-    play(seed, has_spotlight: false)
-    play(seed, has_spotlight: true)
-    play(seed, has_spotlight: seed % 2 == 1, has_blanking: true)
+    play(seed, :plain)
+    play(seed, :spotlight)
+    play(seed, if seed % 2 == 0 { :blanking } else { :spotlight_and_blanking })
   }
 
-  // These compete for them.
-  parallel.each_index(30, at => play(12 + at, has_spotlight: 12 <= at < 27, has_blanking: at >= 24))
+  // These compete for them, and have the next seeds.
+  plots = for_each_kind(:plain, times: 4)
+    + for_each_kind(:spotlight, times: 4)
+    + for_each_kind(:spotlight_and_blanking, times: 1)
+    + for_each_kind(:blanking, times: 1)
+  parallel.each_index(plots.size, at => play(lone_seeds + at, plots[at]))
 }
