@@ -1,4 +1,5 @@
-// Where everything goes, worked out slowly from NOTES.md. It shares no code with the real layout.
+// Where everything goes, worked out slowly from README.md and NOTES.md. It shares no code with the
+// real layout.
 
 import ../gallery { Content, Rect, Shape }
 
