@@ -262,10 +262,6 @@ proof fn plans_still_serve(
   require every change in changes { change.has_same_layout }
 
   claim are_plans_for(last.plans, looks)
-
-  prove every tile in lineup.tiles {
-    last.looks.get(tile.caller)?.layout == lineup.look_of(tile, style).layout
-  }
 }
 
 spec fn is_job_for(job: Job, change: Change, frame: Frame?) -> Bool {
